@@ -1,0 +1,3 @@
+# A Round for Three Tunnels
+
+A verse toy for the terminal. SPEC.md describes it.
