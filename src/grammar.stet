@@ -1,0 +1,68 @@
+// The phrase patterns, and whether a column of three echoes fits one.
+import ./vocabulary { Part, Word }
+
+// No cave can be filled perfectly with these and words of only one use, which is what makes the
+// other words precious. A test checks that, since one more pattern could spoil it.
+pub table Pattern    | first: Part  | second: Part   | third: Part    | example: Str {
+  old_bells_ring     | :adjective   | :plural_noun   | :verb          | "old bells ring"
+  cold_rain_sings    | :adjective   | :noun          | :singular_verb | "cold rain sings"
+  stars_fade_slowly  | :plural_noun | :verb          | :adverb        | "stars fade slowly"
+  night_burns_low    | :noun        | :singular_verb | :adverb        | "night burns low"
+  wake_sleepy_owls   | :verb        | :adjective     | :plural_noun   | "wake sleepy owls"
+  follow_pale_light  | :verb        | :adjective     | :noun          | "follow pale light"
+  rivers_carry_gold  | :plural_noun | :verb          | :noun          | "rivers carry gold"
+  dusk_gathers_moths | :noun        | :singular_verb | :plural_noun   | "dusk gathers moths"
+}
+
+// Three echoes that sound together, in reading order. One is none if its word is still to be said.
+pub data Column { first: Word?, second: Word?, third: Word? }
+
+pub fn Column.is_complete(self) -> Bool {
+  @first is not none and @second is not none and @third is not none
+}
+
+// What it means for a column to read as a phrase.
+pub spec fn is_phrase(column: Column) -> Bool {
+  any pattern: Pattern { fits(column, pattern) }
+}
+
+pub spec fn fits(column: Column, pattern: Pattern) -> Bool {
+  column.first is some(first)
+    and first.parts.has(pattern.first)
+    and column.second is some(second)
+    and second.parts.has(pattern.second)
+    and column.third is some(third)
+    and third.parts.has(pattern.third)
+}
+
+// Whether the words that are there so far agree with the pattern.
+pub fn Column.allows(self, pattern: Pattern) -> Bool {
+  can_fill(@first, pattern.first)
+    and can_fill(@second, pattern.second)
+    and can_fill(@third, pattern.third)
+}
+
+fn can_fill(echo: Word?, part: Part) -> Bool {
+  word = echo else return true
+  word.can_be(part)
+}
+
+pub type Verdict =
+  | phrase(Pattern)
+  | open    // It lacks a word, and could still become a phrase.
+  | doomed  // It lacks a word, but no word would make it a phrase.
+  | babble  // It has its three words, and they fit no pattern.
+
+pub fn Column.verdict(self) -> Verdict {
+  claim (result is :phrase(_)) == is_phrase(self)
+  claim if result is :phrase(pattern) { fits(self, pattern) }
+  claim (result is :phrase(_) | :babble) == @is_complete()
+
+  for pattern in Pattern.all {
+    if @allows(pattern) {
+      return if @is_complete() { :phrase(pattern) } else { :open }
+    }
+  }
+
+  if @is_complete() { :babble } else { :doomed }
+}

@@ -1,0 +1,33 @@
+fn column_of(text: Str) -> Column {
+  words = text.words().map(name => Word.from_name(name))
+  Column { first: words[0], second: words[1], third: words[2] }
+}
+
+test "each pattern's example is in the vocabulary, and fits it" {
+  for pattern in Pattern.all {
+    expect column_of(pattern.example).verdict() == :phrase(pattern)
+  }
+}
+
+test "order and agreement matter" {
+  expect column_of("ring bells old").verdict() == :babble
+  expect column_of("old bells rings").verdict() == :babble
+  expect column_of("cold rain sing").verdict() == :babble
+}
+
+test "a word with several uses takes whichever the phrase needs" {
+  expect column_of("light bells ring").verdict() == :phrase(:old_bells_ring)
+  expect column_of("light sleepy owls").verdict() == :phrase(:wake_sleepy_owls)
+  expect column_of("light burns low").verdict() == :phrase(:night_burns_low)
+}
+
+test "a column with a gap isn't a phrase" {
+  expect column_of("_ _ _").verdict() == :open
+  expect column_of("old _ ring").verdict() == :open
+  expect column_of("softly _ _").verdict() == :doomed
+}
+
+test "a gap is open just when some word would make a phrase of it" (first: Word, second: Word) {
+  can_end = Word.all.any(third => Column { first, second, third }.verdict() is :phrase(_))
+  expect Column { first, second, third: none }.verdict() == if can_end { :open } else { :doomed }
+}
