@@ -1,17 +1,19 @@
 // The phrase patterns, and whether a column of three echoes fits one.
 import ./vocabulary { Part, Word }
 
-// No cave can be filled perfectly with these and words of only one use, which is what makes the
-// other words precious. A test checks that, since one more pattern could spoil it.
-pub table Pattern    | first: Part  | second: Part   | third: Part    | example: Str {
-  old_bells_ring     | :adjective   | :plural_noun   | :verb          | "old bells ring"
-  cold_rain_sings    | :adjective   | :noun          | :singular_verb | "cold rain sings"
-  stars_fade_slowly  | :plural_noun | :verb          | :adverb        | "stars fade slowly"
-  night_burns_low    | :noun        | :singular_verb | :adverb        | "night burns low"
-  wake_sleepy_owls   | :verb        | :adjective     | :plural_noun   | "wake sleepy owls"
-  follow_pale_light  | :verb        | :adjective     | :noun          | "follow pale light"
-  rivers_carry_gold  | :plural_noun | :verb          | :noun          | "rivers carry gold"
-  dusk_gathers_moths | :noun        | :singular_verb | :plural_noun   | "dusk gathers moths"
+// These are chosen so that any word can be part of a perfect round, but no round is perfect without
+// words of several uses, which is what makes those precious.
+pub table Pattern      | first: Part  | second: Part   | third: Part    | example: Str {
+  old_bells_ring       | :adjective   | :plural_noun   | :verb          | "old bells ring"
+  cold_rain_falls      | :adjective   | :noun          | :singular_verb | "cold rain falls"
+  stars_fade_pale      | :plural_noun | :verb          | :adjective     | "stars fade pale"
+  night_turns_blue     | :noun        | :singular_verb | :adjective     | "night turns blue"
+  wake_sleepy_owls     | :verb        | :adjective     | :plural_noun   | "wake sleepy owls"
+  follow_pale_light    | :verb        | :adjective     | :noun          | "follow pale light"
+  dusk_calls_moths     | :noun        | :singular_verb | :plural_noun   | "dusk calls moths"
+  rivers_sing_softly   | :plural_noun | :verb          | :adverb        | "rivers sing softly"
+  wolves_slowly_gather | :plural_noun | :adverb        | :verb          | "wolves slowly gather"
+  tonight_ghosts_wake  | :adverb      | :plural_noun   | :verb          | "tonight ghosts wake"
 }
 
 // Three echoes that sound together, in reading order. One is none if its word is still to be said.

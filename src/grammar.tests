@@ -18,13 +18,13 @@ test "order and agreement matter" {
 test "a word with several uses takes whichever the phrase needs" {
   expect column_of("light bells ring").verdict() == :phrase(:old_bells_ring)
   expect column_of("light sleepy owls").verdict() == :phrase(:wake_sleepy_owls)
-  expect column_of("light burns low").verdict() == :phrase(:night_burns_low)
+  expect column_of("light burns low").verdict() == :phrase(:night_turns_blue)
 }
 
 test "a column with a gap isn't a phrase" {
   expect column_of("_ _ _").verdict() == :open
   expect column_of("old _ ring").verdict() == :open
-  expect column_of("softly _ _").verdict() == :doomed
+  expect column_of("softly old _").verdict() == :doomed
 }
 
 test "a gap is open just when some word would make a phrase of it" (first: Word, second: Word) {

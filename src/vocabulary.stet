@@ -71,16 +71,6 @@ pub table Word | parts: [Part] {
   wake         | [:verb]
   weave        | [:verb]
 
-  // Verbs that follow a singular noun
-  carries      | [:singular_verb]
-  fades        | [:singular_verb]
-  follows      | [:singular_verb]
-  gathers      | [:singular_verb]
-  hides        | [:singular_verb]
-  sings        | [:singular_verb]
-  wakes        | [:singular_verb]
-  weaves       | [:singular_verb]
-
   // Adverbs
   again        | [:adverb]
   alone        | [:adverb]
@@ -145,11 +135,15 @@ pub table Word | parts: [Part] {
   drifts       | [:plural_noun, :singular_verb]
   drums        | [:plural_noun, :singular_verb]
   echoes       | [:plural_noun, :singular_verb]
+  falls        | [:plural_noun, :singular_verb]
   flowers      | [:plural_noun, :singular_verb]
+  haunts       | [:plural_noun, :singular_verb]
   leaves       | [:plural_noun, :singular_verb]
   lights       | [:plural_noun, :singular_verb]
+  mirrors      | [:plural_noun, :singular_verb]
   rings        | [:plural_noun, :singular_verb]
   shadows      | [:plural_noun, :singular_verb]
+  sighs        | [:plural_noun, :singular_verb]
   sparks       | [:plural_noun, :singular_verb]
   storms       | [:plural_noun, :singular_verb]
   turns        | [:plural_noun, :singular_verb]

@@ -1,0 +1,118 @@
+// A round: a verse that is sung over and over before three tunnels, and what its echoes score.
+//
+// A *slot* is a place in the verse, and a *beat* is a moment in the singing. Both count from 0.
+import ./grammar { Column }
+import ./vocabulary { Word }
+
+// A column reads from the far tunnel to the near one, which keeps the order the words were said in.
+pub type Tunnel = far | middle | near
+
+// Saved rounds name their cave, so changing a row would change how they sound. Add a new one.
+pub table Cave | title: Str      | slots: Size | far: Size | middle: Size | near: Size {
+  well         | "The Well"      | 7           | 3         | 2            | 1
+  cellar       | "The Cellar"    | 9           | 4         | 3            | 1
+  viaduct      | "The Viaduct"   | 10          | 5         | 3            | 2
+  salt_mine    | "The Salt Mine" | 8           | 4         | 2            | 1
+  sea_cave     | "The Sea Cave"  | 10          | 6         | 3            | 1
+  mountain     | "The Mountain"  | 12          | 6         | 4            | 1
+}
+
+// No word meets itself in a column.
+claim every cave: Cave { 0 < cave.near < cave.middle < cave.far < cave.slots }
+
+pub fn Cave.delay(self, tunnel: Tunnel) -> Size {
+  match tunnel {
+    :far => @far
+    :middle => @middle
+    :near => @near
+  }
+}
+
+// The columns that count are one whole turn of the round, from when the far tunnel first answers.
+pub fn Cave.counted_beats(self) -> List<Int> { List.filled_by(@slots, index => @far + index) }
+
+// The beat, among those that count, on which this tunnel returns the word in this slot.
+pub fn Cave.echo_beat(self, slot: Size, tunnel: Tunnel) -> Int {
+  require slot < @slots
+  claim @far <= result < @far + @slots
+  claim (result - @delay(tunnel)) % @slots == slot
+
+  beat = slot + @delay(tunnel)
+  if beat < @far { beat + @slots } else { beat }
+}
+
+// A slot is none until its word has been said.
+pub type Round { pub readonly cave: Cave, pub readonly verse: List<Word?> }
+  where verse.size == cave.slots, "the verse is the wrong length for its cave"
+
+pub fn Round.new(cave: Cave) -> Round {
+  claim result.cave == cave and result.verse.all(word => word is none)
+
+  Round { cave, verse: List.filled(cave.slots, none) }
+}
+
+// Puts a word in a slot, or with none, takes it back.
+pub fn Round.put(edit self, slot: Size, word: Word?) {
+  require slot < @verse.size
+  claim @cave == old @cave and @verse[slot] == word
+  claim every other in 0..@verse.size { other == slot or @verse[other] == (old @verse)[other] }
+
+  @verse[slot] = word
+}
+
+pub fn Round.with_word(self, slot: Size, word: Word?) -> Round {
+  require slot < @verse.size
+
+  var changed = copy self
+  changed.put(slot, word)
+  changed
+}
+
+pub fn Round.is_blank(self) -> Bool { @verse.all(word => word is none) }
+
+pub fn Round.is_finished(self) -> Bool { @verse.all(word => word is not none) }
+
+// What the singer says on this beat.
+pub fn Round.spoken(self, beat: Int) -> Word? {
+  if beat < 0 { none } else { @verse[beat % @verse.size] }
+}
+
+pub fn Round.echo(self, tunnel: Tunnel, beat: Int) -> Word? { @spoken(beat - @cave.delay(tunnel)) }
+
+pub fn Round.column(self, beat: Int) -> Column {
+  Column { first: @echo(:far, beat), second: @echo(:middle, beat), third: @echo(:near, beat) }
+}
+
+// Each tunnel returns each word after exactly its delay, on every turn of the round.
+pub proof fn echoes_are_on_time(round: Round, beat: Size) {
+  spec word = round.verse[beat % round.cave.slots]
+  claim round.spoken(beat) == word
+  claim round.column(beat + round.cave.far).first == word
+  claim round.column(beat + round.cave.middle).second == word
+  claim round.column(beat + round.cave.near).third == word
+}
+
+pub proof fn no_echo_comes_early(round: Round, tunnel: Tunnel, beat: Size) {
+  require beat < round.cave.delay(tunnel)
+  claim round.echo(tunnel, beat) is none
+}
+
+// The most that a column can score.
+pub const full_points = 4
+
+// A phrase scores 1, and 1 more for each of its words that the verse uses only once. Without that,
+// saying "light" on every beat would be the best round there is.
+pub fn Round.points(self, beat: Int) -> Int {
+  claim (result > 0) == grammar.is_phrase(@column(beat))
+  claim 0 <= result <= full_points
+
+  if @column(beat).verdict() is not :phrase(_) { return 0 }
+  1 + Tunnel.all.count(tunnel => @verse.count(word => word == @echo(tunnel, beat)) == 1)
+}
+
+pub fn Round.score(self) -> Int { @cave.counted_beats().sum(beat => @points(beat)) }
+
+pub fn Round.phrase_count(self) -> Size { @cave.counted_beats().count(beat => @points(beat) > 0) }
+
+// A round is perfect when every column is a phrase.
+pub fn Round.is_perfect(self) -> Bool { @phrase_count() == @cave.slots }

@@ -1,0 +1,44 @@
+import ./samples { perfect_verse, round_from, round_of }
+
+test "three words in a row meet in the Well" {
+  round = round_of(:well, "old bells ring")
+  expect round.column(3) == Column { first: :old, second: :bells, third: :ring }
+  expect round.points(3) == 4 and round.score() == 4 and round.phrase_count() == 1
+}
+
+test "uneven delays bring together words that weren't neighbors" {
+  expect round_of(:cellar, "old bells softly ring").points(4) == 4
+  expect round_of(:cellar, "old bells ring").score() == 0
+}
+
+test "the end of the verse meets its beginning" {
+  round = round_of(:well, "ring _ _ _ _ old bells")
+  expect round.points(8) == 4 and round.score() == 4
+}
+
+test "babble scores nothing" {
+  round = round_of(:well, "softly old old bells bells softly softly")
+  expect round.is_finished() and round.score() == 0
+}
+
+test "a repeated word earns less" {
+  expect round_of(:well, "old bells ring _ old").points(3) == 3
+  chant = round_from(:well, [Word.light])
+  expect chant.is_perfect() and chant.score() == 7
+}
+
+test "a perfect round with no repeats gets full points" {
+  round = round_of(:well, perfect_verse)
+  expect round.is_perfect() and round.score() == 7 * full_points
+}
+
+test "each tunnel acts as a queue as long as its delay" (cave: Cave, words: List<Word?>) {
+  round = round_from(cave, words)
+  for tunnel in Tunnel.all {
+    var on_the_way: List<Word?> = List.filled(cave.delay(tunnel), none)
+    for beat, word in round.verse + round.verse + round.verse {
+      on_the_way.push(word)
+      expect round.echo(tunnel, beat) == on_the_way.remove(0)
+    }
+  }
+}
