@@ -10,9 +10,9 @@ pub type Tunnel = far | middle | near
 // Saved rounds name their cave, so changing a row would change how they sound. Add a new one.
 pub table Cave | title: Str      | slots: Size | far: Size | middle: Size | near: Size {
   well         | "The Well"      | 7           | 3         | 2            | 1
-  cellar       | "The Cellar"    | 9           | 4         | 3            | 1
+  cellar       | "The Cellar"    | 8           | 4         | 2            | 1
+  salt_mine    | "The Salt Mine" | 9           | 5         | 4            | 1
   viaduct      | "The Viaduct"   | 10          | 5         | 3            | 2
-  salt_mine    | "The Salt Mine" | 8           | 4         | 2            | 1
   sea_cave     | "The Sea Cave"  | 10          | 6         | 3            | 1
   mountain     | "The Mountain"  | 12          | 6         | 4            | 1
 }

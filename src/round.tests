@@ -7,7 +7,7 @@ test "three words in a row meet in the Well" {
 }
 
 test "uneven delays bring together words that weren't neighbors" {
-  expect round_of(:cellar, "old bells softly ring").points(4) == 4
+  expect round_of(:cellar, "old softly bells ring").points(4) == 4
   expect round_of(:cellar, "old bells ring").score() == 0
 }
 
