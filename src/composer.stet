@@ -1,0 +1,98 @@
+// Writing a round: which beat the player is on, what they've typed, and the words on offer.
+import random
+import ./hints
+import ./round { Round }
+import ./vocabulary { Word }
+
+pub type Composer {
+  pub readonly round: Round,
+  pub readonly slot: Size = 0,
+  pub readonly typed: Text = "",
+  pub readonly shows_all_words: Bool = false,
+  // A position in `choices`.
+  pub selected: Size = 0,
+  // Shuffles equally good suggestions, so that each game starts from different words.
+  seed: Int,
+} where slot < round.verse.size
+
+pub fn Composer.new(take round: Round, seed: Int) -> Composer {
+  var composer = Composer { round, seed }
+  composer.go_to_gap()
+  composer
+}
+
+// Otherwise the player is looking through the vocabulary, which has words that don't suit too.
+pub fn Composer.is_suggesting(self) -> Bool { @typed.is_empty() and not @shows_all_words }
+
+// The words to choose from, in the order to list them.
+pub fn Composer.choices(self) -> List<Word> {
+  claim if @is_suggesting() {
+    every word in result { hints.suits(@round, @slot, word) }
+  }
+
+  if @is_suggesting() {
+    var shuffled = copy Word.all, rng = random.stream(@seed, @slot)
+    rng.shuffle(edit shuffled)
+    return hints.suggestions(@round, @slot, shuffled)
+  }
+
+  matches = Word.all.filter(word => word.name.starts_with(@typed))
+  if @typed.is_empty() { return matches.sorted_by(word => word.name) }
+
+  // A word that's typed in full comes first, so that "light" is never taken for "lights".
+  matches.sorted_by(word => (word.name != @typed, not hints.suits(@round, @slot, word), word.name))
+}
+
+pub fn Composer.selected_word(self) -> Word? { @choices().get(@selected) }
+
+pub fn Composer.type_letter(edit self, letter: Char) {
+  @typed.push_char(letter.lower_ascii())
+  @selected = 0
+}
+
+pub fn Composer.toggle_all_words(edit self) {
+  @shows_all_words = not @shows_all_words
+  @go_to(@slot)
+}
+
+// Says the selected word, if there is one, and moves on to the next beat that has none.
+pub fn Composer.say(edit self) {
+  word = @selected_word() else return
+  @round.put(@slot, word)
+  @go_to_gap()
+}
+
+// Takes back the last letter, or else this beat's word, or else the word before it.
+pub fn Composer.take_back(edit self) {
+  if @typed.pop() is not none {
+    @selected = 0
+    return
+  }
+
+  slot = if @round.verse[@slot] is none and @slot > 0 { @slot - 1 } else { @slot }
+  @round.put(slot, none)
+  @go_to(slot)
+}
+
+pub fn Composer.clear_typing(edit self) { @go_to(@slot) }
+
+// Moves forward or back through the verse, and round its ends.
+pub fn Composer.step(edit self, distance: Int) {
+  @go_to((@slot + distance).floor_mod(@round.verse.size))
+}
+
+// Stays where it is if the verse is full.
+fn Composer.go_to_gap(edit self) {
+  onward = List.filled_by(@round.verse.size, distance => (@slot + distance) % @round.verse.size)
+  @go_to(onward.first_where(slot => @round.verse[slot] is none) else @slot)
+}
+
+fn Composer.go_to(edit self, slot: Size) {
+  require slot < @round.verse.size
+
+  @slot = slot
+  @typed.clear()
+
+  // Select the word that's there, if it's listed, and otherwise the first.
+  @selected = @choices().find_where(word => @round.verse[slot] == word) else 0
+}
