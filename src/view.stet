@@ -1,13 +1,11 @@
 // What the screen shows, and what each key does.
 import extra/term_ui as ui
-import ./vocabulary { Word }
+import ./compose_screen
+import ./composer { Composer }
+import ./styles
 
-pub fn show(edit selected: Size) {
-  selected = ui.list("words", Word.all.size, selected, index => {
-    word = Word.all[index]
-    ui.label("{word.name.pad_end(8)}{word.parts.map(part => part.label).join(" ")}")
-  })
-
-  if ui.is_pressed(:escape, help: "quit") { ui.quit() }
-  ui.key_help()
+pub fn show(edit composer: Composer) {
+  compose_screen.show(edit composer)
+  ui.label("Enter say  Bksp undo  Tab beat  1 all words  Esc quit", style: styles.muted)
+  if ui.is_pressed(:escape) { ui.quit() }
 }

@@ -1,5 +1,78 @@
-test "the words are listed with their parts of speech" {
-  var selected: Size = 0, session = ui.Session.new((80, 24))
-  frame = session.render((edit provider) => with ui.View = edit provider { show(edit selected) })
-  expect frame.text().contains("old     adj")
+import extra/tui { Frame }
+import ./round { Round }
+import ./samples { perfect_verse }
+
+// A player at an 80 by 24 terminal.
+type Player { composer: Composer, session: ui.Session }
+
+fn in_the_well() -> Player {
+  var player = Player {
+    composer: Composer.new(Round.new(:well), 1),
+    session: ui.Session.new((80, 24)),
+  }
+
+  _ = player.frame()
+  player
+}
+
+fn Player.frame(edit self) -> Frame {
+  @session.render((edit provider) => with ui.View = edit provider { show(edit @composer) })
+}
+
+// Returns the screen after these keys.
+fn Player.press(edit self, keys: Str) -> Text {
+  @session.send_keys(keys, uses_alt: false)
+  @frame().text()
+}
+
+// The rows from `first` up to `end`, counting from 0, without their trailing spaces.
+fn rows(screen: Str, first: Size, end: Size) -> Text {
+  screen.lines()[first..end].map(line => line.trim_end()).join("\n")
+}
+
+test "each tunnel's copy of the verse is shifted by its delay" {
+  var player = in_the_well()
+  screen = player.press("old bells ring ")
+  expect rows(screen, 2, 8) == """
+    beat         │ 1       2       3       4       5       6       7       8 again
+    you say      │ old     bells   ring    ___     ___     ___     ___     old
+    ∩ far    +3  │                         old     bells   ring    ___     ___
+    ∩ middle +2  │                 old     bells   ring    ___     ___     ___
+    ∩ near   +1  │         old     bells   ring    ___     ___     ___     ___
+                 │                         ✓ +4    ·       ·       ·       ·
+    """
+  expect screen.contains("1 of 7 phrases   score 4 of 28")
+}
+
+test "the arrows choose a word, and Enter says it" {
+  var player = in_the_well()
+  choices = player.composer.choices()
+  _ = player.press("\x1b[B\x1b[C\r")
+  expect player.composer.round.verse[0] == choices[4]
+}
+
+test "Tab and Shift-Tab change the beat, and the strip follows" {
+  var player = in_the_well()
+  expect player.press("\t\t").contains("Say on beat 3")
+  screen = player.press("\x1b[Z\x1b[Z\x1b[Z")
+  expect screen.contains("Say on beat 7") and screen.contains("9       10")
+}
+
+test "words that don't suit are listed only on request, and aren't called suggestions" {
+  var player = in_the_well()
+  suggested = player.press("old bells ")
+  expect suggested.contains("suggested") and not suggested.contains("✗")
+  all = player.press("1")
+  expect all.contains("whole vocabulary") and all.contains("✗") and not all.contains("suggested")
+}
+
+test "an unknown word is explained, and Esc clears it" {
+  var player = in_the_well()
+  expect player.press("oak ").contains(`No word in the vocabulary begins with "oak".`)
+  expect player.press("\x1b").contains("suggested") and not player.session.has_quit()
+}
+
+test "a perfect round gets full points" {
+  var player = in_the_well()
+  expect player.press("{perfect_verse} ").contains("7 of 7 phrases   score 28 of 28")
 }
