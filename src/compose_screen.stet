@@ -2,19 +2,28 @@
 import extra/term_ui as ui
 import extra/tui { Run, Style }
 import ./composer { Composer }
+import ./grammar { Pattern }
 import ./hints
 import ./round { Round, Tunnel }
+import ./solver
 import ./strip
 import ./styles { muted, strong }
 import ./vocabulary { Word }
 
 // Three marks, a word and its parts of speech.
 const tile_width = 26
+const pattern_width = 19
 
 pub fn show(edit composer: Composer) {
   heading(composer.round)
   ui.label("")
   strip.show(composer.round, composer.slot)
+  ui.label("")
+  ui.row(gap: 2, () => {
+    ui.column(width: :fill, () => preview(composer))
+    ui.column(width: :fixed(2 * pattern_width), () => pattern_list(composer))
+  })
+
   word_list(edit composer)
   ui.intercept_keys(event => event is :key(key, mods) and handle_key(edit composer, key, mods))
 }
@@ -49,8 +58,57 @@ pub fn heading(shown: Round) {
 fn section(runs: [Run]) {
   ui.canvas(height: :fixed(1), (edit frame) => {
     frame.put(0, 0, "─".repeat(frame.columns), muted)
-    frame.put_row(0, 0, runs + [Run { text: " " }])
+    frame.put_row(0, 0, runs + [Run { text: " ─", style: muted }])
   })
+}
+
+// The three columns that this beat's word is heard in, as they'd be with the selected word.
+fn preview(composer: Composer) {
+  word = composer.selected_word()
+  trial = composer.round.with_word(composer.slot, word else composer.round.verse[composer.slot])
+  title = if word is some(selected) { "If you say {selected.name}" } else { "This beat's columns" }
+  section([Run { text: title, style: strong }])
+  for tunnel in reverse Tunnel.all {
+    beat = trial.cave.echo_beat(composer.slot, tunnel)
+    var runs: List<Run> = [Run { text: "{beat + 1}".pad_start(2) + "  ", style: muted }]
+    runs.append(strip.phrase(trial, beat, underlined: tunnel))
+    runs.append(strip.result_of(trial, beat))
+    ui.styled_text(runs, wraps: false)
+  }
+
+  ui.label("")
+  if trial.is_perfect() {
+    ui.label("★ Every column is a phrase.", style: styles.good)
+  } else if solver.perfect_ending(trial) is not none {
+    ui.label("★ A perfect round is within reach.", style: Style { color: :green })
+  } else if solver.perfect_ending(composer.round.with_word(composer.slot, none)) is not none {
+    ui.label("A perfect round needs another word here.", style: Style { color: :yellow })
+  } else {
+    ui.label("For a perfect round, change other beats.", style: styles.bad)
+  }
+}
+
+// Lists every pattern, and ticks those that the selected word would complete.
+fn pattern_list(composer: Composer) {
+  word = composer.selected_word()
+  section([
+    Run { text: "Patterns", style: strong },
+    Run { text: " read far to near", style: muted },
+  ])
+  for pair in Pattern.all.chunks(2) {
+    ui.row(() => {
+      for pattern in pair {
+        is_met = word is some(selected)
+          and Tunnel.all.any(
+            tunnel => hints.outcome(composer.round, composer.slot, selected, tunnel)
+              == :phrase(pattern)
+          )
+        tick = Run { text: if is_met { "✓" } else { " " }, style: styles.good }
+        labels = styles.part_labels([pattern.first, pattern.second, pattern.third])
+        ui.styled_text([tick] + labels, wraps: false, width: :fixed(pattern_width))
+      }
+    })
+  }
 }
 
 fn word_list(edit composer: Composer) {
@@ -83,8 +141,9 @@ fn why_no_words(composer: Composer) -> Text {
   }
 }
 
+// The marks are in the order of the preview's rows.
 fn tile(round: Round, slot: Size, word: Word) -> List<Run> {
-  marks = Tunnel.all.map(tunnel => styles.mark(hints.outcome(round, slot, word, tunnel)))
+  marks = Tunnel.all.reversed().map(tunnel => styles.mark(hints.outcome(round, slot, word, tunnel)))
   name = Run { text: " {word.name.pad_end(7)}", style: Style { dim: round.verse.has(word) } }
   marks + [name] + styles.part_labels(word.parts)
 }

@@ -68,3 +68,19 @@ pub fn result_of(round: Round, beat: Int) -> List<Run> {
   if points > 0 { runs.push(Run { text: " +{points}", style: styles.good }) }
   runs
 }
+
+// A column written across, with a space after each word.
+pub fn phrase(round: Round, beat: Int, underlined: Tunnel? = none) -> List<Run> {
+  var runs = List<Run>()
+  for tunnel in Tunnel.all {
+    style = Style {
+      ..styles.echo_style(round.column(beat), tunnel),
+      underline: underlined == tunnel,
+    }
+
+    runs.push(Run { text: styles.word_or_gap(round.echo(tunnel, beat)), style })
+    runs.push(Run { text: " " })
+  }
+
+  runs
+}

@@ -1,4 +1,5 @@
 import extra/tui { Frame }
+import ./grammar { Pattern }
 import ./round { Round }
 import ./samples { perfect_verse }
 
@@ -75,4 +76,27 @@ test "an unknown word is explained, and Esc clears it" {
 test "a perfect round gets full points" {
   var player = in_the_well()
   expect player.press("{perfect_verse} ").contains("7 of 7 phrases   score 28 of 28")
+}
+
+test "every pattern that can score is on the screen" {
+  var player = in_the_well()
+  screen = player.press("").replace("\n", " ")
+  for pattern in Pattern.all {
+    expect screen.contains("  {pattern.first.label} {pattern.second.label} {pattern.third.label} ")
+  }
+}
+
+test "a word's three columns are shown before it's said" {
+  var player = in_the_well()
+  screen = player.press("old bells ring")
+  expect screen.contains("If you say ring") and screen.contains("0 of 7 phrases")
+  expect screen.contains(" 6  ring ___ ___ ·") and screen.contains(" 5  bells ring ___ ·")
+  expect screen.contains(" 4  old bells ring ✓ +4") and screen.contains("✓ adj nouns verb")
+}
+
+test "the player is told whether a perfect round is in reach, and where the trouble is" {
+  var player = in_the_well()
+  expect player.press("old bells").contains("A perfect round is within reach.")
+  expect player.press("\x1bsoftly").contains("A perfect round needs another word here.")
+  expect player.press(" ").contains("For a perfect round, change other beats.")
 }
