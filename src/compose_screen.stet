@@ -15,9 +15,7 @@ const tile_width = 26
 const pattern_width = 19
 
 pub fn show(edit composer: Composer) {
-  heading(composer.round)
-  ui.label("")
-  strip.show(composer.round, composer.slot)
+  strip.show(composer.round, :slot(composer.slot))
   ui.label("")
   ui.row(gap: 2, () => {
     ui.column(width: :fill, () => preview(composer))
@@ -41,17 +39,6 @@ fn handle_key(edit composer: Composer, key: tui.Key, mods: tui.Mods) -> Bool {
   }
 
   true
-}
-
-pub fn heading(shown: Round) {
-  slots = shown.cave.slots
-  ui.row(() => {
-    ui.label(shown.cave.title, style: strong)
-    ui.label(" · a round of {slots} words", style: muted)
-    ui.spacer()
-    ui.label("{shown.phrase_count()} of {slots} phrases   ")
-    ui.label("score {shown.score()} of {slots * round.full_points}", style: strong)
-  })
 }
 
 // A title with a rule after it.

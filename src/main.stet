@@ -6,9 +6,7 @@ import io
 import screen_io { ScreenIo }
 import terminal
 import extra/term_ui as ui
-import ./composer { Composer }
-import ./round { Round }
-import ./view
+import ./view { App }
 
 // A verse toy: your words come back from three tunnels, and the echoes must form phrases.
 data Options is cli.Cli {}
@@ -17,9 +15,9 @@ data Options is cli.Cli {}
 const time_to_stop = 5s
 
 // Takes over the terminal, runs the view until it ends, and then puts the terminal back.
-fn run_on_screen(edit composer: Composer) -> ui.Ending {
+fn run_on_screen(edit app: App) -> ui.Ending {
   (ending, received) = terminal.full_screen(time_to_stop, screen => with ScreenIo = screen.io() {
-    ui.run(edit composer, (edit draft, edit provider) => with ui.View = edit provider {
+    ui.run(edit app, (edit draft, edit provider) => with ui.View = edit provider {
       view.show(edit draft)
     })
   })
@@ -31,8 +29,8 @@ fn run_on_screen(edit composer: Composer) -> ui.Ending {
 
 fn main() -> u8 {
   _ = cli.read<Options>("tunnels") catch e { return cli.report(e) }
-  var composer = Composer.new(Round.new(:well), Random.below(1 << 32))
-  ending = run_on_screen(edit composer) catch e {
+  var app = App.new(Random.below(1 << 32))
+  ending = run_on_screen(edit app) catch e {
     return io.report(1, "tunnels: can't use the terminal: {e}")
   }
 

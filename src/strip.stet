@@ -12,17 +12,31 @@ const singer_row = 1
 const first_tunnel_row = 2
 const mark_row = 5
 
-// Highlights a slot and its echoes, and scrolls only as far as it takes to show them.
-pub fn show(round: Round, slot: Size) {
+// What to highlight: a slot and its echoes while the round is written, or a beat while it's sung.
+pub type Focus = slot(Size) | beat(Int)
+
+// Scrolls only as far as it takes to show the focus.
+pub fn show(round: Round, focus: Focus) {
   ui.canvas(height: :fixed(mark_row + 1), (edit frame) => {
     room = (frame.columns - label_width) / cell_width
-    first = max(0, min(slot, slot + round.cave.far + 1 - room))
-    end = min(first + room, round.cave.far + round.cave.slots)
+    (first, end) = match focus {
+      :slot(slot) =>
+        (max(0, min(slot, slot + round.cave.far + 1 - room)), round.cave.far + round.cave.slots)
+      :beat(now) => (max(0, now + 1 - room), now + 1)
+    }
+
     draw_labels(edit frame, round)
-    for beat in first..end {
-      draw_beat(edit frame, label_width + (beat - first) * cell_width, round, beat, slot)
+    for beat in first..min(first + room, end) {
+      draw_beat(edit frame, label_width + (beat - first) * cell_width, round, beat, focus)
     }
   })
+}
+
+fn Focus.covers(self, round: Round, said_on: Int, heard_on: Int) -> Bool {
+  match self {
+    :slot(slot) => said_on % round.cave.slots == slot
+    :beat(now) => heard_on == now
+  }
 }
 
 fn draw_labels(edit frame: Frame, round: Round) {
@@ -36,13 +50,13 @@ fn draw_labels(edit frame: Frame, round: Round) {
   for row in 0..=mark_row { frame.put(label_width - 2, row, "│", muted) }
 }
 
-fn draw_beat(edit frame: Frame, x: Int, round: Round, beat: Int, slot: Size) {
-  is_second_turn = beat >= round.cave.slots
+fn draw_beat(edit frame: Frame, x: Int, round: Round, beat: Int, focus: Focus) {
+  is_repeat = beat >= round.cave.slots
   frame.put(x, 0, if beat == round.cave.slots { "{beat + 1} again" } else { "{beat + 1}" }, muted)
   frame.put(x, singer_row, styles.word_or_gap(round.spoken(beat)), Style {
-    bold: not is_second_turn,
-    dim: is_second_turn,
-    reverse: beat % round.cave.slots == slot,
+    bold: not is_repeat,
+    dim: is_repeat,
+    reverse: focus.covers(round, beat, beat),
   })
 
   column = round.column(beat)
@@ -54,7 +68,7 @@ fn draw_beat(edit frame: Frame, x: Int, round: Round, beat: Int, slot: Size) {
     frame.put(x, first_tunnel_row + index, styles.word_or_gap(echo), Style {
       ..styles.echo_style(column, tunnel),
       dim: not is_counted or echo is none,
-      reverse: said_on % round.cave.slots == slot,
+      reverse: focus.covers(round, said_on, beat),
     })
   }
 

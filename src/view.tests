@@ -1,28 +1,33 @@
 import extra/tui { Frame }
 import ./grammar { Pattern }
-import ./round { Round }
 import ./samples { perfect_verse }
 
 // A player at an 80 by 24 terminal.
-type Player { composer: Composer, session: ui.Session }
+type Player { app: App, session: ui.Session }
 
 fn in_the_well() -> Player {
-  var player = Player {
-    composer: Composer.new(Round.new(:well), 1),
-    session: ui.Session.new((80, 24)),
-  }
-
+  var player = Player { app: App.new(1), session: ui.Session.new((80, 24)) }
   _ = player.frame()
   player
 }
 
 fn Player.frame(edit self) -> Frame {
-  @session.render((edit provider) => with ui.View = edit provider { show(edit @composer) })
+  @session.render((edit provider) => with ui.View = edit provider { show(edit @app) })
 }
 
 // Returns the screen after these keys.
 fn Player.press(edit self, keys: Str) -> Text {
   @session.send_keys(keys, uses_alt: false)
+  @frame().text()
+}
+
+// Returns the screen after this many beats of a replay, each of this length.
+fn Player.wait(edit self, beats: Size, length: Duration = 1s) -> Text {
+  for _ in 0..beats {
+    @session.advance(length)
+    _ = @frame()
+  }
+
   @frame().text()
 }
 
@@ -47,9 +52,9 @@ test "each tunnel's copy of the verse is shifted by its delay" {
 
 test "the arrows choose a word, and Enter says it" {
   var player = in_the_well()
-  choices = player.composer.choices()
+  choices = player.app.composer.choices()
   _ = player.press("\x1b[B\x1b[C\r")
-  expect player.composer.round.verse[0] == choices[4]
+  expect player.app.composer.round.verse[0] == choices[4]
 }
 
 test "Tab and Shift-Tab change the beat, and the strip follows" {
@@ -99,4 +104,34 @@ test "the player is told whether a perfect round is in reach, and where the trou
   expect player.press("old bells").contains("A perfect round is within reach.")
   expect player.press("\x1bsoftly").contains("A perfect round needs another word here.")
   expect player.press(" ").contains("For a perfect round, change other beats.")
+}
+
+// The words in the tunnels' mouths, from left to right.
+fn mouths(screen: Str) -> Text {
+  rows(screen, 12, 13).replace("█", "").words().list().join(" ")
+}
+
+test "in a replay, each tunnel answers after its delay, and the round goes round" {
+  var player = in_the_well()
+  expect player.press("{perfect_verse} ").contains("The round is finished.")
+  expect mouths(player.press("2")) == ""
+  for expected in ["old", "old bells", "old bells ring", "bells ring cold"] {
+    expect mouths(player.wait(1)) == expected
+  }
+
+  screen = player.wait(6)
+  expect mouths(screen) == "old bells ring"
+  expect screen.contains("▸ old bells ring ✓ +4") and screen.contains("  calm old bells ✓ +4")
+}
+
+test "a replay can be paused, hurried, restarted and left, and it changes nothing" {
+  var player = in_the_well()
+  before = player.press("{perfect_verse} ")
+  _ = player.press("2 ")
+  expect mouths(player.wait(5)) == ""
+  expect player.press("++ ").contains("120 a minute")
+  expect mouths(player.wait(3, 500ms)) == "old bells ring"
+  expect mouths(player.press("r")) == ""
+  expect player.press("-------").contains("30 a minute")
+  expect player.press("\x1b") == before
 }
