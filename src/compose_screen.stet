@@ -91,7 +91,7 @@ fn pattern_list(composer: Composer) {
               == :phrase(pattern)
           )
         tick = Run { text: if is_met { "✓" } else { " " }, style: styles.good }
-        labels = styles.part_labels([pattern.first, pattern.second, pattern.third])
+        labels = styles.pattern_labels(pattern)
         ui.styled_text([tick] + labels, wraps: false, width: :fixed(pattern_width))
       }
     })

@@ -1,6 +1,6 @@
 // The colors and marks that the screens share. Color never carries a meaning by itself.
 import extra/tui { Color, Run, Style }
-import ./grammar { Column, Verdict }
+import ./grammar { Column, Pattern, Verdict }
 import ./round { Tunnel }
 import ./vocabulary { Part, Word }
 
@@ -39,6 +39,10 @@ pub fn echo_style(column: Column, tunnel: Tunnel) -> Style {
 
 pub fn part_labels(parts: [Part]) -> List<Run> {
   parts.map(part => Run { text: " {part.label}", style: Style { color: color_of(part) } })
+}
+
+pub fn pattern_labels(pattern: Pattern) -> List<Run> {
+  part_labels([pattern.first, pattern.second, pattern.third])
 }
 
 pub fn word_or_gap(word: Word?) -> Str { word?.name else "___" }

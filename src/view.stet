@@ -2,32 +2,57 @@
 import extra/term_ui as ui
 import ./compose_screen
 import ./composer { Composer }
+import ./help_screen
+import ./menu_screen
 import ./replay_screen { Replay }
 import ./round { Round }
 import ./styles { muted, strong }
 
-pub type App { composer: Composer, replay: Replay? = none }
+// A round that's open.
+type Game { composer: Composer, replay: Replay? = none }
 
-pub fn App.new(seed: Int) -> App { App { composer: Composer.new(Round.new(:well), seed) } }
+pub type App { seed: Int, menu_selection: Size = 0, game: Game? = none, shows_help: Bool = false }
 
+pub fn App.new(seed: Int) -> App { App { seed } }
+
+// This runs again after every key or timer, so change the state only inside a handler.
 pub fn show(edit app: App) {
-  heading(app.composer.round)
-  if edit app.replay is some(replay) {
-    ui.label("")
-    replay_screen.show(app.composer.round, edit replay)
-    if ui.is_pressed(:escape) { app.replay = none }
+  if app.shows_help {
+    help_screen.show()
+    if ui.is_pressed(:escape) or ui.is_pressed(:char('?')) { app.shows_help = false }
     return
   }
 
-  is_finished = app.composer.round.is_finished()
+  if edit app.game is some(game) {
+    if show_game(edit game) is :left { app.game = none }
+  } else if menu_screen.show(edit app.menu_selection) is some(picked) {
+    app.seed += 1
+    app.game = Game { composer: Composer.new(picked, app.seed) }
+  }
+
+  if ui.is_pressed(:char('?')) { app.shows_help = true }
+}
+
+type Outcome = stayed | left
+
+fn show_game(edit game: Game) -> Outcome {
+  heading(game.composer.round)
+  if edit game.replay is some(replay) {
+    ui.label("")
+    replay_screen.show(game.composer.round, edit replay)
+    if ui.is_pressed(:escape) { game.replay = none }
+    return :stayed
+  }
+
+  is_finished = game.composer.round.is_finished()
   ui.label(
     if is_finished { "The round is finished. Press 2 to hear it." } else { "" },
     style: styles.good,
   )
-  compose_screen.show(edit app.composer)
-  ui.label("Enter say  Bksp undo  Tab beat  1 all words  2 replay  Esc quit", style: muted)
-  if ui.is_pressed(:char('2')) { app.replay = Replay.new() }
-  if ui.is_pressed(:escape) { ui.quit() }
+  compose_screen.show(edit game.composer)
+  ui.label("Enter say  Bksp unsay  Tab beat  1 all words  2 replay  ? help  Esc menu", style: muted)
+  if ui.is_pressed(:char('2')) { game.replay = Replay.new() }
+  if ui.is_pressed(:escape) { :left } else { :stayed }
 }
 
 fn heading(shown: Round) {

@@ -1,15 +1,24 @@
 import extra/tui { Frame }
 import ./grammar { Pattern }
+import ./round { Cave }
 import ./samples { perfect_verse }
 
 // A player at an 80 by 24 terminal.
 type Player { app: App, session: ui.Session }
 
-fn in_the_well() -> Player {
+fn at_the_menu() -> Player {
   var player = Player { app: App.new(1), session: ui.Session.new((80, 24)) }
   _ = player.frame()
   player
 }
+
+fn in_the_well() -> Player {
+  var player = at_the_menu()
+  _ = player.press("\r")
+  player
+}
+
+fn Player.composer(self) -> Composer { @app.game?.composer else panic("no round is open") }
 
 fn Player.frame(edit self) -> Frame {
   @session.render((edit provider) => with ui.View = edit provider { show(edit @app) })
@@ -52,9 +61,9 @@ test "each tunnel's copy of the verse is shifted by its delay" {
 
 test "the arrows choose a word, and Enter says it" {
   var player = in_the_well()
-  choices = player.app.composer.choices()
+  choices = player.composer().choices()
   _ = player.press("\x1b[B\x1b[C\r")
-  expect player.app.composer.round.verse[0] == choices[4]
+  expect player.composer().round.verse[0] == choices[4]
 }
 
 test "Tab and Shift-Tab change the beat, and the strip follows" {
@@ -75,7 +84,7 @@ test "words that don't suit are listed only on request, and aren't called sugges
 test "an unknown word is explained, and Esc clears it" {
   var player = in_the_well()
   expect player.press("oak ").contains(`No word in the vocabulary begins with "oak".`)
-  expect player.press("\x1b").contains("suggested") and not player.session.has_quit()
+  expect player.press("\x1b").contains("suggested")
 }
 
 test "a perfect round gets full points" {
@@ -133,5 +142,25 @@ test "a replay can be paused, hurried, restarted and left, and it changes nothin
   expect mouths(player.wait(3, 500ms)) == "old bells ring"
   expect mouths(player.press("r")) == ""
   expect player.press("-------").contains("30 a minute")
+  expect player.press("\x1b") == before
+}
+
+test "each cave can be entered and left, and shows the delays that the menu gave" {
+  for index, cave in Cave.all {
+    var player = at_the_menu()
+    expect player.press("\x1b[B".repeat(index))
+      .contains("{cave.near}, {cave.middle} and {cave.far} beats")
+    screen = player.press("\r")
+    expect screen.starts_with(cave.title) and screen.contains("far    +{cave.far}")
+    expect screen.contains("middle +{cave.middle}") and screen.contains("near   +{cave.near}")
+    expect player.press("\x1b").contains("A Round for Three Tunnels")
+  }
+}
+
+test "the help fits the screen, and goes back to where the player was" {
+  var player = in_the_well()
+  before = player.press("old bel")
+  help = player.press("?")
+  expect Pattern.all.all(pattern => help.contains(pattern.example)) and not help.contains("…")
   expect player.press("\x1b") == before
 }

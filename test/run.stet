@@ -30,9 +30,13 @@ fn main() {
   terminal = Exec.stream(child, :input) else panic("it has no terminal")
   var screen = tui.Pane.new(80, 24, 0)
   wait_for(terminal, edit screen, "The Well")
+  terminal.add("\r".bytes)
+  wait_for(terminal, edit screen, "Say on beat 1")
   terminal.add("old bells ring ".bytes)
   wait_for(terminal, edit screen, "score 4 of 28")
   terminal.add("\x1b".bytes)
+  wait_for(terminal, edit screen, "The Cellar")
+  terminal.add("q".bytes)
 
   // Read to the end, since it can't end while the terminal's buffer is full.
   while tasks.limit_waits(10s, () => terminal.next()) is not none {}
