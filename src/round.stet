@@ -1,6 +1,7 @@
 // A round: a verse that is sung over and over before three tunnels, and what its echoes score.
 //
 // A *slot* is a place in the verse, and a *beat* is a moment in the singing. Both count from 0.
+import json { Json }
 import ./grammar { Column }
 import ./vocabulary { Word }
 
@@ -44,6 +45,8 @@ pub fn Cave.echo_beat(self, slot: Size, tunnel: Tunnel) -> Int {
 // A slot is none until its word has been said.
 pub type Round { pub readonly cave: Cave, pub readonly verse: List<Word?> }
   where verse.size == cave.slots, "the verse is the wrong length for its cave"
+
+pub Round is Json
 
 pub fn Round.new(cave: Cave) -> Round {
   claim result.cave == cave and result.verse.all(word => word is none)

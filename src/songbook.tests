@@ -1,0 +1,54 @@
+import sim
+import system { FakeDisk, FakeLog }
+import ./round { Cave }
+import ./samples { perfect_verse, round_from, round_of }
+import ./vocabulary { Word }
+
+with Fs, Disk, FileInfo, FileControl = FakeDisk.new(), Log = FakeLog.new()
+
+test "any round comes back as it was saved, gaps and all" (cave: Cave, words: List<Word?>) {
+  round = round_from(cave, words)
+  expect save("book", round).rounds == [round] and load("book").rounds == [round]
+}
+
+test "the file names each round's cave and words" {
+  _ = save("book", round_of(:well, "old bells ring"))
+  expect Fs.files["book"]
+    == `{"rounds":[{"cave":"well","verse":["old","bells","ring",null,null,null,null]}]}`
+}
+
+test "saving keeps the other rounds, and doesn't keep one twice" {
+  (first, second) = (round_of(:well, perfect_verse), round_of(:cellar, "owls"))
+  expect load("book").rounds.is_empty()
+  for round in [first, second, first] { _ = save("book", round) }
+  expect load("book").rounds == [first, second]
+}
+
+test "a file that isn't a songbook is refused and left alone" {
+  contents = each(
+    "",
+    "shopping list",
+    `{"name":"another program's file"}`,
+    `{"rounds":[],"from_a_later_version":1}`,
+    `{"rounds":[{"cave":"well","verse":["old"]}]}`,
+    `{"rounds":[{"cave":"attic","verse":[]}]}`,
+    `{"rounds":[{"cave":"well","verse":["oak",null,null,null,null,null,null]}]}`,
+  )
+  Fs.files["book"] = copy contents.bytes
+  expect load("book") fails json.Error { .. }
+  expect save("book", round_of(:well, "old")) fails json.Error { .. }
+  expect Fs.files["book"] == contents
+}
+
+test "whatever fails during a save, the earlier rounds survive, and so does one that was saved" {
+  (first, second) = (round_of(:well, perfect_verse), round_of(:cellar, "owls"))
+  _ = save("book", first)
+  simulate(() => sim.with_crashes(() => {
+    _ = save("book", second) catch _ { return }
+    Log.line("saved")
+  }))
+
+  Disk.restart(Sim.below(9))
+  rounds = load("book").rounds
+  expect rounds == [first, second] or (rounds == [first] and not Log.lines.has("saved"))
+}
