@@ -14,7 +14,7 @@ import ./vocabulary { Word }
 const tile_width = 26
 const pattern_width = 19
 
-pub fn show(edit composer: Composer) {
+pub fn show(edit composer: Composer, takes_keys: Bool) {
   strip.show(composer.round, :slot(composer.slot))
   ui.label("")
   ui.row(gap: 2, () => {
@@ -23,7 +23,9 @@ pub fn show(edit composer: Composer) {
   })
 
   word_list(edit composer)
-  ui.intercept_keys(event => event is :key(key, mods) and handle_key(edit composer, key, mods))
+  ui.intercept_keys(
+    event => takes_keys and event is :key(key, mods) and handle_key(edit composer, key, mods)
+  )
 }
 
 fn handle_key(edit composer: Composer, key: tui.Key, mods: tui.Mods) -> Bool {

@@ -1,15 +1,22 @@
-// tunnels
+// tunnels [--print] [FILE]
 //
-// Runs the toy on the terminal until the player quits.
+// Runs the toy on the terminal until the player quits. Rounds are saved in FILE.
 import cli
 import io
 import screen_io { ScreenIo }
 import terminal
 import extra/term_ui as ui
+import ./poem
+import ./songbook { Songbook }
 import ./view { App }
 
 // A verse toy: your words come back from three tunnels, and the echoes must form phrases.
-data Options is cli.Cli {}
+data Options {
+  file: cli.File?,  // the songbook that rounds are saved in (default: songbook.json)
+  print: Bool,      // print the saved rounds as poems, instead of playing
+}
+
+Options is cli.Cli { file as "FILE" }
 
 // How long the program has to finish after a signal such as SIGTERM.
 const time_to_stop = 5s
@@ -27,11 +34,35 @@ fn run_on_screen(edit app: App) -> ui.Ending {
   ending
 }
 
+fn print_poems(book: Songbook) -> u8 {
+  if book.rounds.is_empty() {
+    return io.report(1, "tunnels: no rounds are saved there yet")
+  }
+
+  io.write_stdout(book.rounds.map(round => poem.text(round)).join("\n\n")) catch e {
+    return io.report(1, "tunnels: output was lost: {e}")
+  }
+
+  0
+}
+
 fn main() -> u8 {
-  _ = cli.read<Options>("tunnels") catch e { return cli.report(e) }
-  var app = App.new(Random.below(1 << 32))
+  options = cli.read<Options>("tunnels") catch e { return cli.report(e) }
+  path: Path = options.file?.path() else "songbook.json"
+  book = songbook.load(path) catch e {
+    return io.report(1, "tunnels: can't read the songbook {path.display()}: {e}")
+  }
+
+  if options.print { return print_poems(book) }
+
+  var app = App.new(path, book, Random.below(1 << 32))
   ending = run_on_screen(edit app) catch e {
     return io.report(1, "tunnels: can't use the terminal: {e}")
+  }
+
+  // Ctrl-C and signals don't ask about saving, so leave the words where they can be found.
+  if app.unsaved_round() is some(unsaved) {
+    Console.print("Not saved, in {unsaved.cave.title}: {poem.verse(unsaved)}")
   }
 
   match ending {

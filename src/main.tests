@@ -1,9 +1,11 @@
 // These tests run the real main on a fake terminal. Time is simulated, so waiting takes no time.
 import sockets { FakeSignals }
-import system { FakeEnv, FakeLog, FakeStdin, FakeStdout }
+import system { FakeDisk, FakeEnv, FakeLog, FakeStdin, FakeStdout }
 import unix { FakeTerminal }
+import ./samples { round_of }
 
 with Env = FakeEnv.new(),
+  Fs, Disk, FileInfo, FileControl = FakeDisk.new(),
   Log = FakeLog.new(),
   Signals = FakeSignals.new(),
   Stdin = FakeStdin { input: [], stays_open: true },
@@ -34,4 +36,53 @@ test "the terminal is put back after SIGTERM" {
 test "it says so if there's no terminal" {
   Terminal.attached = false
   expect main() == 1 and Log.lines.any(line => line.contains("can't use the terminal"))
+}
+
+test "a round saved in one run is on the menu in the next" {
+  run_as_written()
+  Stdin.after(1s, "\rold bells ring 3")
+  Stdin.after(2s, "\x03")
+  expect main() == 130 and not Stdout.out.contains("Not saved")
+
+  Stdout.out.clear()
+  Stdin.after(1s, "q")
+  expect main() == 0 and Stdout.out.contains("old bells ring ___")
+}
+
+test "after Ctrl-C, an unsaved verse is printed" {
+  run_as_written()
+  Stdin.after(1s, "\rold bells \x03")
+  expect main() == 130 and not Fs.files.has("songbook.json")
+  expect Stdout.out.ends_with("Not saved, in The Well: old bells ___ ___ ___ ___ ___\n")
+}
+
+test "it won't start on a file that isn't a songbook" {
+  run_as_written()
+  Fs.files["songbook.json"] = copy "shopping list".bytes
+  expect main() == 1 and Log.lines.any(line => line.contains("can't read the songbook"))
+}
+
+test "--print writes out the rounds in the file that's named, with no terminal" {
+  run_as_written()
+  Terminal.attached = false
+  Env.arguments = ["--print", "mine.json"]
+  expect main() == 1 and Log.lines.any(line => line.contains("no rounds are saved"))
+
+  _ = songbook.save("mine.json", round_of(:well, "old bells ring cold light softly"))
+  expect main() == 0
+  expect Stdout.out == """
+    The Well: echoes after 1, 2 and 3 beats
+    old bells ring cold light softly ___
+
+      old bells ring
+      bells ring cold
+      ring cold light
+      (cold light softly)
+      (light softly ___)
+      (softly ___ old)
+      (___ old bells)
+
+    score 12 of 28
+
+    """
 }

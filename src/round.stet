@@ -113,6 +113,8 @@ pub fn Round.points(self, beat: Int) -> Int {
   1 + Tunnel.all.count(tunnel => @verse.count(word => word == @echo(tunnel, beat)) == 1)
 }
 
+pub fn Cave.top_score(self) -> Int { @slots * full_points }
+
 pub fn Round.score(self) -> Int { @cave.counted_beats().sum(beat => @points(beat)) }
 
 pub fn Round.phrase_count(self) -> Size { @cave.counted_beats().count(beat => @points(beat) > 0) }

@@ -1,6 +1,7 @@
 // The verse and its three staggered copies, with a column for each beat.
 import extra/term_ui as ui
 import extra/tui { Frame, Run, Style }
+import ./poem
 import ./round { Round, Tunnel }
 import ./styles { muted }
 
@@ -52,8 +53,8 @@ fn draw_labels(edit frame: Frame, round: Round) {
 
 fn draw_beat(edit frame: Frame, x: Int, round: Round, beat: Int, focus: Focus) {
   is_repeat = beat >= round.cave.slots
-  frame.put(x, 0, if beat == round.cave.slots { "{beat + 1} again" } else { "{beat + 1}" }, muted)
-  frame.put(x, singer_row, styles.word_or_gap(round.spoken(beat)), Style {
+  frame.put(x, 0, if beat == round.cave.slots { "{beat + 1} loop" } else { "{beat + 1}" }, muted)
+  frame.put(x, singer_row, poem.word_or_gap(round.spoken(beat)), Style {
     bold: not is_repeat,
     dim: is_repeat,
     reverse: focus.covers(round, beat, beat),
@@ -65,7 +66,7 @@ fn draw_beat(edit frame: Frame, x: Int, round: Round, beat: Int, focus: Focus) {
     said_on = beat - round.cave.delay(tunnel)
     if said_on < 0 { continue }
     echo = round.echo(tunnel, beat)
-    frame.put(x, first_tunnel_row + index, styles.word_or_gap(echo), Style {
+    frame.put(x, first_tunnel_row + index, poem.word_or_gap(echo), Style {
       ..styles.echo_style(column, tunnel),
       dim: not is_counted or echo is none,
       reverse: focus.covers(round, said_on, beat),
@@ -92,7 +93,7 @@ pub fn phrase(round: Round, beat: Int, underlined: Tunnel? = none) -> List<Run> 
       underline: underlined == tunnel,
     }
 
-    runs.push(Run { text: styles.word_or_gap(round.echo(tunnel, beat)), style })
+    runs.push(Run { text: poem.word_or_gap(round.echo(tunnel, beat)), style })
     runs.push(Run { text: " " })
   }
 

@@ -2,7 +2,7 @@
 import extra/tui { Color, Run, Style }
 import ./grammar { Column, Pattern, Verdict }
 import ./round { Tunnel }
-import ./vocabulary { Part, Word }
+import ./vocabulary { Part }
 
 pub const muted = Style { dim: true }
 pub const strong = Style { bold: true }
@@ -44,5 +44,3 @@ pub fn part_labels(parts: [Part]) -> List<Run> {
 pub fn pattern_labels(pattern: Pattern) -> List<Run> {
   part_labels([pattern.first, pattern.second, pattern.third])
 }
-
-pub fn word_or_gap(word: Word?) -> Str { word?.name else "___" }

@@ -6,14 +6,46 @@ import ./help_screen
 import ./menu_screen
 import ./replay_screen { Replay }
 import ./round { Round }
+import ./songbook { Songbook }
 import ./styles { muted, strong }
 
 // A round that's open.
-type Game { composer: Composer, replay: Replay? = none }
+type Game {
+  composer: Composer,
+  replay: Replay? = none,
+  is_asking_to_save: Bool = false,
+  // Why the last save failed. It's shown until the next key.
+  save_failure: Text? = none,
+}
 
-pub type App { seed: Int, menu_selection: Size = 0, game: Game? = none, shows_help: Bool = false }
+pub type App {
+  path: Path,
+  // What the file held when it was last read or saved.
+  book: Songbook,
+  seed: Int,
+  menu_selection: Size = 0,
+  game: Game? = none,
+  shows_help: Bool = false,
+}
 
-pub fn App.new(seed: Int) -> App { App { seed } }
+pub fn App.new(path: Path, take book: Songbook, seed: Int) -> App { App { path, book, seed } }
+
+// The open round, if leaving it now would lose something.
+pub fn App.unsaved_round(self) -> Round? {
+  open = try @game?.composer.round
+  if open.is_blank() or @book.rounds.has(open) { none } else { open }
+}
+
+// Returns whether the round was saved.
+fn App.save(edit self) -> Bool {
+  edit game = @game else panic("only an open round is saved")
+  @book = songbook.save(@path, game.composer.round) catch e {
+    game.save_failure = "Not saved: {e}"
+    return false
+  }
+
+  true
+}
 
 // This runs again after every key or timer, so change the state only inside a handler.
 pub fn show(edit app: App) {
@@ -23,9 +55,15 @@ pub fn show(edit app: App) {
     return
   }
 
+  is_unsaved = app.unsaved_round() is not none
   if edit app.game is some(game) {
-    if show_game(edit game) is :left { app.game = none }
-  } else if menu_screen.show(edit app.menu_selection) is some(picked) {
+    match show_game(edit game, is_unsaved) {
+      :nothing => {}
+      :save => _ = app.save()
+      :save_and_leave => if app.save() { app.game = none }
+      :leave => app.game = none
+    }
+  } else if menu_screen.show(app.book.rounds, edit app.menu_selection) is some(picked) {
     app.seed += 1
     app.game = Game { composer: Composer.new(picked, app.seed) }
   }
@@ -33,26 +71,63 @@ pub fn show(edit app: App) {
   if ui.is_pressed(:char('?')) { app.shows_help = true }
 }
 
-type Outcome = stayed | left
+type Request = nothing | save | save_and_leave | leave
 
-fn show_game(edit game: Game) -> Outcome {
+fn show_game(edit game: Game, is_unsaved: Bool) -> Request {
+  ui.intercept_keys(_ => {
+    game.save_failure = none
+    false
+  })
+
   heading(game.composer.round)
+  notice(game, is_unsaved)
   if edit game.replay is some(replay) {
-    ui.label("")
     replay_screen.show(game.composer.round, edit replay)
     if ui.is_pressed(:escape) { game.replay = none }
-    return :stayed
+  } else {
+    compose_screen.show(edit game.composer, takes_keys: not game.is_asking_to_save)
+    ui.label(
+      "Enter say  Bksp unsay  Tab beat  1 all words  2 play  3 save  ? help  Esc menu",
+      style: muted,
+    )
+    if game.is_asking_to_save { return ask_to_save(edit game) }
+    if ui.is_pressed(:char('2')) { game.replay = Replay.new() }
+    if ui.is_pressed(:escape) {
+      if not is_unsaved { return :leave }
+      game.is_asking_to_save = true
+    }
   }
 
-  is_finished = game.composer.round.is_finished()
-  ui.label(
-    if is_finished { "The round is finished. Press 2 to hear it." } else { "" },
-    style: styles.good,
-  )
-  compose_screen.show(edit game.composer)
-  ui.label("Enter say  Bksp unsay  Tab beat  1 all words  2 replay  ? help  Esc menu", style: muted)
-  if ui.is_pressed(:char('2')) { game.replay = Replay.new() }
-  if ui.is_pressed(:escape) { :left } else { :stayed }
+  if is_unsaved and ui.is_pressed(:char('3')) { :save } else { :nothing }
+}
+
+fn notice(game: Game, is_unsaved: Bool) {
+  if game.save_failure is some(message) { return ui.text(message, style: styles.bad) }
+  open = game.composer.round
+  message = if not is_unsaved and not open.is_blank() {
+    "This round is saved in your songbook."
+  } else if not open.is_finished() {
+    ""
+  } else if game.replay is none {
+    "The round is finished. Press 2 to play it, or 3 to save it."
+  } else {
+    "Press 3 to save this round."
+  }
+
+  ui.label(message, style: styles.good)
+}
+
+// The answers aren't letters, which a player who is still typing a word might press by accident.
+fn ask_to_save(edit game: Game) -> Request {
+  var request = Request.nothing
+  ui.dialog("leave", "This round isn't saved", () => {
+    ui.text("3    save it and leave\n0    leave without saving\nEsc  stay")
+    if ui.is_pressed(:char('3')) { request = :save_and_leave }
+    if ui.is_pressed(:char('0')) { request = :leave }
+    if ui.is_pressed(:escape) or request is not :nothing { game.is_asking_to_save = false }
+  })
+
+  request
 }
 
 fn heading(shown: Round) {
@@ -62,6 +137,6 @@ fn heading(shown: Round) {
     ui.label(" · a round of {slots} words", style: muted)
     ui.spacer()
     ui.label("{shown.phrase_count()} of {slots} phrases   ")
-    ui.label("score {shown.score()} of {slots * round.full_points}", style: strong)
+    ui.label("score {shown.score()} of {shown.cave.top_score()}", style: strong)
   })
 }

@@ -1,13 +1,20 @@
+import system { FakeDisk, FakeLog }
 import extra/tui { Frame }
 import ./grammar { Pattern }
 import ./round { Cave }
-import ./samples { perfect_verse }
+import ./samples { perfect_verse, round_of }
+
+with Fs, Disk, FileInfo, FileControl = FakeDisk.new(), Log = FakeLog.new()
 
 // A player at an 80 by 24 terminal.
 type Player { app: App, session: ui.Session }
 
 fn at_the_menu() -> Player {
-  var player = Player { app: App.new(1), session: ui.Session.new((80, 24)) }
+  var player = Player {
+    app: App.new("book", songbook.load("book"), 1),
+    session: ui.Session.new((80, 24)),
+  }
+
   _ = player.frame()
   player
 }
@@ -49,7 +56,7 @@ test "each tunnel's copy of the verse is shifted by its delay" {
   var player = in_the_well()
   screen = player.press("old bells ring ")
   expect rows(screen, 2, 8) == """
-    beat         │ 1       2       3       4       5       6       7       8 again
+    beat         │ 1       2       3       4       5       6       7       8 loop
     you say      │ old     bells   ring    ___     ___     ___     ___     old
     ∩ far    +3  │                         old     bells   ring    ___     ___
     ∩ middle +2  │                 old     bells   ring    ___     ___     ___
@@ -163,4 +170,46 @@ test "the help fits the screen, and goes back to where the player was" {
   help = player.press("?")
   expect Pattern.all.all(pattern => help.contains(pattern.example)) and not help.contains("…")
   expect player.press("\x1b") == before
+}
+
+test "a saved round can be opened from the menu, and played" {
+  var player = in_the_well()
+  expect player.press("{perfect_verse} 3").contains("saved in your songbook")
+
+  var later = at_the_menu()
+  expect later.press("").contains("28 of 28  {perfect_verse}")
+  _ = later.press("\x1b[F\r2")
+  expect mouths(later.wait(3)) == "old bells ring"
+}
+
+test "leaving an unsaved round asks first, and typing doesn't answer" {
+  var player = in_the_well()
+  expect player.press("old \x1bowls ").contains("This round isn't saved")
+  _ = player.press("\x1b")
+  expect player.composer().round == round_of(:well, "old")
+
+  is_saved = each(true, false)
+  expect player.press(if is_saved { "\x1b3" } else { "\x1b0" }).contains("The Cellar")
+  expect songbook.load("book").rounds.size == if is_saved { 1 } else { 0 }
+}
+
+test "a save that fails says so, and keeps the round open to try again" {
+  var player = in_the_well()
+  Fs.free_bytes = 0
+  expect player.press(each("old 3", "old \x1b3")).contains("Not saved:")
+  Fs.free_bytes = 1 << 20
+  screen = player.press("3")
+  expect screen.contains("saved in your songbook") and not screen.contains("Not saved:")
+}
+
+test "no keys break the screen, at any size" (presses: List<u8>, columns: u8, lines: u8) {
+  keys = [
+    "\r", "\r", "\r", "\t", "\x7f", "\x1b", "\x1b[B", "\x1b[F", "s", "é", "0", "1", "2", "3", "?",
+  ]
+  var player = at_the_menu()
+  player.session.resize((columns / 2, lines / 6))
+  for press in presses.first_items(30) {
+    _ = player.press(keys[press % keys.size])
+    _ = player.wait(1)
+  }
 }
