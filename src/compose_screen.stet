@@ -66,15 +66,15 @@ fn preview(composer: Composer) {
   }
 
   ui.label("")
-  if trial.is_perfect() {
-    ui.label("★ Every column is a phrase.", style: styles.good)
-  } else if solver.perfect_ending(trial) is not none {
-    ui.label("★ A perfect round is within reach.", style: Style { color: :green })
-  } else if solver.perfect_ending(composer.round.with_word(composer.slot, none)) is not none {
-    ui.label("A perfect round needs another word here.", style: Style { color: :yellow })
-  } else {
-    ui.label("For a perfect round, change other beats.", style: styles.bad)
+  (advice, color): (Text, tui.Color) = match solver.outlook(trial, composer.slot) {
+    :perfect => ("★ Every column is a phrase.", :green)
+    :in_reach => ("★ A perfect round is within reach.", :green)
+    :change_this_slot => ("A perfect round needs another word here.", :yellow)
+    :change_slot(other) => ("For a perfect round, try beat {other + 1} again.", :red)
+    :change_several => ("For a perfect round, redo several beats.", :red)
   }
+
+  ui.label(advice, style: Style { color })
 }
 
 // Lists every pattern, and ticks those that the selected word would complete.

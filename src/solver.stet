@@ -27,6 +27,34 @@ pub fn perfect_ending(round: Round) -> Round? {
   if fill_gaps(edit trial) { trial } else { none }
 }
 
+pub type Outlook =
+  | perfect
+  | in_reach
+  | change_this_slot
+  | change_slot(Size)  // That one has to change, and perhaps this one too.
+  | change_several
+
+// Says how the round stands for a player who is working on this slot.
+pub fn outlook(round: Round, slot: Size) -> Outlook {
+  require slot < round.verse.size
+
+  if round.is_perfect() { return :perfect }
+  if perfect_ending(round) is not none { return :in_reach }
+  cleared = round.with_word(slot, none)
+  if perfect_ending(cleared) is not none { return :change_this_slot }
+
+  // Look backward, since the latest words are the ones that a player minds changing least.
+  for distance in 1..round.verse.size {
+    other = (slot - distance).floor_mod(round.verse.size)
+    if round.verse[other] is not none
+        and perfect_ending(cleared.with_word(other, none)) is not none {
+      return :change_slot(other)
+    }
+  }
+
+  :change_several
+}
+
 fn is_alive(round: Round, beat: Int) -> Bool { round.column(beat).verdict() is :phrase(_) | :open }
 
 // Leaves the round as it was if it returns false.

@@ -54,3 +54,12 @@ test "it agrees with a search over every kind of word" (cave: Cave, moves: List<
     }
   }
 }
+
+test "the outlook points to the word that's in the way" {
+  perfect = round_of(:well, perfect_verse)
+  expect outlook(perfect, 0) == :perfect
+  expect outlook(perfect.with_word(3, none), 0) == :in_reach
+  expect outlook(perfect.with_word(2, :softly), 2) == :change_this_slot
+  expect outlook(perfect.with_word(2, :softly), 6) == :change_slot(2)
+  expect outlook(round_of(:well, "old old old old old old old"), 6) == :change_several
+}

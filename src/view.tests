@@ -119,7 +119,7 @@ test "the player is told whether a perfect round is in reach, and where the trou
   var player = in_the_well()
   expect player.press("old bells").contains("A perfect round is within reach.")
   expect player.press("\x1bsoftly").contains("A perfect round needs another word here.")
-  expect player.press(" ").contains("For a perfect round, change other beats.")
+  expect player.press(" ").contains("For a perfect round, try beat 2 again.")
 }
 
 // The words in the tunnels' mouths, from left to right.
