@@ -65,6 +65,8 @@ pub fn Round.put(edit self, slot: Size, word: Word?) {
 
 pub fn Round.with_word(self, slot: Size, word: Word?) -> Round {
   require slot < @verse.size
+  claim result.cave == @cave and result.verse[slot] == word
+  claim every other in 0..@verse.size { other == slot or result.verse[other] == @verse[other] }
 
   var changed = copy self
   changed.put(slot, word)
