@@ -11,3 +11,14 @@
 4. Saying or taking back a word changes that beat and no other.
 5. Every cave has a perfect round, and I'm never told wrongly whether mine can still become one.
 6. A saved round comes back as I left it, and saving never loses another round.
+
+## Other rules
+- A word that doesn't suit can still be typed and said. It just isn't suggested.
+- Suggestions that would doom an unfinished column come last, and among equals a word that's already in the verse comes after new ones. The rest of the order is shuffled for each game.
+- Typing searches the whole vocabulary. A word typed in full comes first, and then those that suit.
+- After a word is said, the cursor goes to the next beat that has none, or stays if the verse is full.
+- A perfect round may repeat words, so "within reach" doesn't promise the top score.
+- An unfinished round can be replayed and saved too. A blank one, or one that's already in the songbook, isn't saved.
+- Changing a saved round and saving it adds another. The program never removes one.
+- A songbook that can't be read stops the program at the start, and is never overwritten.
+- Esc asks before it leaves an unsaved round. Ctrl-C doesn't ask: it prints the verse, and exits with 130.
