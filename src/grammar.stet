@@ -37,6 +37,18 @@ pub spec fn fits(column: Column, pattern: Pattern) -> Bool {
     and third.parts.has(pattern.third)
 }
 
+// Some words in its gaps, if it has any, would make the column a phrase.
+pub spec fn can_become_phrase(column: Column) -> Bool {
+  any filled: Column { keeps_echoes(column, filled) and is_phrase(filled) }
+}
+
+// The two differ only where `column` has a gap.
+pub spec fn keeps_echoes(column: Column, filled: Column) -> Bool {
+  (column.first is none or filled.first == column.first)
+    and (column.second is none or filled.second == column.second)
+    and (column.third is none or filled.third == column.third)
+}
+
 // Whether the words that are there so far agree with the pattern.
 pub fn Column.allows(self, pattern: Pattern) -> Bool {
   can_fill(@first, pattern.first)
@@ -59,12 +71,42 @@ pub fn Column.verdict(self) -> Verdict {
   claim (result is :phrase(_)) == is_phrase(self)
   claim if result is :phrase(pattern) { fits(self, pattern) }
   claim (result is :phrase(_) | :babble) == @is_complete()
+  claim (result is :phrase(_) | :open) == can_become_phrase(self)
 
   for pattern in Pattern.all {
     if @allows(pattern) {
+      proof gaps_can_be_filled(self, pattern)
       return if @is_complete() { :phrase(pattern) } else { :open }
     }
   }
 
   if @is_complete() { :babble } else { :doomed }
+}
+
+// The vocabulary has a word for every part of speech.
+spec fn word_for(part: Part) -> Word {
+  claim result.parts.has(part)
+
+  match part {
+    :adjective => :old
+    :noun => :moss
+    :plural_noun => :bells
+    :verb => :ring
+    :singular_verb => :falls
+    :adverb => :softly
+  }
+}
+
+proof fn gaps_can_be_filled(column: Column, pattern: Pattern) {
+  require column.allows(pattern)
+  claim can_become_phrase(column)
+
+  filled = Column {
+    first: column.first else word_for(pattern.first),
+    second: column.second else word_for(pattern.second),
+    third: column.third else word_for(pattern.third),
+  }
+
+  prove fits(filled, pattern)
+  prove keeps_echoes(column, filled) and is_phrase(filled)
 }

@@ -3,6 +3,13 @@ fn column_of(text: Str) -> Column {
   Column { first: words[0], second: words[1], third: words[2] }
 }
 
+// Two echoes in order, with `inserted` put before, between or after them.
+fn column_with(one: Word?, other: Word?, place: Size, inserted: Word?) -> Column {
+  var words: List<Word?> = [one, other]
+  words.insert(place, inserted)
+  Column { first: words[0], second: words[1], third: words[2] }
+}
+
 test "each pattern's example is in the vocabulary, and fits it" {
   for pattern in Pattern.all {
     expect column_of(pattern.example).verdict() == :phrase(pattern)
@@ -27,7 +34,21 @@ test "a column with a gap isn't a phrase" {
   expect column_of("softly old _").verdict() == :doomed
 }
 
-test "a gap is open just when some word would make a phrase of it" (first: Word, second: Word) {
-  can_end = Word.all.any(third => Column { first, second, third }.verdict() is :phrase(_))
-  expect Column { first, second, third: none }.verdict() == if can_end { :open } else { :doomed }
+test "a gap is open just when some word would make a phrase of it" (one: Word, other: Word) {
+  for gap in 0..3 {
+    can_end = Word.all.any(word => column_with(one, other, gap, word).verdict() is :phrase(_))
+    expect column_with(one, other, gap, none).verdict() == if can_end { :open } else { :doomed }
+  }
+}
+
+test "a gap can be doomed in any of the three places" {
+  expect column_of(each("_ old ring", "bells _ moss", "old ring _")).verdict() == :doomed
+}
+
+test "one word never dooms a column" {
+  for word in Word.all {
+    for place in 0..3 {
+      expect column_with(none, none, place, word).verdict() == :open
+    }
+  }
 }
