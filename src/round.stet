@@ -30,13 +30,23 @@ pub fn Cave.delay(self, tunnel: Tunnel) -> Size {
 }
 
 // The columns that count are one whole turn of the round, from when the far tunnel first answers.
-pub fn Cave.counted_beats(self) -> List<Int> { List.filled_by(@slots, index => @far + index) }
+pub fn Cave.counted_beats(self) -> List<Int> {
+  claim result == range_list(@far, @far + @slots)
+
+  List.filled_by(@slots, index => @far + index)
+}
 
 // The beat, among those that count, on which this tunnel returns the word in this slot.
 pub fn Cave.echo_beat(self, slot: Size, tunnel: Tunnel) -> Int {
   require slot < @slots
   claim @far <= result < @far + @slots
   claim (result - @delay(tunnel)) % @slots == slot
+
+  // It's a counted beat, and the only one on which this tunnel returns this slot.
+  claim @counted_beats().has(result)
+  claim every beat in @counted_beats() {
+    if (beat - @delay(tunnel)) % @slots == slot { beat == result }
+  }
 
   beat = slot + @delay(tunnel)
   if beat < @far { beat + @slots } else { beat }
@@ -102,6 +112,24 @@ pub proof fn no_echo_comes_early(round: Round, tunnel: Tunnel, beat: Size) {
   claim round.echo(tunnel, beat) is none
 }
 
+// The counted columns miss no phrase: there's none before them, and after them they repeat.
+pub proof fn every_phrase_is_counted(round: Round, beat: Size) {
+  spec cave = round.cave
+  claim if beat < cave.far {
+    not grammar.is_phrase(round.column(beat))
+  } else {
+    round.column(beat) == round.column(cave.far + (beat - cave.far) % cave.slots)
+  }
+}
+
+// 1 if no other slot has the word that's said on this beat, and otherwise 0.
+spec fn bonus(round: Round, said_on: Int) -> Int {
+  slot = said_on.floor_mod(round.cave.slots)
+  Int(every other in 0..round.cave.slots {
+    other == slot or round.verse[other] != round.verse[slot]
+  })
+}
+
 // The most that a column can score.
 pub const full_points = 4
 
@@ -110,6 +138,13 @@ pub const full_points = 4
 pub fn Round.points(self, beat: Int) -> Int {
   claim (result > 0) == grammar.is_phrase(@column(beat))
   claim 0 <= result <= full_points
+  claim if result > 0 {
+    result
+      == 1
+        + bonus(self, beat - @cave.far)
+        + bonus(self, beat - @cave.middle)
+        + bonus(self, beat - @cave.near)
+  }
 
   if @column(beat).verdict() is not :phrase(_) { return 0 }
   1 + Tunnel.all.count(tunnel => @verse.count(word => word == @echo(tunnel, beat)) == 1)
@@ -117,9 +152,31 @@ pub fn Round.points(self, beat: Int) -> Int {
 
 pub fn Cave.top_score(self) -> Int { @slots * full_points }
 
-pub fn Round.score(self) -> Int { @cave.counted_beats().sum(beat => @points(beat)) }
+pub fn Round.score(self) -> Int {
+  claim result == range_list(@cave.far, @cave.far + @cave.slots).sum(beat => @points(beat))
+  claim 0 <= result <= @cave.top_score()
 
-pub fn Round.phrase_count(self) -> Size { @cave.counted_beats().count(beat => @points(beat) > 0) }
+  @cave.counted_beats().sum(beat => @points(beat))
+}
+
+pub fn Round.phrase_count(self) -> Size {
+  claim result == range_list(@cave.far, @cave.far + @cave.slots)
+    .count(beat => grammar.is_phrase(@column(beat)))
+
+  @cave.counted_beats().count(beat => @points(beat) > 0)
+}
+
+pub spec fn Round.is_all_phrases(self) -> Bool {
+  every beat in @cave.far..@cave.far + @cave.slots { grammar.is_phrase(@column(beat)) }
+}
 
 // A round is perfect when every column is a phrase.
-pub fn Round.is_perfect(self) -> Bool { @phrase_count() == @cave.slots }
+pub fn Round.is_perfect(self) -> Bool {
+  claim result == @is_all_phrases()
+
+  prove every beat in @cave.far..@cave.far + @cave.slots {
+    range_list(@cave.far, @cave.far + @cave.slots)[beat - @cave.far] == beat
+  }
+
+  @phrase_count() == @cave.slots
+}

@@ -1,4 +1,5 @@
-import ./samples { perfect_verse, round_from, round_of }
+import ./model { song_of }
+import ./samples { Slips, best_verse, round_from, round_of, spoiled_round }
 
 test "three words in a row meet in the Well" {
   round = round_of(:well, "old bells ring")
@@ -28,8 +29,32 @@ test "a repeated word earns less" {
 }
 
 test "a perfect round with no repeats gets full points" {
-  round = round_of(:well, perfect_verse)
-  expect round.is_perfect() and round.score() == 7 * full_points
+  (cave, top) = each(
+    (Cave.well, 28),
+    (:cellar, 32),
+    (:salt_mine, 36),
+    (:viaduct, 40),
+    (:sea_cave, 40),
+    (:mountain, 48),
+  )
+  round = round_of(cave, best_verse(cave))
+  expect round.is_perfect() and round.score() == top and cave.top_score() == top
+}
+
+test "points and totals are the model's, in any cave" (
+  cave: Cave,
+  slips: Slips,
+  words: List<Word?>,
+) {
+  for round in [spoiled_round(cave, slips), round_from(cave, words)] {
+    song = song_of(round)
+    for beat in 0..3 * cave.slots { expect round.points(beat) == song.points(beat) }
+
+    turn = song.points_of_a_turn()
+    expect round.score() == turn.sum()
+    expect round.phrase_count() == turn.count(points => points > 0)
+    expect round.is_perfect() == not turn.has(0)
+  }
 }
 
 test "each tunnel acts as a queue as long as its delay" (cave: Cave, words: List<Word?>) {

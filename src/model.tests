@@ -1,0 +1,53 @@
+// The rules again, written plainly from SPEC.md and README.md, for tests to compare with. This
+// reads the program's tables and a round's words. It mustn't call the code that echoes, judges or
+// scores them, or one slip would change both.
+import arrays
+import ./grammar { Pattern }
+import ./round { Cave, Round }
+import ./vocabulary { Word }
+
+pub data Song { cave: Cave, verse: List<Word?> }
+
+pub fn song_of(round: Round) -> Song { Song { cave: round.cave, verse: round.verse } }
+
+// In reading order.
+pub fn Song.delays(self) -> [Size; 3] { [@cave.far, @cave.middle, @cave.near] }
+
+// What the three tunnels give back on this beat, in reading order.
+pub fn Song.echoes(self, beat: Int) -> [Word?; 3] {
+  arrays.map(@delays(), delay => if beat < delay {
+    none
+  } else {
+    @verse[(beat - delay) % @verse.size]
+  })
+}
+
+// Whether the words that are there agree with one pattern.
+fn agree_with_a_pattern(echoes: [Word?; 3]) -> Bool {
+  Pattern.all.any(pattern => {
+    for place, part in [pattern.first, pattern.second, pattern.third] {
+      if echoes[place] is some(word) and not word.parts.has(part) { return false }
+    }
+
+    true
+  })
+}
+
+pub fn Song.has_phrase(self, beat: Int) -> Bool {
+  not @echoes(beat).has(none) and agree_with_a_pattern(@echoes(beat))
+}
+
+pub fn Song.points(self, beat: Int) -> Int {
+  if not @has_phrase(beat) { return 0 }
+  var points = 1
+  for echo in @echoes(beat) {
+    if @verse.find(echo) == @verse.find_last_where(word => word == echo) { points += 1 }
+  }
+
+  points
+}
+
+// The points of each column, for one turn from when the far tunnel first answers.
+pub fn Song.points_of_a_turn(self) -> List<Int> {
+  List.filled_by(@verse.size, index => @points(@cave.far + index))
+}
