@@ -30,9 +30,27 @@ pub fn Composer.choices(self) -> List<Word> {
     every word in result { hints.suits(@round, @slot, word) }
   }
 
+  // No word that belongs in the list is left out, and none is in it twice.
+  claim every word: Word {
+    result.has(word)
+      == if @is_suggesting() {
+        hints.suits(@round, @slot, word)
+      } else {
+        word.name.starts_with(@typed)
+      }
+  }
+
+  claim every word: Word { result.count_of(word) <= 1 }
+
+  proof vocabulary.each_word_is_listed_once()
   if @is_suggesting() {
     var shuffled = copy Word.all, rng = random.stream(@seed, @slot)
     rng.shuffle(edit shuffled)
+    prove every word: Word { shuffled.count_of(word) == 1 } by {
+      permutation_count_of(shuffled, Word.all, word)
+    }
+
+    prove every word: Word { shuffled.has(word) }
     return hints.suggestions(@round, @slot, shuffled)
   }
 

@@ -40,6 +40,8 @@ pub fn suggestions(round: Round, slot: Size, candidates: [Word]) -> List<Word> {
     if suits(round, slot, word) { result.has(word) }
   }
 
+  claim every word: Word { result.count_of(word) <= candidates.count_of(word) }
+
   candidates
     .filter(word => suits(round, slot, word))
     .sorted_by(

@@ -169,3 +169,8 @@ pub table Word | parts: [Part] {
 }
 
 pub fn Word.can_be(self, part: Part) -> Bool { @parts.has(part) }
+
+pub proof fn each_word_is_listed_once() {
+  claim every word: Word { Word.all.has(word) }
+  claim every word: Word { Word.all.count_of(word) == 1 }
+}
