@@ -16,6 +16,8 @@ pub type Composer {
 } where slot < round.verse.size
 
 pub fn Composer.new(take round: Round, seed: Int) -> Composer {
+  claim result.round == old round
+
   var composer = Composer { round, seed }
   composer.go_to_gap()
   composer
@@ -64,17 +66,38 @@ pub fn Composer.choices(self) -> List<Word> {
 pub fn Composer.selected_word(self) -> Word? { @choices().get(@selected) }
 
 pub fn Composer.type_letter(edit self, letter: Char) {
+  claim @round == old @round and @slot == old @slot
+
   @typed.push_char(letter.lower_ascii())
   @selected = 0
 }
 
 pub fn Composer.toggle_all_words(edit self) {
+  claim @round == old @round and @slot == old @slot
+
   @shows_all_words = not @shows_all_words
   @go_to(@slot)
 }
 
+spec fn differs_only_by(after: Round, before: Round, slot: Int, word: Word?) -> Bool {
+  0 <= slot < before.verse.size
+    and after.cave == before.cave
+    and after.verse == before.verse.with_item_at(slot, word)
+}
+
 // Says the selected word, if there is one, and moves on to the next beat that has none.
 pub fn Composer.say(edit self) {
+  claim if (old self).selected_word() is some(word) {
+    differs_only_by(@round, old @round, old @slot, word)
+  } else {
+    self == old self
+  }
+
+  // A player who takes a suggestion is never left with babble in one of its columns.
+  claim if (old self).is_suggesting() and @round != old @round {
+    hints.sounds_well(@round, old @slot)
+  }
+
   word = @selected_word() else return
   @round.put(@slot, word)
   @go_to_gap()
@@ -82,6 +105,21 @@ pub fn Composer.say(edit self) {
 
 // Takes back the last letter, or else this beat's word, or else the word before it.
 pub fn Composer.take_back(edit self) {
+  claim if (old @typed).is_empty() {
+    differs_only_by(@round, old @round, @slot, none)
+  } else {
+    @round == old @round
+  }
+
+  // The cursor moves only if there was nothing to take back where it stood, and never round the
+  // end.
+  claim @slot
+    == if (old @typed).is_empty() and (old @round).verse[old @slot] is none {
+      max(old @slot - 1, 0)
+    } else {
+      old @slot
+    }
+
   if @typed.pop() is not none {
     @selected = 0
     return
@@ -92,10 +130,16 @@ pub fn Composer.take_back(edit self) {
   @go_to(slot)
 }
 
-pub fn Composer.clear_typing(edit self) { @go_to(@slot) }
+pub fn Composer.clear_typing(edit self) {
+  claim @round == old @round and @slot == old @slot
+
+  @go_to(@slot)
+}
 
 // Moves forward or back through the verse, and round its ends.
 pub fn Composer.step(edit self, distance: Int) {
+  claim @round == old @round and @slot == (old @slot + distance).floor_mod(@round.cave.slots)
+
   @go_to((@slot + distance).floor_mod(@round.verse.size))
 }
 

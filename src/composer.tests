@@ -1,5 +1,6 @@
+import ./model { song_of }
 import ./round { Cave }
-import ./samples { perfect_verse, round_of }
+import ./samples { perfect_verse, round_from, round_of }
 
 fn composer_with(verse: Str) -> Composer { Composer.new(round_of(:well, verse), 1) }
 
@@ -53,28 +54,62 @@ test "another seed offers the same words in another order" {
   expect one != other and Set.of(one) == Set.of(other)
 }
 
-type Move = letter(u8) | select(u8) | say | take_back | step(i8) | toggle
+test "taking back clears this beat's word, or else the one before, and stops at the first" {
+  (slot, after, cursor) = each(
+    (0, "_ bells ring _ _ dreams calm", 0),
+    (2, "_ bells _ _ _ dreams calm", 2),
+    (3, "_ bells _ _ _ dreams calm", 2),
+    (4, "_ bells ring _ _ dreams calm", 3),
+    (6, "_ bells ring _ _ dreams _", 6),
+  )
+  var composer = composer_with("_ bells ring _ _ dreams calm")
+  composer.step(slot)
+  composer.take_back()
+  expect composer.round == round_of(:well, after) and composer.slot == cursor
+}
 
-test "a move changes at most the beat that it's about" (cave: Cave, moves: List<Move>) {
-  var composer = Composer.new(Round.new(cave), 1)
+type Move = letter(u8) | select(u8) | say | take_back | step(i8) | toggle | clear
+
+// The test keeps its own verse, cursor and letters, and asks the composer only which word is
+// selected.
+test "a move changes at most the beat that it's about" (
+  cave: Cave,
+  words: List<Word?>,
+  moves: List<Move>,
+) {
+  start = round_from(cave, words)
+  var composer = Composer.new(start, 1)
+  var song = song_of(start), slot = song.next_gap(0), typed = ""
   for move in moves.first_items(40) {
-    before = copy composer
-    var expected = copy before.round
     match move {
-      :letter(number) => composer.type_letter(Char('a' + number % 26))
+      :letter(number) => {
+        letter = Char('a' + number % 26)
+        composer.type_letter(letter)
+        typed.push_char(letter)
+      }
       :select(index) => composer.selected = index
-      :step(distance) => composer.step(distance)
+      :step(distance) => {
+        composer.step(distance)
+        slot = (slot + distance).floor_mod(cave.slots)
+      }
       :toggle => composer.toggle_all_words()
+      :clear => composer.clear_typing()
       :say => {
+        if composer.selected_word() is some(word) {
+          song.verse[slot] = word
+          slot = song.next_gap(slot)
+          typed.clear()
+        }
+
         composer.say()
-        if before.selected_word() is some(word) { expected.put(before.slot, word) }
       }
       :take_back => {
         composer.take_back()
-        if before.typed.is_empty() { expected.put(composer.slot, none) }
+        if typed.pop() is none { slot = song.take_back(slot) }
       }
     }
 
-    expect composer.round == expected
+    if move is :step(_) | :toggle | :clear { typed.clear() }
+    expect song_of(composer.round) == song and composer.slot == slot and composer.typed == typed
   }
 }

@@ -13,7 +13,7 @@ pub fn outcome(round: Round, slot: Size, word: Word, tunnel: Tunnel) -> Verdict 
 
 // Every complete column in which some tunnel returns this slot is a phrase. This looks at all the
 // columns, so that it doesn't depend on `echo_beat` finding the right ones.
-spec fn sounds_well(round: Round, slot: Size) -> Bool {
+pub spec fn sounds_well(round: Round, slot: Size) -> Bool {
   every beat in round.cave.far..round.cave.far + round.cave.slots {
     every tunnel: Tunnel {
       if (beat - round.cave.delay(tunnel)) % round.cave.slots == slot {

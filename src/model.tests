@@ -51,3 +51,16 @@ pub fn Song.points(self, beat: Int) -> Int {
 pub fn Song.points_of_a_turn(self) -> List<Int> {
   List.filled_by(@verse.size, index => @points(@cave.far + index))
 }
+
+// The first gap from this slot on, going round the end, or this slot if there's none.
+pub fn Song.next_gap(self, slot: Int) -> Int {
+  ahead = (@verse + @verse)[slot..].find(none) else 0
+  (slot + ahead) % @verse.size
+}
+
+// Takes back this slot's word, or else the one before it, and returns where the cursor ends up.
+pub fn Song.take_back(edit self, slot: Int) -> Int {
+  cleared = if @verse[slot] is none { max(slot - 1, 0) } else { slot }
+  @verse[cleared] = none
+  cleared
+}
