@@ -1,5 +1,8 @@
 // Finds out whether a round can still become perfect.
-import ./round { Round, Tunnel }
+part proofs/solver
+
+import ./grammar
+import ./round { Cave, Round, Tunnel }
 import ./vocabulary { Word }
 
 // One word for each set of uses that no other word improves on. Any word can be swapped for one of
@@ -19,12 +22,41 @@ fn find_strongest_words() -> List<Word> {
   strongest
 }
 
+// It has the words that have been said, each in its place, and every column is a phrase.
+spec fn is_perfect_ending(round: Round, ending: Round) -> Bool {
+  ending.cave == round.cave
+    and ending.is_all_phrases()
+    and every slot, said in round.verse { said is none or ending.verse[slot] == said }
+}
+
+// This ranges over every verse that the whole vocabulary can make.
+spec fn can_become_perfect(round: Round) -> Bool {
+  any ending: Round { is_perfect_ending(round, ending) }
+}
+
 // Returns a way to fill the gaps so that every column is a phrase, or none if there's no way. It
 // may repeat words.
 pub fn perfect_ending(round: Round) -> Round? {
+  claim if result is some(ending) { is_perfect_ending(round, ending) }
+  claim (result is not none) == can_become_perfect(round)
+  claim terminates
+
+  proof an_ending_needs_every_column(round)
   if not round.cave.counted_beats().all(beat => is_alive(round, beat)) { return none }
   var trial = copy round
   if fill_gaps(edit trial) { trial } else { none }
+}
+
+pub proof fn every_cave_has_a_perfect_round(cave: Cave) {
+  claim can_become_perfect(Round.new(cave))
+
+  // "light light light" is a phrase, whatever the delays are.
+  chant = lit_up(Round.new(cave), cave.slots)
+  prove every beat in cave.far..cave.far + cave.slots {
+    grammar.fits(chant.column(beat), :follow_pale_light)
+  }
+
+  prove is_perfect_ending(Round.new(cave), chant)
 }
 
 pub type Outlook =
@@ -55,17 +87,47 @@ pub fn outlook(round: Round, slot: Size) -> Outlook {
   :change_several
 }
 
-fn is_alive(round: Round, beat: Int) -> Bool { round.column(beat).verdict() is :phrase(_) | :open }
+fn is_alive(round: Round, beat: Int) -> Bool {
+  claim result == grammar.can_become_phrase(round.column(beat))
 
-// Leaves the round as it was if it returns false.
+  round.column(beat).verdict() is :phrase(_) | :open
+}
+
 fn fill_gaps(edit round: Round) -> Bool {
-  slot = round.verse.find_where(word => word is none) else return true
-  for word in strongest_words {
+  proved require is_all_alive(round)
+  decreases round.verse.count(word => word is none)
+  claim if result { is_perfect_ending(old round, round) }
+  claim if not result { round == old round and not can_become_perfect(old round) }
+
+  spec start = round
+  slot = round.verse.find_where(word => word is none) else {
+    proof finished_and_alive_is_perfect(round)
+    return true
+  }
+
+  for tried, word in strongest_words {
+    invariant round.cave == start.cave
+    invariant every other in 0..start.cave.slots {
+      other == slot or round.verse[other] == start.verse[other]
+    }
+
+    invariant every failed in strongest_words[..tried] {
+      not can_become_perfect(start.with_word(slot, failed))
+    }
+
     round.put(slot, word)
+    prove round == start.with_word(slot, word)
+    proof an_ending_needs_every_column(round)
     is_promising = Tunnel.all.all(tunnel => is_alive(round, round.cave.echo_beat(slot, tunnel)))
+    prove if is_promising { is_all_alive(round) } by {
+      three_columns_are_enough(start, round, slot)
+    }
+
+    prove if not is_promising { not can_become_perfect(round) }
     if is_promising and fill_gaps(edit round) { return true }
   }
 
   round.put(slot, none)
+  proof the_strongest_words_are_enough(start, slot)
   false
 }
