@@ -63,20 +63,66 @@ pub type Outlook =
   | perfect
   | in_reach
   | change_this_slot
-  | change_slot(Size)  // That one has to change, and perhaps this one too.
+  | change_slot(Size)  // Changing that one would do, though perhaps only along with this one.
   | change_several
+
+// It could become perfect if the player said these two slots again. They may be the same one.
+spec fn can_be_mended(round: Round, slot: Size, other: Size) -> Bool {
+  require slot < round.verse.size, other < round.verse.size
+
+  can_become_perfect(round.with_word(slot, none).with_word(other, none))
+}
 
 // Says how the round stands for a player who is working on this slot.
 pub fn outlook(round: Round, slot: Size) -> Outlook {
   require slot < round.verse.size
+  claim (result is :perfect) == round.is_all_phrases()
+  claim (result is :perfect | :in_reach) == can_become_perfect(round)
+  claim (result is :change_this_slot)
+    == (not can_become_perfect(round) and can_be_mended(round, slot, slot))
+  claim if result is :change_slot(other) {
+    other < round.verse.size
+      and other != slot
+      and round.verse[other] is not none
+      and can_be_mended(round, slot, other)
+  }
 
+  claim if result is :change_several {
+    every other in 0..round.verse.size { not can_be_mended(round, slot, other) }
+  }
+
+  // Nobody is told to redo several beats when any one beat would do.
+  claim if result is :change_several {
+    every other in 0..round.verse.size { not can_become_perfect(round.with_word(other, none)) }
+  } by {
+    prove every other in 0..round.verse.size {
+      if can_become_perfect(round.with_word(other, none)) { can_be_mended(round, slot, other) }
+    } by {
+      taking_back_never_hurts(
+        round.with_word(other, none),
+        round.with_word(slot, none).with_word(other, none),
+      )
+    }
+  }
+
+  prove if round.is_all_phrases() { is_perfect_ending(round, round) }
   if round.is_perfect() { return :perfect }
   if perfect_ending(round) is not none { return :in_reach }
   cleared = round.with_word(slot, none)
+  prove every other in 0..round.verse.size {
+    if cleared.verse[other] is none { cleared.with_word(other, none) == cleared }
+  }
+
   if perfect_ending(cleared) is not none { return :change_this_slot }
 
   // Look backward, since the latest words are the ones that a player minds changing least.
   for distance in 1..round.verse.size {
+    invariant every seen in 0..round.verse.size {
+      if (slot - seen).floor_mod(round.verse.size) < distance {
+        not can_be_mended(round, slot, seen)
+      }
+    }
+
     other = (slot - distance).floor_mod(round.verse.size)
     if round.verse[other] is not none
         and perfect_ending(cleared.with_word(other, none)) is not none {
