@@ -4,11 +4,18 @@
 import arrays
 import ./grammar { Pattern }
 import ./round { Cave, Round }
-import ./vocabulary { Word }
+import ./solver { Outlook }
+import ./vocabulary { Part, Word }
 
 pub data Song { cave: Cave, verse: List<Word?> }
 
 pub fn song_of(round: Round) -> Song { Song { cave: round.cave, verse: round.verse } }
+
+pub fn Song.with_word(self, slot: Int, word: Word?) -> Song {
+  var changed = copy self
+  changed.verse[slot] = word
+  changed
+}
 
 // In reading order.
 pub fn Song.delays(self) -> [Size; 3] { [@cave.far, @cave.middle, @cave.near] }
@@ -63,4 +70,45 @@ pub fn Song.take_back(edit self, slot: Int) -> Int {
   cleared = if @verse[slot] is none { max(slot - 1, 0) } else { slot }
   @verse[cleared] = none
   cleared
+}
+
+// One word for each different set of uses.
+pub const one_of_each_kind =
+  Map.of(Word.all, word => (Part.all.map(part => word.parts.has(part)), word)).values()
+
+fn Song.has_clash(self) -> Bool {
+  for index in 0..@verse.size {
+    if not agree_with_a_pattern(@echoes(@cave.far + index)) { return true }
+  }
+
+  false
+}
+
+// Tries each of these words in each gap, and looks at every column each time. It starts with the
+// gap that the fewest words fit, only to be quick.
+pub fn Song.can_be_perfect(self, words: [Word] = one_of_each_kind) -> Bool {
+  var ways_on = List<List<Song>>()
+  for slot, said in @verse {
+    if said is none {
+      ways_on.push(words.map(word => @with_word(slot, word)).filter(song => not song.has_clash()))
+    }
+  }
+
+  fewest = ways_on.min_by(songs => songs.size) else return not @points_of_a_turn().has(0)
+  fewest.any(song => song.can_be_perfect(words))
+}
+
+pub fn Song.outlook(self, slot: Int) -> Outlook {
+  if not @points_of_a_turn().has(0) { return :perfect }
+  if @can_be_perfect() { return :in_reach }
+
+  var would_do = List<Size>()
+  for other in 0..@verse.size {
+    if @with_word(slot, none).with_word(other, none).can_be_perfect() { would_do.push(other) }
+  }
+
+  if would_do.has(slot) { return :change_this_slot }
+  nearest_behind =
+    would_do.last_where(other => other < slot) else would_do.last() else return :change_several
+  :change_slot(nearest_behind)
 }

@@ -1,21 +1,5 @@
-import ./round { Cave }
-import ./samples { perfect_verse, round_of }
-import ./vocabulary { Part }
-
-// Tries each of these words in each gap, and looks at every column each time.
-fn can_be_perfect_with(round: Round, words: [Word]) -> Bool {
-  for beat in round.cave.counted_beats() {
-    if round.column(beat).verdict() is :doomed | :babble { return false }
-  }
-
-  slot = round.verse.find_where(word => word is none) else return round.is_perfect()
-  words.any(word => can_be_perfect_with(round.with_word(slot, word), words))
-}
-
-// One word for each different set of uses.
-fn one_of_each_kind() -> List<Word> {
-  Map.of(Word.all, word => (Part.all.map(part => word.can_be(part)), word)).values()
-}
+import ./model { one_of_each_kind, song_of }
+import ./samples { Slips, best_verse, perfect_verse, round_from, round_of, spoiled_round }
 
 test "any word can be part of a perfect round, in any cave" {
   for cave in Cave.all {
@@ -27,8 +11,10 @@ test "any word can be part of a perfect round, in any cave" {
 }
 
 test "no cave has a perfect round made of words with one use" {
-  plain_words = one_of_each_kind().filter(word => word.parts.size == 1)
-  for cave in Cave.all { expect not can_be_perfect_with(Round.new(cave), plain_words) }
+  plain_words = one_of_each_kind.filter(word => word.parts.size == 1)
+  for cave in Cave.all {
+    expect not song_of(Round.new(cave)).can_be_perfect(plain_words)
+  }
 }
 
 test "a finished round has a perfect ending only if it's perfect" {
@@ -38,7 +24,6 @@ test "a finished round has a perfect ending only if it's perfect" {
 }
 
 test "it agrees with a search over every kind of word" (cave: Cave, moves: List<(u8, Word)>) {
-  kinds = one_of_each_kind()
   var round = Round.new(cave)
 
   // Only moves that can lead on are kept, so that the round fills up and stays near the edge.
@@ -50,7 +35,7 @@ test "it agrees with a search over every kind of word" (cave: Cave, moves: List<
       for slot, said in tried.verse { expect said is none or ending.verse[slot] == said }
       round = tried
     } else {
-      expect not can_be_perfect_with(tried, kinds)
+      expect not song_of(tried).can_be_perfect()
     }
   }
 }
@@ -62,4 +47,43 @@ test "the outlook points to the word that's in the way" {
   expect outlook(perfect.with_word(2, :softly), 2) == :change_this_slot
   expect outlook(perfect.with_word(2, :softly), 6) == :change_slot(2)
   expect outlook(round_of(:well, "old old old old old old old"), 6) == :change_several
+}
+
+test "the outlook agrees with the model's search" (cave: Cave, slips: Slips, place: u8) {
+  (round, slot) = (spoiled_round(cave, slips), place % cave.slots)
+  expect outlook(round, slot) == song_of(round).outlook(slot)
+}
+
+test "every cave has each of the five outlooks, and the model agrees on every beat" {
+  cave = each(Cave.all)
+  perfect = round_of(cave, best_verse(cave))
+  var seen = List<Outlook>()
+  for round in [
+    perfect,
+    perfect.with_word(2, none),
+    perfect.with_word(2, :old),
+    round_from(cave, [Word.old]),
+  ] {
+    for slot in 0..cave.slots {
+      seen.push(outlook(round, slot))
+      expect seen.last() == song_of(round).outlook(slot)
+    }
+  }
+
+  for expected in [
+    Outlook.perfect,
+    :in_reach,
+    :change_this_slot,
+    :change_slot(2),
+    :change_several,
+  ] {
+    expect seen.has(expected)
+  }
+}
+
+test "the beat to try again may only help along with this one" {
+  round = round_of(:well, "old bells softly cold light softly calm")
+  expect outlook(round, 5) == :change_slot(2)
+  expect perfect_ending(round.with_word(2, none)) is none
+  expect outlook(round.with_word(2, :ring), 5) == :change_this_slot
 }
