@@ -1,23 +1,12 @@
 import system { FakeDisk, FakeLog }
-import extra/tui { Frame }
 import ./grammar { Pattern }
+import ./player { Player, rows }
 import ./round { Cave }
 import ./samples { perfect_verse, round_of }
 
 with Fs, Disk, FileInfo, FileControl = FakeDisk.new(), Log = FakeLog.new()
 
-// A player at an 80 by 24 terminal.
-type Player { app: App, session: ui.Session }
-
-fn at_the_menu() -> Player {
-  var player = Player {
-    app: App.new("book", songbook.load("book"), 1),
-    session: ui.Session.new((80, 24)),
-  }
-
-  _ = player.frame()
-  player
-}
+fn at_the_menu() -> Player { Player.new(songbook.load("book")) }
 
 fn in_the_well() -> Player {
   var player = at_the_menu()
@@ -25,32 +14,7 @@ fn in_the_well() -> Player {
   player
 }
 
-fn Player.composer(self) -> Composer { @app.game?.composer else panic("no round is open") }
-
-fn Player.frame(edit self) -> Frame {
-  @session.render((edit provider) => with ui.View = edit provider { show(edit @app) })
-}
-
-// Returns the screen after these keys.
-fn Player.press(edit self, keys: Str) -> Text {
-  @session.send_keys(keys, uses_alt: false)
-  @frame().text()
-}
-
-// Returns the screen after this many beats of a replay, each of this length.
-fn Player.wait(edit self, beats: Size, length: Duration = 1s) -> Text {
-  for _ in 0..beats {
-    @session.advance(length)
-    _ = @frame()
-  }
-
-  @frame().text()
-}
-
-// The rows from `first` up to `end`, counting from 0, without their trailing spaces.
-fn rows(screen: Str, first: Size, end: Size) -> Text {
-  screen.lines()[first..end].map(line => line.trim_end()).join("\n")
-}
+fn App.composer(self) -> Composer { @game?.composer else panic("no round is open") }
 
 test "each tunnel's copy of the verse is shifted by its delay" {
   var player = in_the_well()
@@ -68,9 +32,9 @@ test "each tunnel's copy of the verse is shifted by its delay" {
 
 test "the arrows choose a word, and Enter says it" {
   var player = in_the_well()
-  choices = player.composer().choices()
+  choices = player.app.composer().choices()
   _ = player.press("\x1b[B\x1b[C\r")
-  expect player.composer().round.verse[0] == choices[4]
+  expect player.app.composer().round.verse[0] == choices[4]
 }
 
 test "Tab and Shift-Tab change the beat, and the strip follows" {
@@ -186,7 +150,7 @@ test "leaving an unsaved round asks first, and typing doesn't answer" {
   var player = in_the_well()
   expect player.press("old \x1bowls ").contains("This round isn't saved")
   _ = player.press("\x1b")
-  expect player.composer().round == round_of(:well, "old")
+  expect player.app.composer().round == round_of(:well, "old")
 
   is_saved = each(true, false)
   expect player.press(if is_saved { "\x1b3" } else { "\x1b0" }).contains("The Cellar")

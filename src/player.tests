@@ -1,0 +1,39 @@
+// A player for the tests of the screens.
+import extra/term_ui as ui
+import extra/tui { Frame }
+import ./songbook { Songbook }
+import ./view { App }
+
+pub data Player { app: App, session: ui.Session }
+
+// At the menu, on an 80 by 24 terminal.
+pub fn Player.new(take book: Songbook) -> Player {
+  var player = Player { app: App.new("book", book, 1), session: ui.Session.new((80, 24)) }
+  _ = player.frame()
+  player
+}
+
+pub fn Player.frame(edit self) -> Frame {
+  @session.render((edit provider) => with ui.View = edit provider { view.show(edit @app) })
+}
+
+// Returns the screen after these keys.
+pub fn Player.press(edit self, keys: Str) -> Text {
+  @session.send_keys(keys, uses_alt: false)
+  @frame().text()
+}
+
+// Returns the screen after this many beats of a replay, each of this length.
+pub fn Player.wait(edit self, beats: Size, length: Duration = 1s) -> Text {
+  for _ in 0..beats {
+    @session.advance(length)
+    _ = @frame()
+  }
+
+  @frame().text()
+}
+
+// The rows from `first` up to `end`, counting from 0, without their trailing spaces.
+pub fn rows(screen: Str, first: Size, end: Size) -> Text {
+  screen.lines()[first..end].map(line => line.trim_end()).join("\n")
+}
