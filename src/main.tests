@@ -2,7 +2,9 @@
 import sockets { FakeSignals }
 import system { FakeDisk, FakeEnv, FakeLog, FakeStdin, FakeStdout }
 import unix { FakeTerminal }
-import ./samples { round_of }
+import ./model { song_of, spelled }
+import ./round { Cave }
+import ./samples { Slips, round_of, spoiled_round }
 
 with Env = FakeEnv.new(),
   Fs, Disk, FileInfo, FileControl = FakeDisk.new(),
@@ -85,4 +87,56 @@ test "--print writes out the rounds in the file that's named, with no terminal" 
     score 12 of 28
 
     """
+}
+
+test "--print gives the columns that uneven delays make" {
+  run_as_written()
+  Env.arguments = ["--print"]
+  _ = songbook.save(
+    "songbook.json",
+    round_of(:viaduct, "old stars bells ring softly _ owls wake pale old"),
+  )
+  expect main() == 0
+  expect Stdout.out == """
+    The Viaduct: echoes after 2, 3 and 5 beats
+    old stars bells ring softly ___ owls wake pale old
+
+      old bells ring
+      stars ring softly
+      (bells softly ___)
+      (ring ___ owls)
+      softly owls wake
+      (___ wake pale)
+      (owls pale old)
+      (wake old old)
+      (pale old stars)
+      (old stars bells)
+
+    score 11 of 40
+
+    """
+}
+
+test "--print gives the model's columns in every cave, with the oldest round first" (slips: Slips) {
+  run_as_written()
+  Env.arguments = ["--print"]
+  var expected = List<Text>()
+  for cave in Cave.all {
+    saved = spoiled_round(cave, slips)
+    _ = songbook.save("songbook.json", saved)
+
+    song = song_of(saved)
+    expected.push("{cave.title}: echoes after {cave.near}, {cave.middle} and {cave.far} beats")
+    expected.push(song.verse.map(word => spelled(word)).join(" "))
+    for beat in cave.far..cave.far + cave.slots {
+      expected.push(
+        if song.has_phrase(beat) { "  {song.line(beat)}" } else { "  ({song.line(beat)})" }
+      )
+    }
+
+    expected.push("score {song.points_of_a_turn().sum()} of {4 * cave.slots}")
+  }
+
+  expect main() == 0
+  expect Stdout.out.lines().filter(line => not line.is_empty()).join("\n") == expected.join("\n")
 }

@@ -59,6 +59,22 @@ pub fn Song.points_of_a_turn(self) -> List<Int> {
   List.filled_by(@verse.size, index => @points(@cave.far + index))
 }
 
+pub fn spelled(word: Word?) -> Str { word?.name else "___" }
+
+// A column written across.
+pub fn Song.line(self, beat: Int) -> Text { @echoes(beat).map(echo => spelled(echo)).join(" ") }
+
+// As the help page explains them.
+pub fn Song.mark(self, beat: Int) -> Str {
+  if @has_phrase(beat) { return "✓" }
+  if not @echoes(beat).has(none) { return "✗" }
+  if agree_with_a_pattern(@echoes(beat)) { "·" } else { "!" }
+}
+
+pub fn Song.mark_and_points(self, beat: Int) -> Text {
+  if @has_phrase(beat) { "✓ +{@points(beat)}" } else { @mark(beat) }
+}
+
 // The first gap from this slot on, going round the end, or this slot if there's none.
 pub fn Song.next_gap(self, slot: Int) -> Int {
   ahead = (@verse + @verse)[slot..].find(none) else 0

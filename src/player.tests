@@ -1,6 +1,7 @@
 // A player for the tests of the screens.
 import extra/term_ui as ui
 import extra/tui { Frame }
+import ./round { Round }
 import ./songbook { Songbook }
 import ./view { App }
 
@@ -10,6 +11,13 @@ pub data Player { app: App, session: ui.Session }
 pub fn Player.new(take book: Songbook) -> Player {
   var player = Player { app: App.new("book", book, 1), session: ui.Session.new((80, 24)) }
   _ = player.frame()
+  player
+}
+
+// Has just opened this round from the menu.
+pub fn Player.writing(round: Round) -> Player {
+  var player = Player.new(Songbook { rounds: [round] })
+  _ = player.press("\x1b[F\r")
   player
 }
 
@@ -36,4 +44,12 @@ pub fn Player.wait(edit self, beats: Size, length: Duration = 1s) -> Text {
 // The rows from `first` up to `end`, counting from 0, without their trailing spaces.
 pub fn rows(screen: Str, first: Size, end: Size) -> Text {
   screen.lines()[first..end].map(line => line.trim_end()).join("\n")
+}
+
+// What's in `width` cells of a row, without the spaces around it.
+pub fn text_at(screen: Str, row: Int, left: Int, width: Size) -> Text {
+  cells = screen.lines()[row].char_list()
+  var text = ""
+  for cell in cells[min(left, cells.size)..].first_items(width) { text.push_char(cell) }
+  text.trim()
 }

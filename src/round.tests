@@ -67,3 +67,17 @@ test "each tunnel acts as a queue as long as its delay" (cave: Cave, words: List
     }
   }
 }
+
+// The other tests take these from the table. Saved rounds name only their cave, so they mustn't
+// change.
+test "each cave keeps its length and its delays" {
+  (cave, shape) = each(
+    (Cave.well, [7, 3, 2, 1]),
+    (:cellar, [8, 4, 2, 1]),
+    (:salt_mine, [9, 5, 4, 1]),
+    (:viaduct, [10, 5, 3, 2]),
+    (:sea_cave, [10, 6, 3, 1]),
+    (:mountain, [12, 6, 4, 1]),
+  )
+  expect [cave.slots, cave.delay(:far), cave.delay(:middle), cave.delay(:near)] == shape
+}
