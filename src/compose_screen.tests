@@ -1,0 +1,118 @@
+import ./model { Song, song_of }
+import ./player { Player, text_at }
+import ./round { Cave }
+import ./samples { Slips, best_verse, round_of, spoiled_round }
+
+// Has opened the round, and gone to this slot.
+fn player_at(round: Round, slot: Size) -> Player {
+  var player = Player.writing(round)
+  tabs = (slot - song_of(round).next_gap(0)).floor_mod(round.cave.slots)
+  expect player.press("\t".repeat(tabs)).contains("Say on beat {slot + 1}:")
+  player
+}
+
+// The counted beats on which the near, the middle and the far tunnel return this slot.
+fn beats_that_hear(song: Song, slot: Size) -> List<Int> {
+  var beats = List<Int>()
+  for delay in song.delays().reversed() {
+    for beat in song.cave.far..song.cave.far + song.verse.size {
+      if (beat - delay) % song.verse.size == slot { beats.push(beat) }
+    }
+  }
+
+  beats
+}
+
+data Tile { word: Word, marks: Text }
+
+fn tiles_in_sight(screen: Str) -> List<Tile> {
+  var tiles = List<Tile>()
+  for row in 16..23 {
+    if screen.lines()[row].starts_with("No word suits") { continue }
+    for left in [0, 26, 52] {
+      text = text_at(screen, row, left, 26)
+      [marks, name, ..] = text.words().list() else continue
+      word = Word.from_name(name) else panic("{name} isn't a word")
+      expect text.words().list()[2..].join(" ") == word.parts.map(part => part.label).join(" ")
+      expect tiles.all(earlier => earlier.word != word)
+      tiles.push(Tile { word, marks })
+    }
+  }
+
+  tiles
+}
+
+// Pages through the list of words from its top to its end.
+fn read_tiles(edit player: Player) -> List<Tile> {
+  var tiles = List<Tile>(), screen = player.press("\x1b[H")
+  loop {
+    for shown in tiles_in_sight(screen) { tiles.push_unique(shown) }
+    next = player.press("\x1b[6~")
+    if next == screen { return tiles }
+    screen = next
+  }
+}
+
+// Every word, in the vocabulary's order, with the marks that its three columns would have.
+fn tiles_of_the_model(song: Song, slot: Size) -> List<Tile> {
+  Word.all.map(word => Tile {
+    word,
+    marks: beats_that_hear(song, slot)
+      .map(beat => copy song.with_word(slot, word).mark(beat))
+      .join(""),
+  })
+}
+
+// Returns how many words are suggested.
+fn check_suggestions(round: Round, slot: Size) -> Size {
+  var player = player_at(round, slot)
+  suitable =
+    tiles_of_the_model(song_of(round), slot).filter(listed => not listed.marks.contains("✗"))
+  expect player.press("").contains("▏ {suitable.size} suggested")
+  expect player.press("").contains("No word suits every column here.") == suitable.is_empty()
+  expect read_tiles(edit player).sorted_by(shown => Int(shown.word)) == suitable
+  suitable.size
+}
+
+test "the words on the screen are those that suit every column that they'd complete" (
+  cave: Cave,
+  slips: Slips,
+  place: u8,
+) {
+  _ = check_suggestions(spoiled_round(cave, slips), place % cave.slots)
+}
+
+test "they are too on each beat of a full verse, where a word completes three columns" {
+  cave = each(Cave.all)
+  for slot in 0..cave.slots {
+    expect check_suggestions(round_of(cave, best_verse(cave)), slot) > 0
+  }
+}
+
+test "the suggestions may be every word, one word or none" {
+  expect check_suggestions(Round.new(:viaduct), 0) == Word.all.size
+  expect check_suggestions(round_of(:well, "old bells _ softly sing"), 2) == 1
+  expect check_suggestions(round_of(:well, "old bells _ moss falls"), 2) == 0
+}
+
+test "the whole vocabulary is listed on request, and marks the columns that a word would spoil" {
+  cave = each(Cave.all)
+  round = round_of(cave, best_verse(cave)).with_word(4, none)
+  var player = player_at(round, 1)
+  _ = player.press("1")
+  expect read_tiles(edit player)
+    == tiles_of_the_model(song_of(round), 1).sorted_by(listed => listed.word.name)
+}
+
+test "the patterns on the screen are those that score, and no others" {
+  var player = Player.writing(Round.new(each(Cave.all)))
+  screen = player.press("")
+  var shown = List<Text>()
+  for row in 10..15 {
+    for left in [43, 62] { shown.push(text_at(screen, row, left, 18)) }
+  }
+
+  expect shown == Pattern.all.map(
+    pattern => "{pattern.first.label} {pattern.second.label} {pattern.third.label}"
+  )
+}
