@@ -2,6 +2,7 @@ import ./model { Song, song_of }
 import ./player { Player, text_at }
 import ./round { Cave }
 import ./samples { Slips, best_verse, round_of, spoiled_round }
+import ./view
 
 // Has opened the round, and gone to this slot.
 fn player_at(round: Round, slot: Size) -> Player {
@@ -115,4 +116,122 @@ test "the patterns on the screen are those that score, and no others" {
   expect shown == Pattern.all.map(
     pattern => "{pattern.first.label} {pattern.second.label} {pattern.third.label}"
   )
+}
+
+// The word that the preview says would be said.
+fn previewed_word(screen: Str) -> Word? {
+  title = text_at(screen, 9, 0, 40)
+  (name, _) = (try title.strip_prefix("If you say ")).cut(' ')
+  Word.from_name(name) else panic("{name} isn't a word")
+}
+
+// The preview is of the verse with the selected word in it. Returns its advice.
+fn check_preview(screen: Str, song: Song, slot: Size) -> Text {
+  trial = if previewed_word(screen) is some(word) { song.with_word(slot, word) } else { song }
+  for index, beat in beats_that_hear(trial, slot) {
+    expect text_at(screen, 10 + index, 0, 40)
+      == "{beat + 1}  {trial.line(beat)} {trial.mark_and_points(beat)}"
+  }
+
+  advice: Text = match trial.outlook(slot) {
+    :perfect => "★ Every column is a phrase."
+    :in_reach => "★ A perfect round is within reach."
+    :change_this_slot => "A perfect round needs another word here."
+    :change_slot(other) => "For a perfect round, try beat {other + 1} again."
+    :change_several => "For a perfect round, redo several beats."
+  }
+
+  expect text_at(screen, 14, 0, 40) == advice
+  advice
+}
+
+test "each kind of advice is shown in full" {
+  (verse, typed, advice) = each(
+    (
+      "lights chill low tame fish fire velvet silver turns sparks hope free",
+      "",
+      "★ Every column is a phrase.",
+    ),
+    (
+      "_ chill low tame fish fire velvet silver turns sparks hope",
+      "lights",
+      "★ A perfect round is within reach.",
+    ),
+    (
+      "_ chill low tame fish fire velvet silver turns sparks hope free",
+      "xyz",
+      "★ A perfect round is within reach.",
+    ),
+    (
+      "_ chill low tame fish fire velvet silver turns sparks hope free",
+      "old",
+      "A perfect round needs another word here.",
+    ),
+    (
+      "_ chill low tame fish fire velvet silver turns old hope free",
+      "lights",
+      "For a perfect round, try beat 10 again.",
+    ),
+    (
+      "_ old old old old old old old old old old old",
+      "lights",
+      "For a perfect round, redo several beats.",
+    ),
+  )
+  round = round_of(:mountain, verse)
+  var player = player_at(round, 0)
+  expect check_preview(player.press(typed), song_of(round), 0) == advice
+}
+
+table Press       | keys: Str {
+  enter           | "\r"
+  space           | " "
+  backspace       | "\x7f"
+  delete          | "\x1b[3~"
+  tab             | "\t"
+  shift_tab       | "\x1b[Z"
+  right           | "\x1b[C"
+  down            | "\x1b[B"
+  all_words       | "1"
+  replay_and_back | "2\r\x7f\t\x1b"
+  help_and_back   | "?\r\x7f\t\x1b"
+}
+
+type Presses = List<Press> where it.size <= 20
+
+test "each key acts on the beat that's shown, and the screen is true after it" (
+  cave: Cave,
+  slips: Slips,
+  presses: Presses,
+) {
+  round = spoiled_round(cave, slips)
+  var player = Player.writing(round)
+  var song = song_of(round), slot = song.next_gap(0), screen = player.press("")
+  for press in presses {
+    match press {
+      :enter | :space => if previewed_word(screen) is some(word) {
+        song.verse[slot] = word
+        slot = song.next_gap(slot)
+      }
+      :backspace | :delete => slot = song.take_back(slot)
+      :tab => slot = (slot + 1) % cave.slots
+      :shift_tab => slot = (slot + cave.slots - 1) % cave.slots
+      :right | :down | :all_words | :replay_and_back | :help_and_back => {}
+    }
+
+    screen = player.press(press.keys)
+    expect song_of(view.composer_of(player.app).round) == song
+    expect screen.contains("Say on beat {slot + 1}:")
+    _ = check_preview(screen, song, slot)
+
+    // The word that's previewed is the one that's highlighted in the list.
+    if previewed_word(screen) is some(word) {
+      expect ui.highlighted_text(player.frame()).lines()[4].words().get(1) == word.name
+    }
+
+    turn = song.points_of_a_turn()
+    phrases = turn.count(points => points > 0)
+    expect screen.lines()[0]
+      .ends_with(" {phrases} of {cave.slots} phrases   score {turn.sum()} of {4 * cave.slots}")
+  }
 }

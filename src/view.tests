@@ -14,7 +14,7 @@ fn in_the_well() -> Player {
   player
 }
 
-fn App.composer(self) -> Composer { @game?.composer else panic("no round is open") }
+pub fn composer_of(app: App) -> Composer { app.game?.composer else panic("no round is open") }
 
 test "each tunnel's copy of the verse is shifted by its delay" {
   var player = in_the_well()
@@ -32,9 +32,9 @@ test "each tunnel's copy of the verse is shifted by its delay" {
 
 test "the arrows choose a word, and Enter says it" {
   var player = in_the_well()
-  choices = player.app.composer().choices()
+  choices = composer_of(player.app).choices()
   _ = player.press("\x1b[B\x1b[C\r")
-  expect player.app.composer().round.verse[0] == choices[4]
+  expect composer_of(player.app).round.verse[0] == choices[4]
 }
 
 test "Tab and Shift-Tab change the beat, and the strip follows" {
@@ -150,7 +150,7 @@ test "leaving an unsaved round asks first, and typing doesn't answer" {
   var player = in_the_well()
   expect player.press("old \x1bowls ").contains("This round isn't saved")
   _ = player.press("\x1b")
-  expect player.app.composer().round == round_of(:well, "old")
+  expect composer_of(player.app).round == round_of(:well, "old")
 
   is_saved = each(true, false)
   expect player.press(if is_saved { "\x1b3" } else { "\x1b0" }).contains("The Cellar")
