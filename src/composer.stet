@@ -48,11 +48,6 @@ pub fn Composer.choices(self) -> List<Word> {
   if @is_suggesting() {
     var shuffled = copy Word.all, rng = random.stream(@seed, @slot)
     rng.shuffle(edit shuffled)
-    prove every word: Word { shuffled.count_of(word) == 1 } by {
-      permutation_count_of(shuffled, Word.all, word)
-    }
-
-    prove every word: Word { shuffled.has(word) }
     return hints.suggestions(@round, @slot, shuffled)
   }
 

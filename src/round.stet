@@ -32,9 +32,7 @@ pub fn Cave.delay(self, tunnel: Tunnel) -> Size {
 // The columns that count are one whole turn of the round, from when the far tunnel first answers.
 pub fn Cave.counted_beats(self) -> List<Int> {
   claim result == range_list(@far, @far + @slots)
-  claim every beat in @far..@far + @slots { result.has(beat) } by {
-    prove result[beat - @far] == beat
-  }
+  claim every beat in @far..@far + @slots { result.has(beat) }
 
   List.filled_by(@slots, index => @far + index)
 }

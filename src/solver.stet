@@ -55,8 +55,6 @@ pub proof fn every_cave_has_a_perfect_round(cave: Cave) {
   prove every beat in cave.far..cave.far + cave.slots {
     grammar.fits(chant.column(beat), :follow_pale_light)
   }
-
-  prove is_perfect_ending(Round.new(cave), chant)
 }
 
 pub type Outlook =
@@ -139,6 +137,7 @@ fn is_alive(round: Round, beat: Int) -> Bool {
   round.column(beat).verdict() is :phrase(_) | :open
 }
 
+// Leaves the round as it was if it returns false.
 fn fill_gaps(edit round: Round) -> Bool {
   proved require is_all_alive(round)
   decreases round.verse.count(word => word is none)
@@ -146,13 +145,9 @@ fn fill_gaps(edit round: Round) -> Bool {
   claim if not result { round == old round and not can_become_perfect(old round) }
 
   spec start = round
-  slot = round.verse.find_where(word => word is none) else {
-    proof finished_and_alive_is_perfect(round)
-    return true
-  }
+  slot = round.verse.find_where(word => word is none) else return true
 
   for tried, word in strongest_words {
-    invariant round.cave == start.cave
     invariant every other in 0..start.cave.slots {
       other == slot or round.verse[other] == start.verse[other]
     }

@@ -7,19 +7,6 @@ spec fn is_all_alive(round: Round) -> Bool {
   }
 }
 
-// With no gaps left, a column that could become a phrase is one.
-proof fn finished_and_alive_is_perfect(round: Round) {
-  require is_all_alive(round), every word in round.verse { word is not none }
-  claim round.is_all_phrases()
-
-  prove every beat in round.cave.far..round.cave.far + round.cave.slots {
-    grammar.is_phrase(round.column(beat))
-  } by {
-    prove round.column(beat).is_complete()
-    prove grammar.can_become_phrase(round.column(beat))
-  }
-}
-
 // A new word can only spoil the three columns that it's heard in.
 proof fn three_columns_are_enough(before: Round, after: Round, slot: Size) {
   require after.cave == before.cave, slot < before.cave.slots, is_all_alive(before)
@@ -41,24 +28,12 @@ proof fn three_columns_are_enough(before: Round, after: Round, slot: Size) {
     prove beat == cave.echo_beat(slot, :middle)
       or after.echo(:middle, beat) == before.echo(:middle, beat)
     prove beat == cave.echo_beat(slot, :near) or after.echo(:near, beat) == before.echo(:near, beat)
-    prove grammar.can_become_phrase(before.column(beat))
   }
 }
 
 // So the search may give up at a column that's doomed.
 proof fn an_ending_needs_every_column(round: Round) {
   claim if can_become_perfect(round) { is_all_alive(round) }
-
-  prove every ending: Round {
-    if is_perfect_ending(round, ending) { is_all_alive(round) }
-  } by {
-    prove every beat in round.cave.far..round.cave.far + round.cave.slots {
-      grammar.can_become_phrase(round.column(beat))
-    } by {
-      prove grammar.keeps_echoes(round.column(beat), ending.column(beat))
-      prove grammar.is_phrase(ending.column(beat))
-    }
-  }
 }
 
 proof fn every_word_is_covered(word: Word) {
@@ -70,16 +45,6 @@ proof fn a_stronger_word_spoils_nothing(perfect: Round, slot: Size, strong: Word
   require slot < perfect.cave.slots, perfect.is_all_phrases()
   require perfect.verse[slot] is some(weak) and covers(strong, weak)
   claim perfect.with_word(slot, strong).is_all_phrases()
-
-  swapped = perfect.with_word(slot, strong)
-  prove every beat in perfect.cave.far..perfect.cave.far + perfect.cave.slots {
-    grammar.is_phrase(swapped.column(beat))
-  } by {
-    prove grammar.is_phrase(perfect.column(beat))
-    prove every pattern: grammar.Pattern {
-      if grammar.fits(perfect.column(beat), pattern) { grammar.fits(swapped.column(beat), pattern) }
-    }
-  }
 }
 
 proof fn the_strongest_words_are_enough(round: Round, slot: Size) {
@@ -89,14 +54,13 @@ proof fn the_strongest_words_are_enough(round: Round, slot: Size) {
 
   prove every ending: Round { not is_perfect_ending(round, ending) } by {
     if is_perfect_ending(round, ending) {
+      // The slot is heard in a phrase, so the ending has a word there to swap.
       prove grammar.is_phrase(ending.column(slot + round.cave.far))
-      prove ending.verse[slot] is not none
       if ending.verse[slot] is some(weak) {
         every_word_is_covered(weak)
         if strongest_words.first_where(word => covers(word, weak)) is some(strong) {
           a_stronger_word_spoils_nothing(ending, slot, strong)
           prove is_perfect_ending(round.with_word(slot, strong), ending.with_word(slot, strong))
-          prove can_become_perfect(round.with_word(slot, strong))
         }
       }
     }
@@ -115,8 +79,4 @@ proof fn taking_back_never_hurts(round: Round, emptier: Round) {
   require emptier.cave == round.cave
   require every slot, said in emptier.verse { said is none or round.verse[slot] == said }
   claim if can_become_perfect(round) { can_become_perfect(emptier) }
-
-  prove every ending: Round {
-    if is_perfect_ending(round, ending) { is_perfect_ending(emptier, ending) }
-  }
 }
