@@ -10,6 +10,9 @@ import ./poem
 import ./songbook { Songbook }
 import ./view { App }
 
+// Nothing else can write over a songbook, or remove one.
+claim never uses files except [songbook.load, songbook.save]
+
 // A verse toy: your words come back from three tunnels, and the echoes must form phrases.
 data Options {
   file: cli.File?,  // the songbook that rounds are saved in (default: songbook.json)

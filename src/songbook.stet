@@ -18,6 +18,8 @@ pub fn Songbook.add(edit self, round: Round) {
 
 // A file that isn't there yet is an empty songbook.
 pub fn load(path: Path) -> Songbook {
+  claim never uses files except [files.read]
+
   contents = io.read(path) catch io.Error { reason: :missing, .. } { return Songbook.new() }
   json.decode_saved<Songbook>(contents)
 }
@@ -25,6 +27,10 @@ pub fn load(path: Path) -> Songbook {
 // Adds the round to what the file holds now, which another player may have added to, and returns
 // the whole songbook. A file that can't be read is left as it is.
 pub fn save(path: Path, round: Round) -> Songbook {
+  // An update takes turns with other players, and replaces the whole file or none of it.
+  claim never uses files except [io.update]
+  claim if succeeds { io.update returned _ }
+
   var book = Songbook.new()
   io.update(path, contents => {
     book = if contents is some(saved) { json.decode_saved<Songbook>(saved) } else { Songbook.new() }

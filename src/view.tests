@@ -2,7 +2,7 @@ import system { FakeDisk, FakeLog }
 import ./grammar { Pattern }
 import ./player { Player, rows }
 import ./round { Cave }
-import ./samples { perfect_verse, round_of }
+import ./samples { best_verse, perfect_verse, round_of }
 
 with Fs, Disk, FileInfo, FileControl = FakeDisk.new(), Log = FakeLog.new()
 
@@ -144,6 +144,19 @@ test "a saved round can be opened from the menu, and played" {
   expect later.press("").contains("28 of 28  {perfect_verse}")
   _ = later.press("\x1b[F\r2")
   expect mouths(later.wait(3)) == "old bells ring"
+}
+
+test "rounds saved in every cave each come back from the menu as they were left, the newest first" {
+  var player = at_the_menu()
+  for cave in Cave.all { _ = player.press("\r{best_verse(cave)} \t\t\x7f3\x1b\x1b[B") }
+
+  var later = at_the_menu()
+  _ = later.press("\x1b[B".repeat(Cave.all.size))
+  for cave in reverse Cave.all {
+    _ = later.press("\r")
+    expect composer_of(later.app).round == round_of(cave, best_verse(cave)).with_word(1, none)
+    _ = later.press("\x1b\x1b[B")
+  }
 }
 
 test "leaving an unsaved round asks first, and typing doesn't answer" {
