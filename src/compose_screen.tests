@@ -183,6 +183,15 @@ test "each kind of advice is shown in full" {
   expect check_preview(player.press(typed), song_of(round), 0) == advice
 }
 
+test "the advice is about the beat that's being written, wherever that is" {
+  cave = each(Cave.all)
+  round = round_of(cave, best_verse(cave))
+  for slot in 0..cave.slots {
+    var player = player_at(round, slot)
+    _ = check_preview(player.press("moss"), song_of(round), slot)
+  }
+}
+
 table Press       | keys: Str {
   enter           | "\r"
   space           | " "
