@@ -38,19 +38,39 @@ It's laid out for a terminal of 80 by 24 or more. For a first round, press Enter
 | Esc | go back, or quit from the menu |
 
 ## What's proved, and what's tested
+The proofs are about the rules, for every verse in every cave. They stop short of the screen, the
+keys and the disk, and they don't rule out a panic.
+
 Proved:
 - Each tunnel returns each word after exactly its delay, on every turn, and nothing before that.
-- A column earns points if, and only if, its three words fit a pattern.
-- A suggested word makes a phrase of every counted column that it completes.
-- Putting a word on a beat, or taking it off, leaves the other beats alone.
-- Adding a round to a songbook keeps the others, and a songbook's JSON reads back unchanged.
+- A column earns points if, and only if, its three words fit a pattern. It then earns 1, and 1 more
+  for each of its words that the verse uses only once.
+- The score adds up one turn of columns, from when the far tunnel first answers. That misses no
+  phrase, since none comes earlier and later columns only repeat those. A round is perfect just when
+  they're all phrases.
+- An unfinished column is judged hopeless just when no words could make it a phrase.
+- The suggestions are exactly the words that make a phrase of every counted column that they
+  complete, each listed once.
+- Saying a word puts the selected word on the current beat. Taking one back clears that beat, or the
+  one before it if it's empty. Neither changes another beat, and typing or moving changes none.
+- Every cave has a perfect round, and one is judged within reach just when some words in the gaps
+  would make one. Otherwise "another word here" means that changing this beat would do. "Try beat N
+  again" means that changing that one would, though perhaps only along with this one. "Redo several
+  beats" means that no one beat would do, even along with this one.
+- Adding a round to a songbook keeps the others, and a songbook's JSON reads back unchanged. Nothing
+  but a save writes a file, and a save succeeds only if its update of the file did.
 
 Only tested:
-- What the screens show, including the delays and the patterns, and which beat each key acts on.
-- How many points a phrase earns, the total, and the order of the suggestions.
-- Whether a perfect round is within reach, which is compared with a slower search. Any word can be
-  in a perfect round in any cave, and words of one use can't make one by themselves.
-- Writing the songbook's file, through crashes, a full disk and several players saving at once.
+- What the player reads. The strip as it scrolls, the replay, the suggestions and their marks, the
+  preview, the advice, the score and `--print` are read back in every cave, and compared with a plain
+  model of the rules (src/model.tests). That shares the program's tables, and none of its logic. The
+  delays and the patterns on the screen are compared with those tables.
+- Which key does what, and where the cursor goes after a word is said.
+- The order of the suggestions, and which beat the advice names when several would do.
+- Any word can be in a perfect round in any cave, and words of one use can't make one by themselves.
+  Each cave's top score can be reached.
+- That a save adds to what the file holds, through crashes, a full disk and several players saving at
+  once, and that the menu opens the round that was picked.
 
 Checked as it runs: a songbook is refused unless each round has a known cave, known words and the
 right length. The parts of speech were marked by hand, and a phrase that fits needn't make sense.
