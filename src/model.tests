@@ -1,7 +1,6 @@
 // The rules again, written plainly from SPEC.md and README.md, for tests to compare with. This
 // reads the program's tables and a round's words. It mustn't call the code that echoes, judges or
 // scores them, or one slip would change both.
-import arrays
 import ./grammar { Pattern }
 import ./round { Cave, Round }
 import ./solver { Outlook }
@@ -21,16 +20,12 @@ pub fn Song.with_word(self, slot: Int, word: Word?) -> Song {
 pub fn Song.delays(self) -> [Size; 3] { [@cave.far, @cave.middle, @cave.near] }
 
 // What the three tunnels give back on this beat, in reading order.
-pub fn Song.echoes(self, beat: Int) -> [Word?; 3] {
-  arrays.map(@delays(), delay => if beat < delay {
-    none
-  } else {
-    @verse[(beat - delay) % @verse.size]
-  })
+pub fn Song.echoes(self, beat: Int) -> List<Word?> {
+  @delays().map(delay => if beat < delay { none } else { @verse[(beat - delay) % @verse.size] })
 }
 
 // Whether the words that are there agree with one pattern.
-fn agree_with_a_pattern(echoes: [Word?; 3]) -> Bool {
+fn agree_with_a_pattern(echoes: [Word?]) -> Bool {
   Pattern.all.any(pattern => {
     for place, part in [pattern.first, pattern.second, pattern.third] {
       if echoes[place] is some(word) and not word.parts.has(part) { return false }
