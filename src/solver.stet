@@ -116,12 +116,15 @@ pub fn outlook(round: Round, slot: Size) -> Outlook {
   // Look backward, since the latest words are the ones that a player minds changing least.
   for distance in 1..round.verse.size {
     invariant every seen in 0..round.verse.size {
-      if (slot - seen).floor_mod(round.verse.size) < distance {
+      if slot - distance < seen <= slot or slot - distance + round.verse.size < seen {
         not can_be_mended(round, slot, seen)
       }
     }
 
     other = (slot - distance).floor_mod(round.verse.size)
+
+    // It goes round the end at most once. Saying so spares the prover a long search.
+    prove other == slot - distance or other == slot - distance + round.verse.size
     if round.verse[other] is not none
         and perfect_ending(cleared.with_word(other, none)) is not none {
       return :change_slot(other)
