@@ -81,9 +81,12 @@ test "every cave has each of the five outlooks, and the model agrees on every be
   }
 }
 
-test "the beat to try again may only help along with this one" {
+test "one beat isn't named by itself when two have to change" {
   round = round_of(:well, "old bells softly cold light softly calm")
-  expect outlook(round, 5) == :change_slot(2)
-  expect perfect_ending(round.with_word(2, none)) is none
+  expect outlook(round, 5) is not :change_slot(_) and outlook(round, 2) is not :change_slot(_)
   expect outlook(round.with_word(2, :ring), 5) == :change_this_slot
+}
+
+test "a beat that would do by itself is named before a nearer one that wouldn't" {
+  expect outlook(round_of(:mountain, "bright ash calm burns"), 3) == :change_slot(0)
 }
