@@ -85,6 +85,9 @@ pub fn outlook(round: Round, slot: Size) -> Outlook {
       and can_be_mended(round, slot, other)
   }
 
+  // A player who goes to the beat that's named finds a word there that would do.
+  claim if result is :change_slot(other) { can_become_perfect(round.with_word(other, none)) }
+
   claim if result is :change_several {
     every other in 0..round.verse.size { not can_be_mended(round, slot, other) }
   }
