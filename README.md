@@ -55,8 +55,9 @@ Proved:
   one before it if it's empty. Neither changes another beat, and typing or moving changes none.
 - Every cave has a perfect round, and one is judged within reach just when some words in the gaps
   would make one. Otherwise "another word here" means that changing this beat would do. "Try beat N
-  again" means that changing that one would, though perhaps only along with this one. "Redo several
-  beats" means that no one beat would do, even along with this one.
+  again" means that changing that one would. "Change this and beat N" means that those two would,
+  and no one beat would. "Redo several beats" means that no one beat would do, even along with this
+  one.
 - Adding a round to a songbook keeps the others, and a songbook's JSON reads back unchanged. Nothing
   but a save writes a file, and a save succeeds only if its update of the file did.
 

@@ -71,6 +71,7 @@ fn preview(composer: Composer) {
     :in_reach => ("★ A perfect round is within reach.", :green)
     :change_this_slot => ("A perfect round needs another word here.", :yellow)
     :change_slot(other) => ("For a perfect round, try beat {other + 1} again.", :red)
+    :change_both(other) => ("To be perfect, change this and beat {other + 1}.", :red)
     :change_several => ("For a perfect round, redo several beats.", :red)
   }
 

@@ -138,6 +138,7 @@ fn check_preview(screen: Str, song: Song, slot: Size) -> Text {
     :in_reach => "★ A perfect round is within reach."
     :change_this_slot => "A perfect round needs another word here."
     :change_slot(other) => "For a perfect round, try beat {other + 1} again."
+    :change_both(other) => "To be perfect, change this and beat {other + 1}."
     :change_several => "For a perfect round, redo several beats."
   }
 
@@ -171,6 +172,11 @@ test "each kind of advice is shown in full" {
       "_ chill low tame fish fire velvet silver turns old hope free",
       "lights",
       "For a perfect round, try beat 10 again.",
+    ),
+    (
+      "_ chill low tame fish fire velvet silver turns old hope free",
+      "old",
+      "To be perfect, change this and beat 10.",
     ),
     (
       "_ old old old old old old old old old old old",

@@ -109,17 +109,20 @@ pub fn Song.can_be_perfect(self, words: [Word] = one_of_each_kind) -> Bool {
   fewest.any(song => song.can_be_perfect(words))
 }
 
+// Of the slots where another word would do, the nearest one behind this, going round the end.
+fn Song.nearest_to_change(self, slot: Int) -> Size? {
+  var would_do = List<Size>()
+  for other in 0..@verse.size {
+    if @with_word(other, none).can_be_perfect() { would_do.push(other) }
+  }
+
+  would_do.last_where(other => other < slot) else would_do.last()
+}
+
 pub fn Song.outlook(self, slot: Int) -> Outlook {
   if not @points_of_a_turn().has(0) { return :perfect }
   if @can_be_perfect() { return :in_reach }
-
-  var would_do = List<Size>()
-  for other in 0..@verse.size {
-    if @with_word(slot, none).with_word(other, none).can_be_perfect() { would_do.push(other) }
-  }
-
-  if would_do.has(slot) { return :change_this_slot }
-  nearest_behind =
-    would_do.last_where(other => other < slot) else would_do.last() else return :change_several
-  :change_slot(nearest_behind)
+  if @with_word(slot, none).can_be_perfect() { return :change_this_slot }
+  if @nearest_to_change(slot) is some(other) { return :change_slot(other) }
+  :change_both(@with_word(slot, none).nearest_to_change(slot) else return :change_several)
 }

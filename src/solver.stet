@@ -61,14 +61,15 @@ pub type Outlook =
   | perfect
   | in_reach
   | change_this_slot
-  | change_slot(Size)  // Changing that one would do, though perhaps only along with this one.
+  | change_slot(Size)  // Changing that one would do by itself.
+  | change_both(Size)  // No one slot would do, but changing this one and that one would.
   | change_several
 
-// It could become perfect if the player said these two slots again. They may be the same one.
-spec fn can_be_mended(round: Round, slot: Size, other: Size) -> Bool {
-  require slot < round.verse.size, other < round.verse.size
+// It could become perfect if the player said this slot again.
+spec fn can_be_mended(round: Round, slot: Size) -> Bool {
+  require slot < round.verse.size
 
-  can_become_perfect(round.with_word(slot, none).with_word(other, none))
+  can_become_perfect(round.with_word(slot, none))
 }
 
 // Says how the round stands for a player who is working on this slot.
@@ -77,50 +78,59 @@ pub fn outlook(round: Round, slot: Size) -> Outlook {
   claim (result is :perfect) == round.is_all_phrases()
   claim (result is :perfect | :in_reach) == can_become_perfect(round)
   claim (result is :change_this_slot)
-    == (not can_become_perfect(round) and can_be_mended(round, slot, slot))
+    == (not can_become_perfect(round) and can_be_mended(round, slot))
+
+  // A player who changes just the beats that are named finds words there that would do.
   claim if result is :change_slot(other) {
-    other < round.verse.size
-      and other != slot
-      and round.verse[other] is not none
-      and can_be_mended(round, slot, other)
+    is_another_word(round, slot, other) and can_be_mended(round, other)
   }
 
-  // A player who goes to the beat that's named finds a word there that would do.
-  claim if result is :change_slot(other) { can_become_perfect(round.with_word(other, none)) }
-
-  claim if result is :change_several {
-    every other in 0..round.verse.size { not can_be_mended(round, slot, other) }
+  claim if result is :change_both(other) {
+    is_another_word(round, slot, other) and can_be_mended(round.with_word(slot, none), other)
   }
 
-  // Nobody is told to redo several beats when any one beat would do.
+  // Nobody is told to change more than one beat when any one beat would do.
+  claim if result is :change_both(_) | :change_several {
+    every other in 0..round.verse.size { not can_be_mended(round, other) }
+  }
+
   claim if result is :change_several {
-    every other in 0..round.verse.size { not can_become_perfect(round.with_word(other, none)) }
-  } by {
-    prove every other in 0..round.verse.size {
-      if can_become_perfect(round.with_word(other, none)) { can_be_mended(round, slot, other) }
-    } by {
-      taking_back_never_hurts(
-        round.with_word(other, none),
-        round.with_word(slot, none).with_word(other, none),
-      )
-    }
+    every other in 0..round.verse.size { not can_be_mended(round.with_word(slot, none), other) }
   }
 
   prove if round.is_all_phrases() { is_perfect_ending(round, round) }
   if round.is_perfect() { return :perfect }
   if perfect_ending(round) is not none { return :in_reach }
   cleared = round.with_word(slot, none)
-  prove every other in 0..round.verse.size {
-    if cleared.verse[other] is none { cleared.with_word(other, none) == cleared }
+  if perfect_ending(cleared) is not none { return :change_this_slot }
+  if slot_to_change(round, slot) is some(other) { return :change_slot(other) }
+  prove cleared.with_word(slot, none) == cleared
+  if slot_to_change(cleared, slot) is some(other) { :change_both(other) } else { :change_several }
+}
+
+spec fn is_another_word(round: Round, slot: Size, other: Size) -> Bool {
+  other < round.verse.size and other != slot and round.verse[other] is not none
+}
+
+// Finds a word to change, when changing the one in this slot wouldn't do. It looks backward, since
+// the latest words are the ones that a player minds changing least.
+fn slot_to_change(round: Round, slot: Size) -> Size? {
+  require slot < round.verse.size
+  proved require not can_become_perfect(round), not can_be_mended(round, slot)
+  claim if result is some(other) {
+    is_another_word(round, slot, other) and can_be_mended(round, other)
+  } else {
+    every other in 0..round.verse.size { not can_be_mended(round, other) }
   }
 
-  if perfect_ending(cleared) is not none { return :change_this_slot }
+  prove every other in 0..round.verse.size {
+    if round.verse[other] is none { round.with_word(other, none) == round }
+  }
 
-  // Look backward, since the latest words are the ones that a player minds changing least.
   for distance in 1..round.verse.size {
     invariant every seen in 0..round.verse.size {
       if slot - distance < seen <= slot or slot - distance + round.verse.size < seen {
-        not can_be_mended(round, slot, seen)
+        not can_be_mended(round, seen)
       }
     }
 
@@ -128,13 +138,12 @@ pub fn outlook(round: Round, slot: Size) -> Outlook {
 
     // It goes round the end at most once. Saying so spares the prover a long search.
     prove other == slot - distance or other == slot - distance + round.verse.size
-    if round.verse[other] is not none
-        and perfect_ending(cleared.with_word(other, none)) is not none {
-      return :change_slot(other)
+    if round.verse[other] is not none and perfect_ending(round.with_word(other, none)) is not none {
+      return other
     }
   }
 
-  :change_several
+  none
 }
 
 fn is_alive(round: Round, beat: Int) -> Bool {

@@ -54,7 +54,7 @@ test "the outlook agrees with the model's search" (cave: Cave, slips: Slips, pla
   expect outlook(round, slot) == song_of(round).outlook(slot)
 }
 
-test "every cave has each of the five outlooks, and the model agrees on every beat" {
+test "every cave has each of the six outlooks, and the model agrees on every beat" {
   cave = each(Cave.all)
   perfect = round_of(cave, best_verse(cave))
   var seen = List<Outlook>()
@@ -62,6 +62,7 @@ test "every cave has each of the five outlooks, and the model agrees on every be
     perfect,
     perfect.with_word(2, none),
     perfect.with_word(2, :old),
+    perfect.with_word(2, :old).with_word(6, :moss),
     round_from(cave, [Word.old]),
   ] {
     for slot in 0..cave.slots {
@@ -75,15 +76,17 @@ test "every cave has each of the five outlooks, and the model agrees on every be
     :in_reach,
     :change_this_slot,
     :change_slot(2),
+    :change_both(2),
     :change_several,
   ] {
     expect seen.has(expected)
   }
 }
 
-test "one beat isn't named by itself when two have to change" {
+test "when two beats have to change, both are named, and mending either leaves the other" {
   round = round_of(:well, "old bells softly cold light softly calm")
-  expect outlook(round, 5) is not :change_slot(_) and outlook(round, 2) is not :change_slot(_)
+  expect outlook(round, 5) == :change_both(2) and outlook(round, 2) == :change_both(5)
+  expect outlook(round.with_word(2, :ring), 2) == :change_slot(5)
   expect outlook(round.with_word(2, :ring), 5) == :change_this_slot
 }
 

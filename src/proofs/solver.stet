@@ -74,9 +74,3 @@ spec fn lit_up(round: Round, count: Size) -> Round {
 
   if count == 0 { round } else { lit_up(round, count - 1).with_word(count - 1, :light) }
 }
-
-proof fn taking_back_never_hurts(round: Round, emptier: Round) {
-  require emptier.cave == round.cave
-  require every slot, said in emptier.verse { said is none or round.verse[slot] == said }
-  claim if can_become_perfect(round) { can_become_perfect(emptier) }
-}
