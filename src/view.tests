@@ -1,3 +1,4 @@
+import io
 import system { FakeDisk, FakeLog }
 import ./grammar { Pattern }
 import ./player { Player, rows }
@@ -177,6 +178,14 @@ test "a save that fails says so, and keeps the round open to try again" {
   Fs.free_bytes = 1 << 20
   screen = player.press("3")
   expect screen.contains("saved in your songbook") and not screen.contains("Not saved:")
+}
+
+test "3 saves a round again after its songbook has been removed" {
+  var player = in_the_well()
+  _ = player.press("old 3")
+  io.remove("book")
+  _ = player.press("3")
+  expect songbook.load("book").rounds == [round_of(:well, "old")]
 }
 
 test "no keys break the screen, at any size" (presses: List<u8>, columns: u8, lines: u8) {
