@@ -188,6 +188,43 @@ test "3 saves a round again after its songbook has been removed" {
   expect songbook.load("book").rounds == [round_of(:well, "old")]
 }
 
+type Step = say | take_back | remove_file | replace_file | spoil_file | fill_disk | free_disk
+type Steps = List<Step> where it.size <= 12
+
+test "whatever has become of the file, 3 leaves the round in it, or else leaving asks first" (
+  steps: Steps,
+) {
+  var player = in_the_well()
+  _ = player.press("old ")
+  for step in steps {
+    match step {
+      :say => _ = player.press("\r")
+      :take_back => _ = player.press("\x7f")
+      :remove_file => _ = Fs.files.swap_remove("book")
+      :replace_file => Fs.files["book"] = copy `{"rounds":[]}`.bytes
+      :spoil_file => Fs.files["book"] = copy "shopping list".bytes
+      :fill_disk => Fs.free_bytes = 0
+      :free_disk => Fs.free_bytes = 1 << 20
+    }
+
+    open = composer_of(player.app).round
+    if open.is_blank() { continue }
+    has_failed = player.press("3").contains("Not saved:")
+    if Fs.free_bytes > 0 {
+      expect has_failed == (Fs.files.get("book") is some(file) and file == "shopping list")
+    }
+
+    // The failure is only shown until the next key.
+    expect player.press("\x1b[C").contains("saved in your songbook") == not has_failed
+    if has_failed {
+      expect player.press("\x1b").contains("This round isn't saved")
+      _ = player.press("\x1b")
+    } else {
+      expect songbook.load("book").rounds.has(open)
+    }
+  }
+}
+
 test "no keys break the screen, at any size" (presses: List<u8>, columns: u8, lines: u8) {
   keys = [
     "\r", "\r", "\r", "\t", "\x7f", "\x1b", "\x1b[B", "\x1b[F", "s", "é", "0", "1", "2", "3", "?",
