@@ -21,7 +21,8 @@
 - The advice about a perfect round is for the verse as it would be with the selected word said. With none selected, it's for the verse as it stands.
 - The advice asks for another word on this beat if that would do, even if changing another beat would too. Otherwise it names the nearest beat behind that would do by itself, going round the end, or failing that, the nearest that would do along with this one.
 - A perfect round may repeat words, so "within reach" doesn't promise the top score.
-- An unfinished round can be replayed and saved too. A blank one, or one that's already in the songbook, isn't saved.
+- An unfinished round can be replayed and saved too. A blank one isn't saved, and one that the file already has isn't added twice.
+- The file is read at the start and at each save, and the menu and "This round is saved" go by that. If it's removed or replaced in between, 3 saves the open round again. After a save fails, the open round counts as unsaved until one succeeds.
 - Changing a saved round and saving it adds another. The program never removes one.
 - A songbook that can't be read stops the program at the start, and is never overwritten.
 - Esc asks before it leaves an unsaved round. Ctrl-C doesn't ask: it prints the verse, and exits with 130.

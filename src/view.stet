@@ -16,6 +16,8 @@ type Game {
   is_asking_to_save: Bool = false,
   // Why the last save failed. It's shown until the next key.
   save_failure: Text? = none,
+  // After a failed save, there's no telling what the file holds until another succeeds.
+  doubts_book: Bool = false,
 }
 
 pub type App {
@@ -32,8 +34,10 @@ pub fn App.new(path: Path, take book: Songbook, seed: Int) -> App { App { path, 
 
 // The open round, if leaving it now would lose something.
 pub fn App.unsaved_round(self) -> Round? {
-  open = try @game?.composer.round
-  if open.is_blank() or @book.rounds.has(open) { none } else { open }
+  game = try @game
+  open = game.composer.round
+  is_saved = not game.doubts_book and @book.rounds.has(open)
+  if open.is_blank() or is_saved { none } else { open }
 }
 
 // Returns whether the round was saved.
@@ -41,9 +45,11 @@ fn App.save(edit self) -> Bool {
   edit game = @game else panic("only an open round is saved")
   @book = songbook.save(@path, game.composer.round) catch e {
     game.save_failure = "Not saved: {e}"
+    game.doubts_book = true
     return false
   }
 
+  game.doubts_book = false
   true
 }
 
@@ -98,7 +104,8 @@ fn show_game(edit game: Game, is_unsaved: Bool) -> Request {
     }
   }
 
-  if is_unsaved and ui.is_pressed(:char('3')) { :save } else { :nothing }
+  // A round that seems saved is saved again, since the file may have changed since it was read.
+  if not game.composer.round.is_blank() and ui.is_pressed(:char('3')) { :save } else { :nothing }
 }
 
 fn notice(game: Game, is_unsaved: Bool) {

@@ -180,6 +180,14 @@ test "a save that fails says so, and keeps the round open to try again" {
   expect screen.contains("saved in your songbook") and not screen.contains("Not saved:")
 }
 
+test "a blank round isn't saved, and one that's saved twice is kept once" {
+  var player = in_the_well()
+  _ = player.press("3")
+  expect not Fs.files.has("book")
+  _ = player.press("old 33")
+  expect songbook.load("book").rounds == [round_of(:well, "old")]
+}
+
 test "3 saves a round again after its songbook has been removed" {
   var player = in_the_well()
   _ = player.press("old 3")
