@@ -1,6 +1,6 @@
 // These tests run the real main as several processes on a simulated machine.
 import tasks
-import server/scenarios { read_file, start_command }
+import server/scenarios { read_file, set_disk_fault, start_command }
 import ./main
 
 test "players who save at the same moment keep each other's rounds" with scenarios {
@@ -11,5 +11,23 @@ test "players who save at the same moment keep each other's rounds" with scenari
     for index, player in players { player.type_text("\r{words[index]} 3\x03") }
     for player in players { expect player.wait_for_exit(1m) == 130 }
     expect read_file("songbook.json") is some(saved) and words.all(word => saved.contains(word))
+  })
+}
+
+test "a player who is stuck in a save doesn't freeze another" with scenarios {
+  scenarios.run(main.main, autostart: false, () => {
+    stuck = start_command("", has_terminal: true)
+    other = start_command("", has_terminal: true)
+    _ = tasks.sleep(1s)
+    set_disk_fault(:slow(1m))
+    stuck.type_text("\rowls 3\x03")
+    _ = tasks.sleep(1s)
+    set_disk_fault(:ok)
+
+    other.type_text("\rmoths 3\x03")
+    expect other.wait_for_exit(10s) == 130
+    expect other.terminal_output().contains("Not saved, in The Well: moths")
+    expect stuck.wait_for_exit(2m) == 130
+    expect read_file("songbook.json") is some(saved) and saved.contains("owls")
   })
 }
