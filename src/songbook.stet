@@ -31,6 +31,9 @@ pub fn save(path: Path, round: Round) -> Songbook {
   claim never uses files except [io.update]
   claim if succeeds { io.update returned _ }
 
+  // No key works during a save, not even Ctrl-C, so another player can't hold one up for long.
+  claim before io.update(wait: limit) { limit <= 5s }
+
   var book = Songbook.new()
   io.update(path, contents => {
     book = if contents is some(saved) { json.decode_saved<Songbook>(saved) } else { Songbook.new() }
