@@ -23,6 +23,7 @@
 - A perfect round may repeat words, so "within reach" doesn't promise the top score.
 - An unfinished round can be replayed and saved too. A blank one isn't saved, and one that the file already has isn't added twice.
 - The file is read at the start and at each save, and the menu and "This round is saved" go by that. If it's removed or replaced in between, 3 saves the open round again. After a save fails, the open round counts as unsaved until one succeeds.
+- A save that has waited 3 seconds for another player's to end fails, and can be tried again.
 - Changing a saved round and saving it adds another. The program never removes one.
 - A songbook that can't be read stops the program at the start, and is never overwritten.
 - Esc asks before it leaves an unsaved round. Ctrl-C doesn't ask: it prints the verse, and exits with 130.

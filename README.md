@@ -59,7 +59,8 @@ Proved:
   and no one beat would. "Redo several beats" means that no one beat would do, even along with this
   one.
 - Adding a round to a songbook keeps the others, and a songbook's JSON reads back unchanged. Nothing
-  but a save writes a file, and a save succeeds only if its update of the file did.
+  but a save writes a file, and a save succeeds only if its update of the file did. It asks to wait
+  no more than 5 seconds for its turn.
 
 Only tested:
 - What the player reads. The strip as it scrolls, the replay, the suggestions and their marks, the

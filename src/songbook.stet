@@ -35,7 +35,7 @@ pub fn save(path: Path, round: Round) -> Songbook {
   claim before io.update(wait: limit) { limit <= 5s }
 
   var book = Songbook.new()
-  io.update(path, contents => {
+  io.update(path, wait: 3s, contents => {
     book = if contents is some(saved) { json.decode_saved<Songbook>(saved) } else { Songbook.new() }
     book.add(round)
     json.encode(book).into_bytes()
