@@ -53,6 +53,13 @@ test "words that don't suit are listed only on request, and aren't called sugges
   expect all.contains("whole vocabulary") and all.contains("✗") and not all.contains("suggested")
 }
 
+test "Backspace works on a terminal that sends it as Ctrl-H" {
+  var player = in_the_well()
+  expect player.press("old bx\x08").contains("Say on beat 2: b▏")
+  _ = player.press("\x08\x08")
+  expect composer_of(player.app).round.is_blank()
+}
+
 test "an unknown word is explained, and Esc clears it" {
   var player = in_the_well()
   expect player.press("oak ").contains(`No word in the vocabulary begins with "oak".`)
