@@ -212,6 +212,26 @@ table Press       | keys: Str {
   help_and_back   | "?\r\x7f\t\x1b"
 }
 
+// Terminals differ in what they send for a key.
+test "every form of a key does the same" {
+  (usual, other) = each(
+    ("\x7f", "\x08"),
+    ("\x1b[A", "\x1bOA"),
+    ("\x1b[B", "\x1bOB"),
+    ("\x1b[C", "\x1bOC"),
+    ("\x1b[D", "\x1bOD"),
+    ("\x1b[H", "\x1b[1~"),
+    ("\x1b[F", "\x1b[4~"),
+    ("s", "S"),
+  )
+  var one = Player.writing(round_of(:well, "old bells"))
+  var another = Player.writing(round_of(:well, "old bells"))
+  start = "{each("", "s")}\x1b[B\x1b[C"
+  before = one.press(start)
+  after = one.press(usual)
+  expect after != before and another.press(start + other) == after
+}
+
 type Presses = List<Press> where it.size <= 20
 
 test "each key acts on the beat that's shown, and the screen is true after it" (
