@@ -29,8 +29,9 @@ pub fn show(edit composer: Composer, takes_keys: Bool) {
 }
 
 fn handle_key(edit composer: Composer, key: tui.Key, mods: tui.Mods) -> Bool {
-  if mods.has_ctrl or mods.has_alt { return false }
   match key {
+    :char('h') if mods is :ctrl => composer.take_back()  // Some terminals send Backspace this way.
+    _ if mods.has_ctrl or mods.has_alt => return false
     :char(letter) if letter is 'a'..='z' | 'A'..='Z' => composer.type_letter(letter)
     :enter | :char(' ') => composer.say()
     :backspace | :delete => composer.take_back()
