@@ -18,6 +18,7 @@
 - Typing searches the whole vocabulary. A word typed in full comes first, and then those that suit.
 - After a word is said, the cursor goes to the next beat that has none, or stays if the verse is full.
 - Backspace or Delete on a beat with no word goes back one beat and clears that. It stops at the first beat, though Tab and Shift-Tab go round the ends. Ctrl-H is Backspace too.
+- A column that fits several patterns scores once, and only the first of them is ticked.
 - The advice about a perfect round is for the verse as it would be with the selected word said. With none selected, it's for the verse as it stands.
 - The advice asks for another word on this beat if that would do, even if changing another beat would too. Otherwise it names the nearest beat behind that would do by itself, going round the end, or failing that, the nearest that would do along with this one.
 - A perfect round may repeat words, so "within reach" doesn't promise the top score.

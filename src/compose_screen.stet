@@ -79,7 +79,8 @@ fn preview(composer: Composer) {
   ui.label(advice, style: Style { color })
 }
 
-// Lists every pattern, and ticks those that the selected word would complete.
+// Lists every pattern, and ticks one for each phrase that the selected word would complete: the
+// first that it fits, which is also the one that colors its words.
 fn pattern_list(composer: Composer) {
   word = composer.selected_word()
   section([

@@ -1,4 +1,4 @@
-import ./model { Song, song_of }
+import ./model { Song, agree_with, song_of }
 import ./player { Player, text_at }
 import ./round { Cave }
 import ./samples { Slips, best_verse, round_of, spoiled_round }
@@ -125,6 +125,15 @@ fn previewed_word(screen: Str) -> Word? {
   Word.from_name(name) else panic("{name} isn't a word")
 }
 
+fn check_ticks(screen: Str, trial: Song, slot: Size) {
+  ticked = beats_that_hear(trial, slot)
+    .filter(beat => previewed_word(screen) is not none and trial.has_phrase(beat))
+    .filter_map(beat => Pattern.all.find_where(pattern => agree_with(trial.echoes(beat), pattern)))
+  for index in 0..Pattern.all.size {
+    expect (text_at(screen, 10 + index / 2, 42 + index % 2 * 19, 1) == "✓") == ticked.has(index)
+  }
+}
+
 // The preview is of the verse with the selected word in it. Returns its advice.
 fn check_preview(screen: Str, song: Song, slot: Size) -> Text {
   trial = if previewed_word(screen) is some(word) { song.with_word(slot, word) } else { song }
@@ -133,6 +142,7 @@ fn check_preview(screen: Str, song: Song, slot: Size) -> Text {
       == "{beat + 1}  {trial.line(beat)} {trial.mark_and_points(beat)}"
   }
 
+  check_ticks(screen, trial, slot)
   advice: Text = match trial.outlook(slot) {
     :perfect => "★ Every column is a phrase."
     :in_reach => "★ A perfect round is within reach."

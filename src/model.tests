@@ -24,15 +24,17 @@ pub fn Song.echoes(self, beat: Int) -> List<Word?> {
   @delays().map(delay => if beat < delay { none } else { @verse[(beat - delay) % @verse.size] })
 }
 
-// Whether the words that are there agree with one pattern.
-fn agree_with_a_pattern(echoes: [Word?]) -> Bool {
-  Pattern.all.any(pattern => {
-    for place, part in [pattern.first, pattern.second, pattern.third] {
-      if echoes[place] is some(word) and not word.parts.has(part) { return false }
-    }
+// Whether the words that are there agree with the pattern.
+pub fn agree_with(echoes: [Word?], pattern: Pattern) -> Bool {
+  for place, part in [pattern.first, pattern.second, pattern.third] {
+    if echoes[place] is some(word) and not word.parts.has(part) { return false }
+  }
 
-    true
-  })
+  true
+}
+
+fn agree_with_a_pattern(echoes: [Word?]) -> Bool {
+  Pattern.all.any(pattern => agree_with(echoes, pattern))
 }
 
 pub fn Song.has_phrase(self, beat: Int) -> Bool {
