@@ -39,7 +39,7 @@ It's laid out for a terminal of 80 by 24 or more. For a first round, press Enter
 
 ## What's proved, and what's tested
 The proofs are about the rules, for every verse in every cave. They stop short of the screen, the
-keys and the disk, and they don't rule out a panic.
+keys and the disk.
 
 Proved:
 - Each tunnel returns each word after exactly its delay, on every turn, and nothing before that.
@@ -58,6 +58,8 @@ Proved:
   again" means that changing that one would. "Change this and beat N" means that those two would,
   and no one beat would. "Redo several beats" means that no one beat would do, even along with this
   one.
+- The rules, the suggestions and the moves can't panic. Nor can the search for a perfect round, unless
+  it runs out of stack: it goes one call deeper for each gap. The screens aren't covered.
 - Adding a round to a songbook keeps the others, and a songbook's JSON reads back unchanged. Nothing
   but a save writes a file, and a save succeeds only if its update of the file did. It asks to wait
   no more than 5 seconds for its turn.

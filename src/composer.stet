@@ -1,4 +1,6 @@
 // Writing a round: which beat the player is on, what they've typed, and the words on offer.
+must not panic
+
 import random
 import ./hints
 import ./round { Round }
@@ -132,7 +134,7 @@ pub fn Composer.clear_typing(edit self) {
 }
 
 // Moves forward or back through the verse, and round its ends.
-pub fn Composer.step(edit self, distance: Int) {
+pub fn Composer.step(edit self, distance: i8) {
   claim @round == old @round and @slot == (old @slot + distance).floor_mod(@round.cave.slots)
 
   @go_to((@slot + distance).floor_mod(@round.verse.size))

@@ -63,7 +63,7 @@ test "taking back clears this beat's word, or else the one before, and stops at 
     (6, "_ bells ring _ _ dreams _", 6),
   )
   var composer = composer_with("_ bells ring _ _ dreams calm")
-  composer.step(slot)
+  composer.step(i8(slot))
   composer.take_back()
   expect composer.round == round_of(:well, after) and composer.slot == cursor
 }

@@ -1,4 +1,6 @@
 // The phrase patterns, and whether a column of three echoes fits one.
+must not panic
+
 import ./vocabulary { Part, Word }
 
 // These are chosen so that any word can be part of a perfect round, but no round is perfect without

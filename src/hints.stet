@@ -1,4 +1,6 @@
 // Help with choosing the next word.
+must not panic
+
 import ./grammar { Verdict }
 import ./round { Round, Tunnel }
 import ./vocabulary { Word }

@@ -1,6 +1,8 @@
 // A round: a verse that is sung over and over before three tunnels, and what its echoes score.
 //
 // A *slot* is a place in the verse, and a *beat* is a moment in the singing. Both count from 0.
+must not panic
+
 import json { Json }
 import ./grammar { Column }
 import ./vocabulary { Word }
@@ -93,7 +95,10 @@ pub fn Round.spoken(self, beat: Int) -> Word? {
   if beat < 0 { none } else { @verse[beat % @verse.size] }
 }
 
-pub fn Round.echo(self, tunnel: Tunnel, beat: Int) -> Word? { @spoken(beat - @cave.delay(tunnel)) }
+pub fn Round.echo(self, tunnel: Tunnel, beat: Int) -> Word? {
+  delay = @cave.delay(tunnel)
+  if beat < delay { none } else { @spoken(beat - delay) }
+}
 
 pub fn Round.column(self, beat: Int) -> Column {
   Column { first: @echo(:far, beat), second: @echo(:middle, beat), third: @echo(:near, beat) }

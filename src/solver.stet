@@ -1,4 +1,6 @@
 // Finds out whether a round can still become perfect.
+must only panic explicitly  // The search recurses, at most once for each slot.
+
 part proofs/solver
 
 import ./grammar

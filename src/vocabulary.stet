@@ -1,4 +1,5 @@
 // The built-in words, each marked with the parts of speech that it can be.
+must not panic
 
 // Nouns and verbs come in two forms, so that a phrase can agree: "bells ring", but "rain falls".
 // The labels are chosen to agree in the same way, as in "nouns verb" and "noun verbs".
