@@ -89,6 +89,17 @@ test "--print writes out the rounds in the file that's named, with no terminal" 
     """
 }
 
+test "a songbook that an earlier run wrote is read" {
+  run_as_written()
+  Env.arguments = ["--print"]
+  well = `{"cave":"well","verse":["old","bells","ring",null,null,null,null]}`
+  mine = `{"cave":"salt_mine","verse":[null,"owls",null,null,null,null,null,null,"calm"]}`
+  Fs.files["songbook.json"] = concat([`{"rounds":[`, well, ",", mine, "]}"])
+  expect main() == 0
+  expect Stdout.out.contains("\nold bells ring ___ ___ ___ ___\n")
+  expect Stdout.out.contains("\n___ owls ___ ___ ___ ___ ___ ___ calm\n")
+}
+
 test "--print gives the columns that uneven delays make" {
   run_as_written()
   Env.arguments = ["--print"]
