@@ -17,8 +17,10 @@ test "the start of a word is enough, in either case" {
 }
 
 test "every word can be said by typing it in full, whether or not it suits" {
+  selected = each(0, 5)
   for word in Word.all {
     var composer = composer_with("old bells")
+    composer.selected = selected
     composer.type_and_say(word.name)
     expect composer.round.verse[2] == word
   }

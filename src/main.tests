@@ -51,6 +51,14 @@ test "a round saved in one run is on the menu in the next" {
   expect main() == 0 and Stdout.out.contains("old bells ring ___")
 }
 
+test "a round is saved in the file that's named, and no other" {
+  run_as_written()
+  Env.arguments = ["mine.json"]
+  Stdin.after(1s, "\rowls 3\x03")
+  expect main() == 130 and not Fs.files.has("songbook.json")
+  expect songbook.load("mine.json").rounds == [round_of(:well, "owls")]
+}
+
 test "after Ctrl-C, an unsaved verse is printed" {
   run_as_written()
   Stdin.after(1s, "\rold bells \x03")

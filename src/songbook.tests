@@ -40,6 +40,12 @@ test "a file that isn't a songbook is refused and left alone" {
   expect Fs.files["book"] == contents
 }
 
+test "a songbook that can't be opened isn't taken for an empty one" {
+  _ = save("book", round_of(:well, "old"))
+  Fs.denied.push("book")
+  expect load("book") fails io.Error { reason: :denied, .. }
+}
+
 test "whatever fails during a save, the earlier rounds survive, and so does one that was saved" {
   (first, second) = (round_of(:well, perfect_verse), round_of(:cellar, "owls"))
   _ = save("book", first)

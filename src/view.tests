@@ -178,6 +178,30 @@ test "leaving an unsaved round asks first, and typing doesn't answer" {
   expect songbook.load("book").rounds.size == if is_saved { 1 } else { 0 }
 }
 
+test "a change to any one beat of a saved round is asked about, unless it leaves the round blank" {
+  (slot, is_full) = (each(0..7), each(true, false))
+  saved = if is_full {
+    round_of(:well, perfect_verse)
+  } else {
+    Round.new(:well).with_word(slot, :owls)
+  }
+
+  var player = Player.writing(saved)
+  while composer_of(player.app).slot != slot { _ = player.press("\t") }
+  expect player.press("moss ").contains("The round is finished.") == is_full
+  expect player.press("\x1b").contains("This round isn't saved")
+
+  _ = player.press("\x1b")
+  while composer_of(player.app).slot != slot { _ = player.press("\t") }
+  expect not player.press("\x7f").contains("The round is finished.")
+  expect player.press("\x1b").contains("This round isn't saved") == is_full
+}
+
+test "the menu gives a saved round's score" {
+  var player = Player.new(Songbook { rounds: [round_of(:well, "old bells ring _ old")] })
+  expect player.press("").contains(" 3 of 28  old bells ring ___ old ___ ___")
+}
+
 test "a save that fails says so, and keeps the round open to try again" {
   var player = in_the_well()
   Fs.free_bytes = 0
