@@ -3,6 +3,9 @@
 ## Open questions
 - **Does the verse loop?** SPEC.md calls it a round, and wants every column to be a phrase, so here it does: after its last word you go straight on with the first. Otherwise the columns at each end could never have three words. It is also how one word comes to complete several columns.
 - **Must a word be said in time?** Here it needn't be. While you write, the beat waits for you, and it only runs by itself in a replay.
+- **Should closing the terminal keep an unsaved round?** Here it's lost, since the verse is printed where nobody can see it. The program could save it instead, but would then add rounds that nobody asked for.
+- **Should a paste be taken as typing?** SPEC.md says that the program reads single keys, so a paste that the terminal marks as one is ignored. Taking it would let a printed verse be put back in one go.
+- **Should a songbook that can't be written stop the program at the start?** Here a missing or read-only folder only shows at the first save, and Ctrl-C is then the way to keep the verse. Refusing to start would also stop a player who doesn't want to save.
 
 ## Rules that must always hold
 1. Each tunnel gives back every word I say, unchanged, exactly its stated delay later, and gives back nothing else.

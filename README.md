@@ -57,7 +57,7 @@ Proved:
   would make one. Otherwise "another word here" means that changing this beat would do. "Try beat N
   again" means that changing that one would. "Change this and beat N" means that those two would,
   and no one beat would. "Redo several beats" means that no one beat would do, even along with this
-  one.
+  one. All of that is about the verse with the selected word said.
 - The rules, the suggestions and the moves can't panic. Nor can the search for a perfect round, unless
   it runs out of stack: it goes one call deeper for each gap. The screens aren't covered.
 - Adding a round to a songbook keeps the others, and a songbook's JSON reads back unchanged. Nothing
@@ -66,10 +66,11 @@ Proved:
 
 Only tested:
 - What the player reads. The strip as it scrolls, the replay, the suggestions and their marks, the
-  preview, the advice, the score and `--print` are read back in every cave, and compared with a plain
-  model of the rules (src/model.tests). That shares the program's tables, and none of its logic. The
-  delays and the patterns on the screen are compared with those tables.
-- Which key does what, and where the cursor goes after a word is said.
+  preview and its ticks, the advice, the score and `--print` are read back in every cave, and compared
+  with a plain model of the rules (src/model.tests). That shares the program's tables, and none of its
+  logic. The delays and the patterns on the screen are compared with those tables.
+- Which key does what, which word is selected, and where the cursor goes after a word is said.
+- That leaving a round asks first if it isn't saved.
 - The order of the suggestions, and which beat the advice names when several would do.
 - Any word can be in a perfect round in any cave, and words of one use can't make one by themselves.
   Each cave's top score can be reached.
