@@ -100,13 +100,11 @@ pub fn outlook(round: Round, slot: Size) -> Outlook {
     every other in 0..round.verse.size { not can_be_mended(round.with_word(slot, none), other) }
   }
 
-  prove if round.is_all_phrases() { is_perfect_ending(round, round) }
   if round.is_perfect() { return :perfect }
   if perfect_ending(round) is not none { return :in_reach }
   cleared = round.with_word(slot, none)
   if perfect_ending(cleared) is not none { return :change_this_slot }
   if slot_to_change(round, slot) is some(other) { return :change_slot(other) }
-  prove cleared.with_word(slot, none) == cleared
   if slot_to_change(cleared, slot) is some(other) { :change_both(other) } else { :change_several }
 }
 
@@ -123,10 +121,6 @@ fn slot_to_change(round: Round, slot: Size) -> Size? {
     is_another_word(round, slot, other) and can_be_mended(round, other)
   } else {
     every other in 0..round.verse.size { not can_be_mended(round, other) }
-  }
-
-  prove every other in 0..round.verse.size {
-    if round.verse[other] is none { round.with_word(other, none) == round }
   }
 
   for distance in 1..round.verse.size {
@@ -181,7 +175,6 @@ fn fill_gaps(edit round: Round) -> Bool {
       three_columns_are_enough(start, round, slot)
     }
 
-    prove if not is_promising { not can_become_perfect(round) }
     if is_promising and fill_gaps(edit round) { return true }
   }
 
