@@ -1,11 +1,7 @@
 # Notes
 
 ## Open questions
-- **Does the verse loop?** SPEC.md calls it a round, and wants every column to be a phrase, so here it does: after its last word you go straight on with the first. Otherwise the columns at each end could never have three words. It is also how one word comes to complete several columns.
-- **Must a word be said in time?** Here it needn't be. While you write, the beat waits for you, and it only runs by itself in a replay.
-- **Should closing the terminal keep an unsaved round?** Here it's lost, since the verse is printed where nobody can see it. The program could save it instead, but would then add rounds that nobody asked for.
-- **Should a paste be taken as typing?** SPEC.md says that the program reads single keys, so a paste that the terminal marks as one is ignored. Taking it would let a printed verse be put back in one go.
-- **Should a songbook that can't be written stop the program at the start?** Here a missing or read-only folder only shows at the first save, and Ctrl-C is then the way to keep the verse. Refusing to start would also stop a player who doesn't want to save.
+None.
 
 ## Rules that must always hold
 1. Each tunnel gives back every word I say, unchanged, exactly its stated delay later, and gives back nothing else.
@@ -13,9 +9,16 @@
 3. A suggested word suits every column that it would complete.
 4. Saying or taking back a word changes that beat and no other.
 5. Every cave has a perfect round, and I'm never told wrongly whether mine can still become one.
-6. A saved round comes back as I left it, and saving never loses another round.
+6. A saved round comes back as I left it, with the same words and score, given only its songbook.
+7. A word has one set of uses in a songbook, and no save or teaching loses a word or a round.
+8. Scores, suggestions and advice are as right with taught words as without.
 
 ## Other rules
+- The verse loops: after its last word you go straight on with the first.
+- While you write, the beat waits for you. It only runs by itself in a replay.
+- A paste that the terminal marks as one is ignored.
+- Closing the terminal saves nothing.
+- A songbook that can't be written doesn't stop the start. That only shows at a save or a teaching.
 - A word that doesn't suit can still be typed and said. It just isn't suggested.
 - Suggestions that would doom an unfinished column come last, and among equals a word that's already in the verse comes after new ones. The rest of the order is shuffled for each game.
 - Typing searches the whole vocabulary. A word typed in full comes first, and then those that suit.
@@ -26,8 +29,15 @@
 - The advice asks for another word on this beat if that would do, even if changing another beat would too. Otherwise it names the nearest beat behind that would do by itself, going round the end, or failing that, the nearest that would do along with this one.
 - A perfect round may repeat words, so "within reach" doesn't promise the top score.
 - An unfinished round can be replayed and saved too. A blank one isn't saved, and one that the file already has isn't added twice.
-- The file is read at the start and at each save, and the menu and "This round is saved" go by that. If it's removed or replaced in between, 3 saves the open round again. After a save fails, the open round counts as unsaved until one succeeds.
-- A save that has waited 3 seconds for another player's to end fails, and can be tried again.
+- The file is read at the start and at each save or teaching, and the menu and "This round is saved" go by that. If it's removed or replaced in between, 3 saves the open round again. After a save fails, the open round counts as unsaved until a save succeeds. A teaching that fails doesn't change whether it counts as saved.
+- A save or a teaching that has waited 3 seconds for another player's to end fails, and can be tried again.
 - Changing a saved round and saving it adds another. The program never removes one.
-- A songbook that can't be read stops the program at the start, and is never overwritten.
+- A songbook that can't be read stops the program at the start, and is never overwritten. That includes one with a taught word that couldn't be taught or is listed twice, or with a round whose word is neither built in nor taught there. A word's uses may be listed in any order, but none twice.
 - Esc asks before it leaves an unsaved round. Ctrl-C doesn't ask: it prints the verse, and exits with 130.
+- 4 teaches the letters that are typed, whichever word is selected. If they aren't 1 to 7 letters, or are a word already, it says why until the next key. It does nothing in a replay.
+- In the teaching panel all uses begin off, and Enter needs one to three of them. Keys other than 1 to 6, Enter, Esc and Ctrl-C do nothing there, though Ctrl-Z still suspends and Ctrl-L redraws.
+- Teaching or cancelling leaves the verse, the beat and the typed letters alone. The word just taught is selected, even if someone else's uses stood.
+- Teaching writes the word at once, and doesn't save the open round. If that fails, the word isn't taught, and the panel stays open and says why.
+- At each save or teaching, the game gains the songbook's words, and the songbook gains the game's. A save that brings new words leaves the same word selected.
+- If someone has meanwhile taught the word that I'm teaching, it's there once. If their uses differ, theirs stand: the panel closes and I'm told them.
+- If the songbook gives other uses to a word that the game already has, a save or a teaching fails, names that word and changes nothing.

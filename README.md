@@ -37,6 +37,10 @@ It's laid out for a terminal of 80 by 24 or more. For a first round, press Enter
 | ? | help |
 | Esc | go back, or quit from the menu |
 
+A paste is ignored, so type your words. Closing the terminal saves nothing, so press 3 first. A
+songbook that can't be written doesn't stop the game from starting: you're told when it first has
+something to write there.
+
 ## What's proved, and what's tested
 The proofs are about the rules, for every verse in every cave. They stop short of the screen, the
 keys and the disk.
