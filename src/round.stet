@@ -3,7 +3,6 @@
 // A *slot* is a place in the verse, and a *beat* is a moment in the singing. Both count from 0.
 must not panic
 
-import json { Json }
 import ./grammar { Column }
 import ./vocabulary { Word }
 
@@ -57,9 +56,7 @@ pub fn Cave.echo_beat(self, slot: Size, tunnel: Tunnel) -> Int {
 
 // A slot is none until its word has been said.
 pub type Round { pub readonly cave: Cave, pub readonly verse: List<Word?> }
-  where verse.size == cave.slots, "the verse is the wrong length for its cave"
-
-pub Round is Json
+  where verse.size == cave.slots
 
 pub fn Round.new(cave: Cave) -> Round {
   claim result.cave == cave and result.verse.all(word => word is none)

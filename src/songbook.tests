@@ -14,7 +14,7 @@ test "any round comes back as it was saved, gaps and all" (cave: Cave, words: Li
 test "the file names each round's cave and words" {
   _ = save("book", round_of(:well, "old bells ring"))
   expect Fs.files["book"]
-    == `{"rounds":[{"cave":"well","verse":["old","bells","ring",null,null,null,null]}]}`
+    == `{"stet_version":2,"rounds":[{"cave":"well","verse":["old","bells","ring",null,null,null,null]}]}`
 }
 
 test "saving keeps the other rounds, and doesn't keep one twice" {
@@ -31,6 +31,8 @@ test "a file that isn't a songbook is refused and left alone" {
     `{"name":"another program's file"}`,
     `{"rounds":[],"from_a_later_version":1}`,
     `{"rounds":[{"cave":"well","verse":["old"]}]}`,
+    `{"stet_version":3,"rounds":[]}`,
+    `{"stet_version":2,"rounds":[{"cave":"well","verse":["old"]}]}`,
     `{"rounds":[{"cave":"attic","verse":[]}]}`,
     `{"rounds":[{"cave":"well","verse":["oak",null,null,null,null,null,null]}]}`,
   )
@@ -38,6 +40,26 @@ test "a file that isn't a songbook is refused and left alone" {
   expect load("book") fails json.Error { .. }
   expect save("book", round_of(:well, "old")) fails json.Error { .. }
   expect Fs.files["book"] == contents
+}
+
+test "a file whose round has an unknown word is refused and left alone" {
+  contents =
+    `{"stet_version":2,"rounds":[{"cave":"well","verse":["oak",null,null,null,null,null,null]}]}`
+  Fs.files["book"] = copy contents.bytes
+  expect load("book") fails UnknownWord { name: "oak" }
+  expect save("book", round_of(:well, "old")) fails UnknownWord { name: "oak" }
+  expect Fs.files["book"] == contents
+}
+
+test "every word is read from a file of the first version" {
+  for word in Word.all {
+    Fs.files["book"] = concat([
+      `{"rounds":[{"cave":"well","verse":[null,"`,
+      word.name,
+      `",null,null,null,null,null]}]}`,
+    ])
+    expect load("book").rounds == [round_of(:well, "_ {word.name}")]
+  }
 }
 
 test "a songbook that can't be opened isn't taken for an empty one" {
