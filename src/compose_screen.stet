@@ -56,7 +56,12 @@ fn section(runs: [Run]) {
 fn preview(composer: Composer) {
   word = composer.selected_word()
   trial = composer.round.with_word(composer.slot, word else composer.round.verse[composer.slot])
-  title = if word is some(selected) { "If you say {selected.name}" } else { "This beat's columns" }
+  title = if word is some(selected) {
+    "If you say {selected.name()}"
+  } else {
+    "This beat's columns"
+  }
+
   section([Run { text: title, style: strong }])
   for tunnel in reverse Tunnel.all {
     beat = trial.cave.echo_beat(composer.slot, tunnel)
@@ -136,6 +141,6 @@ fn why_no_words(composer: Composer) -> Text {
 // The marks are in the order of the preview's rows.
 fn tile(round: Round, slot: Size, word: Word) -> List<Run> {
   marks = Tunnel.all.reversed().map(tunnel => styles.mark(hints.outcome(round, slot, word, tunnel)))
-  name = Run { text: " {word.name.pad_end(7)}", style: Style { dim: round.verse.has(word) } }
-  marks + [name] + styles.part_labels(word.parts)
+  name = Run { text: " {word.name().pad_end(7)}", style: Style { dim: round.verse.has(word) } }
+  marks + [name] + styles.part_labels(word.parts())
 }

@@ -1,7 +1,7 @@
 import ./model { Song, agree_with, song_of }
 import ./player { Player, text_at }
 import ./round { Cave }
-import ./samples { Slips, best_verse, round_of, spoiled_round }
+import ./samples { Slips, best_verse, built_in_words, round_of, spoiled_round, word_of }
 import ./view
 
 // Has opened the round, and gone to this slot.
@@ -33,8 +33,8 @@ fn tiles_in_sight(screen: Str) -> List<Tile> {
     for left in [0, 26, 52] {
       text = text_at(screen, row, left, 26)
       [marks, name, ..] = text.words().list() else continue
-      word = Word.from_name(name) else panic("{name} isn't a word")
-      expect text.words().list()[2..].join(" ") == word.parts.map(part => part.label).join(" ")
+      word = word_of(name)
+      expect text.words().list()[2..].join(" ") == word.parts().map(part => part.label).join(" ")
       expect tiles.all(earlier => earlier.word != word)
       tiles.push(Tile { word, marks })
     }
@@ -56,7 +56,7 @@ fn read_tiles(edit player: Player) -> List<Tile> {
 
 // Every word, in the vocabulary's order, with the marks that its three columns would have.
 fn tiles_of_the_model(song: Song, slot: Size) -> List<Tile> {
-  Word.all.map(word => Tile {
+  built_in_words.map(word => Tile {
     word,
     marks: beats_that_hear(song, slot)
       .map(beat => copy song.with_word(slot, word).mark(beat))
@@ -71,7 +71,8 @@ fn check_suggestions(round: Round, slot: Size) -> Size {
     tiles_of_the_model(song_of(round), slot).filter(listed => not listed.marks.contains("✗"))
   expect player.press("").contains("▏ {suitable.size} suggested")
   expect player.press("").contains("No word suits every column here.") == suitable.is_empty()
-  expect read_tiles(edit player).sorted_by(shown => Int(shown.word)) == suitable
+  expect read_tiles(edit player).sorted_by(shown => shown.word.name())
+    == suitable.sorted_by(listed => listed.word.name())
   suitable.size
 }
 
@@ -91,7 +92,7 @@ test "they are too on each beat of a full verse, where a word completes three co
 }
 
 test "the suggestions may be every word, one word or none" {
-  expect check_suggestions(Round.new(:viaduct), 0) == Word.all.size
+  expect check_suggestions(Round.new(:viaduct), 0) == built_in_words.size
   expect check_suggestions(round_of(:well, "old bells _ softly sing"), 2) == 1
   expect check_suggestions(round_of(:well, "old bells _ moss falls"), 2) == 0
 }
@@ -102,7 +103,7 @@ test "the whole vocabulary is listed on request, and marks the columns that a wo
   var player = player_at(round, 1)
   _ = player.press("1")
   expect read_tiles(edit player)
-    == tiles_of_the_model(song_of(round), 1).sorted_by(listed => listed.word.name)
+    == tiles_of_the_model(song_of(round), 1).sorted_by(listed => listed.word.name())
 }
 
 test "the patterns on the screen are those that score, and no others" {
@@ -122,7 +123,7 @@ test "the patterns on the screen are those that score, and no others" {
 fn previewed_word(screen: Str) -> Word? {
   title = text_at(screen, 9, 0, 40)
   (name, _) = (try title.strip_prefix("If you say ")).cut(' ')
-  Word.from_name(name) else panic("{name} isn't a word")
+  word_of(name)
 }
 
 fn check_ticks(screen: Str, trial: Song, slot: Size) {
@@ -271,7 +272,7 @@ test "each key acts on the beat that's shown, and the screen is true after it" (
 
     // The word that's previewed is the one that's highlighted in the list.
     if previewed_word(screen) is some(word) {
-      expect ui.highlighted_text(player.frame()).lines()[4].words().get(1) == word.name
+      expect ui.highlighted_text(player.frame()).lines()[4].words().get(1) == word.name()
     }
 
     turn = song.points_of_a_turn()

@@ -4,7 +4,7 @@ must not panic
 import random
 import ./hints
 import ./round { Round }
-import ./vocabulary { Word }
+import ./vocabulary { Vocabulary, Word }
 
 pub type Composer {
   pub readonly round: Round,
@@ -40,24 +40,25 @@ pub fn Composer.choices(self) -> List<Word> {
       == if @is_suggesting() {
         hints.suits(@round, @slot, word)
       } else {
-        word.name.starts_with(@typed)
+        word.name().starts_with(@typed)
       }
   }
 
   claim every word: Word { result.count_of(word) <= 1 }
 
-  proof vocabulary.each_word_is_listed_once()
   if @is_suggesting() {
-    var shuffled = copy Word.all, rng = random.stream(@seed, @slot)
+    var shuffled = Vocabulary {}.words(), rng = random.stream(@seed, @slot)
     rng.shuffle(edit shuffled)
     return hints.suggestions(@round, @slot, shuffled)
   }
 
-  matches = Word.all.filter(word => word.name.starts_with(@typed))
-  if @typed.is_empty() { return matches.sorted_by(word => word.name) }
+  matches = Vocabulary {}.words().filter(word => word.name().starts_with(@typed))
+  if @typed.is_empty() { return matches.sorted_by(word => word.name()) }
 
   // A word that's typed in full comes first, so that "light" is never taken for "lights".
-  matches.sorted_by(word => (word.name != @typed, not hints.suits(@round, @slot, word), word.name))
+  matches.sorted_by(
+    word => (word.name() != @typed, not hints.suits(@round, @slot, word), word.name())
+  )
 }
 
 pub fn Composer.selected_word(self) -> Word? { @choices().get(@selected) }

@@ -1,6 +1,6 @@
 import ./model { song_of }
 import ./round { Cave }
-import ./samples { perfect_verse, round_from, round_of }
+import ./samples { built_in_words, perfect_verse, round_from, round_of, word_of }
 
 fn composer_with(verse: Str) -> Composer { Composer.new(round_of(:well, verse), 1) }
 
@@ -18,10 +18,10 @@ test "the start of a word is enough, in either case" {
 
 test "every word can be said by typing it in full, whether or not it suits" {
   selected = each(0, 5)
-  for word in Word.all {
+  for word in built_in_words {
     var composer = composer_with("old bells")
     composer.selected = selected
-    composer.type_and_say(word.name)
+    composer.type_and_say(word.name())
     expect composer.round.verse[2] == word
   }
 }
@@ -48,7 +48,7 @@ test "saying a word moves on to the next gap, round the end if need be" {
   expect composer.slot == 1
   composer.type_and_say("bells")
   expect composer.slot == 1 and composer.round == round_of(:well, perfect_verse)
-  expect composer.selected_word() == :bells
+  expect composer.selected_word() == word_of("bells")
 }
 
 test "another seed offers the same words in another order" {

@@ -32,11 +32,11 @@ pub spec fn is_phrase(column: Column) -> Bool {
 
 pub spec fn fits(column: Column, pattern: Pattern) -> Bool {
   column.first is some(first)
-    and first.parts.has(pattern.first)
+    and first.parts().has(pattern.first)
     and column.second is some(second)
-    and second.parts.has(pattern.second)
+    and second.parts().has(pattern.second)
     and column.third is some(third)
-    and third.parts.has(pattern.third)
+    and third.parts().has(pattern.third)
 }
 
 // Some words in its gaps, if it has any, would make the column a phrase.
@@ -87,16 +87,16 @@ pub fn Column.verdict(self) -> Verdict {
 
 // The vocabulary has a word for every part of speech.
 spec fn word_for(part: Part) -> Word {
-  claim result.parts.has(part)
+  claim result.parts().has(part)
 
-  match part {
+  :built_in(match part {
     :adjective => :old
     :noun => :moss
     :plural_noun => :bells
     :verb => :ring
     :singular_verb => :falls
     :adverb => :softly
-  }
+  })
 }
 
 proof fn gaps_can_be_filled(column: Column, pattern: Pattern) {

@@ -1,5 +1,7 @@
+import ./samples { built_in_words }
+
 fn column_of(text: Str) -> Column {
-  words = text.words().map(name => Word.from_name(name))
+  words = text.words().map(name => vocabulary.Vocabulary {}.find(name))
   Column { first: words[0], second: words[1], third: words[2] }
 }
 
@@ -36,7 +38,7 @@ test "a column with a gap isn't a phrase" {
 
 test "a gap is open just when some word would make a phrase of it" (one: Word, other: Word) {
   for gap in 0..3 {
-    can_end = Word.all.any(word => column_with(one, other, gap, word).verdict() is :phrase(_))
+    can_end = built_in_words.any(word => column_with(one, other, gap, word).verdict() is :phrase(_))
     expect column_with(one, other, gap, none).verdict() == if can_end { :open } else { :doomed }
   }
 }
@@ -46,7 +48,7 @@ test "a gap can be doomed in any of the three places" {
 }
 
 test "one word never dooms a column" {
-  for word in Word.all {
+  for word in built_in_words {
     for place in 0..3 {
       expect column_with(none, none, place, word).verdict() == :open
     }

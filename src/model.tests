@@ -3,6 +3,7 @@
 // scores them, or one slip would change both.
 import ./grammar { Pattern }
 import ./round { Cave, Round }
+import ./samples { built_in_words }
 import ./solver { Outlook }
 import ./vocabulary { Part, Word }
 
@@ -27,7 +28,7 @@ pub fn Song.echoes(self, beat: Int) -> List<Word?> {
 // Whether the words that are there agree with the pattern.
 pub fn agree_with(echoes: [Word?], pattern: Pattern) -> Bool {
   for place, part in [pattern.first, pattern.second, pattern.third] {
-    if echoes[place] is some(word) and not word.parts.has(part) { return false }
+    if echoes[place] is some(word) and not word.parts().has(part) { return false }
   }
 
   true
@@ -56,7 +57,7 @@ pub fn Song.points_of_a_turn(self) -> List<Int> {
   List.filled_by(@verse.size, index => @points(@cave.far + index))
 }
 
-pub fn spelled(word: Word?) -> Str { word?.name else "___" }
+pub fn spelled(word: Word?) -> Str { word?.name() else "___" }
 
 // A column written across.
 pub fn Song.line(self, beat: Int) -> Text { @echoes(beat).map(echo => spelled(echo)).join(" ") }
@@ -87,7 +88,7 @@ pub fn Song.take_back(edit self, slot: Int) -> Int {
 
 // One word for each different set of uses.
 pub const one_of_each_kind =
-  Map.of(Word.all, word => (Part.all.map(part => word.parts.has(part)), word)).values()
+  Map.of(built_in_words, word => (Part.all.map(part => word.parts().has(part)), word)).values()
 
 fn Song.has_clash(self) -> Bool {
   for index in 0..@verse.size {

@@ -60,7 +60,7 @@ fn draw_tunnels(edit frame: Frame, round: Round, beat: Int) {
     style = styles.echo_style(round.column(beat), tunnel)
     for row, line in arch { frame.put(x, row, line, Style { ..style, dim: true }) }
     if echo is some(word) {
-      frame.put(x + (arch_width - word.name.size) / 2, mouth_row, word.name, Style {
+      frame.put(x + (arch_width - word.name().size) / 2, mouth_row, word.name(), Style {
         ..style,
         bold: true,
       })

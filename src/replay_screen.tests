@@ -1,14 +1,14 @@
 import ./model { Song, song_of }
 import ./player { Player, text_at }
 import ./round { Cave }
-import ./samples { best_verse, round_of }
+import ./samples { best_verse, round_of, word_of }
 
 // Each word is looked for in its own tunnel, above the caption that states its delay.
 fn check_mouths(screen: Str, song: Song, now: Int) {
   for place, name in ["far", "middle", "near"] {
     left = 6 + 24 * place
     expect text_at(screen, 14, left, 20).starts_with("{name}, {song.delays()[place]} beat")
-    expect text_at(screen, 12, left + 2, 16) == (song.echoes(now)[place]?.name else "")
+    expect text_at(screen, 12, left + 2, 16) == (song.echoes(now)[place]?.name() else "")
   }
 }
 
@@ -34,7 +34,7 @@ fn check_poem(screen: Str, song: Song, now: Int) {
 test "in every cave, each mouth gives each word after its stated delay, for three turns" {
   cave = each(Cave.all)
   perfect = round_of(cave, best_verse(cave))
-  round = each(perfect, perfect.with_word(2, :old).with_word(4, none))
+  round = each(perfect, perfect.with_word(2, word_of("old")).with_word(4, none))
   var player = Player.writing(round)
   var screen = player.press("2")
   for now in 0..3 * cave.slots {

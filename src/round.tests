@@ -1,9 +1,10 @@
 import ./model { song_of }
-import ./samples { Slips, best_verse, round_from, round_of, spoiled_round }
+import ./samples { Slips, best_verse, round_from, round_of, spoiled_round, word_of }
 
 test "three words in a row meet in the Well" {
   round = round_of(:well, "old bells ring")
-  expect round.column(3) == Column { first: :old, second: :bells, third: :ring }
+  expect round.column(3)
+    == Column { first: word_of("old"), second: word_of("bells"), third: word_of("ring") }
   expect round.points(3) == 4 and round.score() == 4 and round.phrase_count() == 1
 }
 
@@ -24,7 +25,7 @@ test "babble scores nothing" {
 
 test "a repeated word earns less" {
   expect round_of(:well, "old bells ring _ old").points(3) == 3
-  chant = round_from(:well, [Word.light])
+  chant = round_from(:well, [word_of("light")])
   expect chant.is_perfect() and chant.score() == 7
 }
 

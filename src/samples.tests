@@ -1,14 +1,16 @@
 // Rounds for the other tests to use.
 import ./round { Cave, Round }
-import ./vocabulary { Word }
+import ./vocabulary { BuiltIn, Vocabulary, Word }
+
+pub const built_in_words = BuiltIn.all.map(word => Word.built_in(word))
+
+pub fn word_of(name: Str) -> Word { Vocabulary {}.find(name) else panic("{name} isn't a word") }
 
 // Makes a round from the start of a verse, in which _ is a gap.
 pub fn round_of(cave: Cave, verse: Str) -> Round {
   var made = Round.new(cave)
   for slot, name in verse.words().list() {
-    if name != "_" {
-      made.put(slot, Word.from_name(name) else panic("{name} isn't a word"))
-    }
+    if name != "_" { made.put(slot, word_of(name)) }
   }
 
   made
@@ -36,7 +38,7 @@ pub table best_verse(cave: Cave) -> Str {
 }
 
 // A generated change to a verse. Its places count round the verse as often as they need to.
-pub type Slip = word(u8, Word) | gap(u8) | repeat(u8, u8)
+pub type Slip = word(u8, BuiltIn) | gap(u8) | repeat(u8, u8)
 pub type Slips = List<Slip> where it.size <= 8
 
 // Makes a round that's nearly perfect, which words drawn at random hardly ever are.
@@ -44,7 +46,7 @@ pub fn spoiled_round(cave: Cave, slips: [Slip]) -> Round {
   var made = round_of(cave, best_verse(cave))
   for slip in slips {
     match slip {
-      :word(place, word) => made.put(place % cave.slots, word)
+      :word(place, word) => made.put(place % cave.slots, :built_in(word))
       :gap(place) => made.put(place % cave.slots, none)
       :repeat(place, source) => made.put(place % cave.slots, made.verse[source % cave.slots])
     }

@@ -5,17 +5,17 @@ part proofs/solver
 
 import ./grammar
 import ./round { Cave, Round, Tunnel }
-import ./vocabulary { Word }
+import ./vocabulary { Vocabulary, Word }
 
 // One word for each set of uses that no other word improves on. Any word can be swapped for one of
 // these without spoiling a phrase, so the search needs to try no others.
 const strongest_words = find_strongest_words()
 
-fn covers(word: Word, other: Word) -> Bool { other.parts.all(part => word.can_be(part)) }
+fn covers(word: Word, other: Word) -> Bool { other.parts().all(part => word.can_be(part)) }
 
 fn find_strongest_words() -> List<Word> {
   var strongest = List<Word>()
-  for word in Word.all {
+  for word in (Vocabulary {}).words() {
     if strongest.any(kept => covers(kept, word)) { continue }
     strongest.retain(kept => not covers(word, kept))
     strongest.push(word)

@@ -1,9 +1,11 @@
 import ./model { one_of_each_kind, song_of }
-import ./samples { Slips, best_verse, perfect_verse, round_from, round_of, spoiled_round }
+import ./samples {
+  Slips, best_verse, built_in_words, perfect_verse, round_from, round_of, spoiled_round, word_of,
+}
 
 test "any word can be part of a perfect round, in any cave" {
   for cave in Cave.all {
-    for word in Word.all {
+    for word in built_in_words {
       expect perfect_ending(Round.new(cave).with_word(0, word)) is some(ending)
         and ending.is_perfect()
     }
@@ -11,7 +13,7 @@ test "any word can be part of a perfect round, in any cave" {
 }
 
 test "no cave has a perfect round made of words with one use" {
-  plain_words = one_of_each_kind.filter(word => word.parts.size == 1)
+  plain_words = one_of_each_kind.filter(word => word.parts().size == 1)
   for cave in Cave.all {
     expect not song_of(Round.new(cave)).can_be_perfect(plain_words)
   }
@@ -20,7 +22,7 @@ test "no cave has a perfect round made of words with one use" {
 test "a finished round has a perfect ending only if it's perfect" {
   perfect = round_of(:well, perfect_verse)
   expect perfect_ending(perfect) == perfect
-  expect perfect_ending(perfect.with_word(6, :pale)) is none
+  expect perfect_ending(perfect.with_word(6, word_of("pale"))) is none
 }
 
 test "it agrees with a search over every kind of word" (cave: Cave, moves: List<(u8, Word)>) {
@@ -44,8 +46,8 @@ test "the outlook points to the word that's in the way" {
   perfect = round_of(:well, perfect_verse)
   expect outlook(perfect, 0) == :perfect
   expect outlook(perfect.with_word(3, none), 0) == :in_reach
-  expect outlook(perfect.with_word(2, :softly), 2) == :change_this_slot
-  expect outlook(perfect.with_word(2, :softly), 6) == :change_slot(2)
+  expect outlook(perfect.with_word(2, word_of("softly")), 2) == :change_this_slot
+  expect outlook(perfect.with_word(2, word_of("softly")), 6) == :change_slot(2)
   expect outlook(round_of(:well, "old old old old old old old"), 6) == :change_several
 }
 
@@ -61,9 +63,9 @@ test "every cave has each of the six outlooks, and the model agrees on every bea
   for round in [
     perfect,
     perfect.with_word(2, none),
-    perfect.with_word(2, :old),
-    perfect.with_word(2, :old).with_word(6, :moss),
-    round_from(cave, [Word.old]),
+    perfect.with_word(2, word_of("old")),
+    perfect.with_word(2, word_of("old")).with_word(6, word_of("moss")),
+    round_from(cave, [word_of("old")]),
   ] {
     for slot in 0..cave.slots {
       seen.push(outlook(round, slot))
@@ -86,8 +88,8 @@ test "every cave has each of the six outlooks, and the model agrees on every bea
 test "when two beats have to change, both are named, and mending either leaves the other" {
   round = round_of(:well, "old bells softly cold light softly calm")
   expect outlook(round, 5) == :change_both(2) and outlook(round, 2) == :change_both(5)
-  expect outlook(round.with_word(2, :ring), 2) == :change_slot(5)
-  expect outlook(round.with_word(2, :ring), 5) == :change_this_slot
+  expect outlook(round.with_word(2, word_of("ring")), 2) == :change_slot(5)
+  expect outlook(round.with_word(2, word_of("ring")), 5) == :change_this_slot
 }
 
 test "a beat that would do by itself is named before a nearer one that wouldn't" {

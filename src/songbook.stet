@@ -2,7 +2,7 @@
 import io
 import json { Json }
 import ./round { Cave, Round }
-import ./vocabulary { Word }
+import ./vocabulary { BuiltIn, Vocabulary }
 
 // The oldest round is first.
 pub data Songbook { rounds: List<Round> }
@@ -37,7 +37,7 @@ SavedBook is Json {
 // In the first version, a round could only name built-in words.
 data SavedBookV1 is Json { rounds: List<SavedRoundV1> }
 
-data SavedRoundV1 { cave: Cave, verse: List<Word?> }
+data SavedRoundV1 { cave: Cave, verse: List<BuiltIn?> }
   where verse.size == cave.slots, "the verse is the wrong length for its cave"
 
 pub data UnknownWord { name: Text }
@@ -47,14 +47,17 @@ pub UnknownWord is Shown {
 }
 
 fn spell_out(round: Round) -> SavedRound {
-  SavedRound { cave: round.cave, verse: round.verse.map(said => said.map(word => copy word.name)) }
+  SavedRound {
+    cave: round.cave,
+    verse: round.verse.map(said => said.map(word => copy word.name())),
+  }
 }
 
 fn look_up(saved: SavedRound) -> Round {
   var round = Round.new(saved.cave)
   for slot, said in saved.verse {
     if said is some(name) {
-      round.put(slot, Word.from_name(name) else fail UnknownWord { name })
+      round.put(slot, Vocabulary {}.find(name) else fail UnknownWord { name })
     }
   }
 

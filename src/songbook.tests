@@ -6,8 +6,8 @@ import ./vocabulary { Word }
 
 with Fs, Disk, FileInfo, FileControl = FakeDisk.new(), Log = FakeLog.new()
 
-test "any round comes back as it was saved, gaps and all" (cave: Cave, words: List<Word?>) {
-  round = round_from(cave, words)
+test "any round comes back as it was saved, gaps and all" (cave: Cave, words: List<BuiltIn?>) {
+  round = round_from(cave, words.map(said => said.map(word => Word.built_in(word))))
   expect save("book", round).rounds == [round] and load("book").rounds == [round]
 }
 
@@ -52,7 +52,7 @@ test "a file whose round has an unknown word is refused and left alone" {
 }
 
 test "every word is read from a file of the first version" {
-  for word in Word.all {
+  for word in BuiltIn.all {
     Fs.files["book"] = concat([
       `{"rounds":[{"cave":"well","verse":[null,"`,
       word.name,

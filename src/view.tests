@@ -3,7 +3,7 @@ import system { FakeDisk, FakeLog }
 import ./grammar { Pattern }
 import ./player { Player, rows }
 import ./round { Cave }
-import ./samples { best_verse, perfect_verse, round_of }
+import ./samples { best_verse, perfect_verse, round_of, word_of }
 
 with Fs, Disk, FileInfo, FileControl = FakeDisk.new(), Log = FakeLog.new()
 
@@ -183,7 +183,7 @@ test "a change to any one beat of a saved round is asked about, unless it leaves
   saved = if is_full {
     round_of(:well, perfect_verse)
   } else {
-    Round.new(:well).with_word(slot, :owls)
+    Round.new(:well).with_word(slot, word_of("owls"))
   }
 
   var player = Player.writing(saved)

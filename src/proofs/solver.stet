@@ -70,7 +70,12 @@ proof fn the_strongest_words_are_enough(round: Round, slot: Size) {
 // The round with "light" in its first `count` slots.
 spec fn lit_up(round: Round, count: Size) -> Round {
   require count <= round.cave.slots
-  claim result.cave == round.cave and every slot in 0..count { result.verse[slot] == :light }
+  claim result.cave == round.cave
+    and every slot in 0..count { result.verse[slot] == :built_in(:light) }
 
-  if count == 0 { round } else { lit_up(round, count - 1).with_word(count - 1, :light) }
+  if count == 0 {
+    round
+  } else {
+    lit_up(round, count - 1).with_word(count - 1, :built_in(:light))
+  }
 }
