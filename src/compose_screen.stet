@@ -72,7 +72,11 @@ fn preview(composer: Composer) {
   }
 
   ui.label("")
-  (advice, color): (Text, tui.Color) = match solver.outlook(trial, composer.slot) {
+  (advice, color): (Text, tui.Color) = match solver.outlook(
+    trial,
+    composer.slot,
+    vocabulary.Vocabulary {}.words(),
+  ) {
     :perfect => ("★ Every column is a phrase.", :green)
     :in_reach => ("★ A perfect round is within reach.", :green)
     :change_this_slot => ("A perfect round needs another word here.", :yellow)

@@ -87,8 +87,11 @@ pub fn Song.take_back(edit self, slot: Int) -> Int {
 }
 
 // One word for each different set of uses.
-pub const one_of_each_kind =
-  Map.of(built_in_words, word => (Part.all.map(part => word.parts().has(part)), word)).values()
+pub fn kinds_among(words: [Word]) -> List<Word> {
+  Map.of(words, word => (Part.all.map(part => word.parts().has(part)), word)).values()
+}
+
+pub const one_of_each_kind = kinds_among(built_in_words)
 
 fn Song.has_clash(self) -> Bool {
   for index in 0..@verse.size {
@@ -113,19 +116,19 @@ pub fn Song.can_be_perfect(self, words: [Word] = one_of_each_kind) -> Bool {
 }
 
 // Of the slots where another word would do, the nearest one behind this, going round the end.
-fn Song.nearest_to_change(self, slot: Int) -> Size? {
+fn Song.nearest_to_change(self, slot: Int, words: [Word]) -> Size? {
   var would_do = List<Size>()
   for other in 0..@verse.size {
-    if @with_word(other, none).can_be_perfect() { would_do.push(other) }
+    if @with_word(other, none).can_be_perfect(words) { would_do.push(other) }
   }
 
   would_do.last_where(other => other < slot) else would_do.last()
 }
 
-pub fn Song.outlook(self, slot: Int) -> Outlook {
+pub fn Song.outlook(self, slot: Int, words: [Word] = one_of_each_kind) -> Outlook {
   if not @points_of_a_turn().has(0) { return :perfect }
-  if @can_be_perfect() { return :in_reach }
-  if @with_word(slot, none).can_be_perfect() { return :change_this_slot }
-  if @nearest_to_change(slot) is some(other) { return :change_slot(other) }
-  :change_both(@with_word(slot, none).nearest_to_change(slot) else return :change_several)
+  if @can_be_perfect(words) { return :in_reach }
+  if @with_word(slot, none).can_be_perfect(words) { return :change_this_slot }
+  if @nearest_to_change(slot, words) is some(other) { return :change_slot(other) }
+  :change_both(@with_word(slot, none).nearest_to_change(slot, words) else return :change_several)
 }

@@ -32,12 +32,28 @@ proof fn three_columns_are_enough(before: Round, after: Round, slot: Size) {
 }
 
 // So the search may give up at a column that's doomed.
-proof fn an_ending_needs_every_column(round: Round) {
-  claim if can_become_perfect(round) { is_all_alive(round) }
+proof fn an_ending_needs_every_column(round: Round, words: [Word]) {
+  claim if can_become_perfect(round, words) { is_all_alive(round) }
 }
 
-proof fn every_word_is_covered(word: Word) {
-  claim any strong in strongest_words { covers(strong, word) }
+proof fn a_gap_needs_a_word(round: Round, slot: Size, words: [Word]) {
+  require slot < round.cave.slots, round.verse[slot] is none
+  require every word in words { not can_become_perfect(round.with_word(slot, word), words) }
+  claim not can_become_perfect(round, words)
+
+  prove every ending: Round { not is_perfect_ending(round, ending, words) } by {
+    if is_perfect_ending(round, ending, words) {
+      // The slot is heard in a phrase, so the ending has a word there.
+      prove grammar.is_phrase(ending.column(slot + round.cave.far))
+      prove is_perfect_ending(round.with_word(slot, ending.verse[slot]), ending, words)
+    }
+  }
+}
+
+spec fn can_stand_for(strongest: [Word], words: [Word]) -> Bool {
+  (every strong in strongest { words.has(strong) }) and every word in words {
+    any strong in strongest { covers(strong, word) }
+  }
 }
 
 // A word can be swapped for one that has all of its uses.
@@ -47,23 +63,34 @@ proof fn a_stronger_word_spoils_nothing(perfect: Round, slot: Size, strong: Word
   claim perfect.with_word(slot, strong).is_all_phrases()
 }
 
-proof fn the_strongest_words_are_enough(round: Round, slot: Size) {
-  require slot < round.cave.slots
-  require every word in strongest_words { not can_become_perfect(round.with_word(slot, word)) }
-  claim not can_become_perfect(round)
+proof fn the_strongest_words_are_enough(round: Round, strongest: [Word], words: [Word]) {
+  require can_stand_for(strongest, words)
+  claim if can_become_perfect(round, words) { can_become_perfect(round, strongest) }
 
-  prove every ending: Round { not is_perfect_ending(round, ending) } by {
-    if is_perfect_ending(round, ending) {
-      // The slot is heard in a phrase, so the ending has a word there to swap.
-      prove grammar.is_phrase(ending.column(slot + round.cave.far))
-      if ending.verse[slot] is some(weak) {
-        every_word_is_covered(weak)
-        if strongest_words.first_where(word => covers(word, weak)) is some(strong) {
-          a_stronger_word_spoils_nothing(ending, slot, strong)
-          prove is_perfect_ending(round.with_word(slot, strong), ending.with_word(slot, strong))
-        }
-      }
+  prove every ending: Round {
+    if is_perfect_ending(round, ending, words) { can_become_perfect(round, strongest) }
+  } by {
+    if is_perfect_ending(round, ending, words) { swap_from(0, round, ending, strongest, words) }
+  }
+}
+
+// The gaps before this slot have the strongest words already. This swaps the rest, one at a time.
+proof fn swap_from(slot: Size, round: Round, ending: Round, strongest: [Word], words: [Word]) {
+  require slot <= round.cave.slots, can_stand_for(strongest, words)
+  require is_perfect_ending(round, ending, words)
+  require every done in 0..slot { is_said_or_among(round, ending, done, strongest) }
+  decreases round.cave.slots - slot
+  claim can_become_perfect(round, strongest)
+
+  if slot == round.cave.slots {
+    prove is_perfect_ending(round, ending, strongest)
+  } else if round.verse[slot] is none and ending.verse[slot] is some(weak) {
+    if strongest.first_where(word => covers(word, weak)) is some(strong) {
+      a_stronger_word_spoils_nothing(ending, slot, strong)
+      swap_from(slot + 1, round, ending.with_word(slot, strong), strongest, words)
     }
+  } else {
+    swap_from(slot + 1, round, ending, strongest, words)
   }
 }
 
