@@ -5,6 +5,7 @@ import unix { FakeTerminal }
 import ./model { song_of, spelled }
 import ./round { Cave }
 import ./samples { Slips, round_of, spoiled_round }
+import ./vocabulary { Vocabulary }
 
 with Env = FakeEnv.new(),
   Fs, Disk, FileInfo, FileControl = FakeDisk.new(),
@@ -78,7 +79,7 @@ test "--print writes out the rounds in the file that's named, with no terminal" 
   Env.arguments = ["--print", "mine.json"]
   expect main() == 1 and Log.lines.any(line => line.contains("no rounds are saved"))
 
-  _ = songbook.save("mine.json", round_of(:well, "old bells ring cold light softly"))
+  _ = songbook.save("mine.json", Vocabulary {}, round_of(:well, "old bells ring cold light softly"))
   expect main() == 0
   expect Stdout.out == """
     The Well: echoes after 1, 2 and 3 beats
@@ -113,6 +114,7 @@ test "--print gives the columns that uneven delays make" {
   Env.arguments = ["--print"]
   _ = songbook.save(
     "songbook.json",
+    Vocabulary {},
     round_of(:viaduct, "old stars bells ring softly _ owls wake pale old"),
   )
   expect main() == 0
@@ -142,7 +144,7 @@ test "--print gives the model's columns in every cave, with the oldest round fir
   var expected = List<Text>()
   for cave in Cave.all {
     saved = spoiled_round(cave, slips)
-    _ = songbook.save("songbook.json", saved)
+    _ = songbook.save("songbook.json", Vocabulary {}, saved)
 
     song = song_of(saved)
     expected.push("{cave.title}: echoes after {cave.near}, {cave.middle} and {cave.far} beats")

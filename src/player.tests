@@ -4,6 +4,7 @@ import extra/tui { Frame }
 import ./round { Round }
 import ./songbook { Songbook }
 import ./view { App }
+import ./vocabulary { Vocabulary }
 
 pub data Player { app: App, session: ui.Session }
 
@@ -14,9 +15,16 @@ pub fn Player.new(take book: Songbook) -> Player {
   player
 }
 
+pub fn book_with(round: Round, known: Vocabulary = Vocabulary {}) -> Songbook {
+  var book = Songbook.new()
+  book.learn(known)
+  book.add(round)
+  book
+}
+
 // Has just opened this round from the menu.
-pub fn Player.writing(round: Round) -> Player {
-  var player = Player.new(Songbook { rounds: [round] })
+pub fn Player.writing(round: Round, known: Vocabulary = Vocabulary {}) -> Player {
+  var player = Player.new(book_with(round, known))
   _ = player.press("\x1b[F\r")
   player
 }

@@ -1,28 +1,73 @@
-// The file of saved rounds. Rounds are only ever added to it.
+// The file of saved rounds and taught words. Both are only ever added to it.
 import io
 import json { Json }
 import ./round { Cave, Round }
-import ./vocabulary { BuiltIn, Vocabulary }
+import ./vocabulary { BuiltIn, Spelling, Uses, Vocabulary, Word, taught_word }
 
 // The oldest round is first.
-pub data Songbook { rounds: List<Round> }
+pub type Songbook { pub readonly rounds: List<Round>, pub readonly vocabulary: Vocabulary }
+  // Otherwise its file couldn't be read back.
+  claim every round in @rounds { can_say(@vocabulary, round) }
 
-pub fn Songbook.new() -> Songbook { Songbook { rounds: [] } }
+fn can_say(known: Vocabulary, round: Round) -> Bool {
+  round.verse.all(said => if said is some(word) { known.has(word) } else { true })
+}
+
+pub fn Songbook.new() -> Songbook { Songbook { rounds: [], vocabulary: Vocabulary {} } }
 
 pub fn Songbook.add(edit self, round: Round) {
+  require can_say(@vocabulary, round)
+  claim identical(@vocabulary, old @vocabulary)
   claim @rounds == if (old @rounds).has(round) { old @rounds } else { old @rounds + [round] }
 
   @rounds.push_unique(round)
 }
 
+// The songbook gives this word other uses than the game does.
+pub data Clash { name: Text }
+
+pub Clash is Shown {
+  fn text(self) -> LogLine { "the songbook gives {@name} other uses than this game does" }
+}
+
+// Gains the words that it lacks, or none of them if it has one with other uses.
+pub fn Songbook.learn(edit self, known: Vocabulary) {
+  claim @rounds == old @rounds
+  claim fails == any name: Text { (old @vocabulary).disagrees_with(known, name) }
+  claim if fails { identical(self, old self) }
+  claim if succeeds {
+    every word: Word {
+      @vocabulary.has(word) == ((old @vocabulary).has(word) or known.has(word))
+    }
+  }
+
+  for name, _ in known.taught {
+    if @vocabulary.disagrees_with(known, name) { fail Clash { name } }
+  }
+
+  for name, parts in known.taught { @teach(name, parts) }
+}
+
+// A word that's there already keeps its uses.
+fn Songbook.teach(edit self, name: Spelling, parts: Uses) {
+  claim @rounds == old @rounds
+  claim @vocabulary.find(name) == ((old @vocabulary).find(name) else taught_word(name, parts))
+  claim every other: Text {
+    other == name or @vocabulary.find(other) == (old @vocabulary).find(other)
+  }
+
+  if not @vocabulary.taught.has(name) { @vocabulary.taught[name] = parts }
+}
+
 // A songbook as its file has it, where a round only names its words.
-data SavedBook { rounds: List<SavedRound> }
+data SavedBook { rounds: List<SavedRound>, words: Map<Spelling, Uses> = Map() }
 
 data SavedRound { cave: Cave, verse: List<Text?> }
   where verse.size == cave.slots, "the verse is the wrong length for its cave"
 
 SavedBook is Json {
   is_saved = true
+  omits_defaults = true
   version = 2
   fn upgrade(take old: SavedBookV1) -> SavedBook {
     SavedBook {
@@ -53,11 +98,11 @@ fn spell_out(round: Round) -> SavedRound {
   }
 }
 
-fn look_up(saved: SavedRound) -> Round {
+fn look_up(saved: SavedRound, known: Vocabulary) -> Round {
   var round = Round.new(saved.cave)
   for slot, said in saved.verse {
     if said is some(name) {
-      round.put(slot, Vocabulary {}.find(name) else fail UnknownWord { name })
+      round.put(slot, known.find(name) else fail UnknownWord { name })
     }
   }
 
@@ -65,12 +110,16 @@ fn look_up(saved: SavedRound) -> Round {
 }
 
 fn encode(book: Songbook) -> Text {
-  json.encode(SavedBook { rounds: book.rounds.map(round => spell_out(round)) })
+  json.encode(SavedBook {
+    rounds: book.rounds.map(round => spell_out(round)),
+    words: book.vocabulary.taught,
+  })
 }
 
 fn decode(contents: [u8]) -> Songbook {
   saved = json.decode_saved<SavedBook>(contents)
-  Songbook { rounds: saved.rounds.map(round => look_up(round)) }
+  known = Vocabulary { taught: saved.words }
+  Songbook { rounds: saved.rounds.map(round => look_up(round, known)), vocabulary: known }
 }
 
 // A file that isn't there yet is an empty songbook.
@@ -81,20 +130,38 @@ pub fn load(path: Path) -> Songbook {
   decode(contents)
 }
 
-// Adds the round to what the file holds now, which another player may have added to, and returns
-// the whole songbook. A file that can't be read is left as it is.
-pub fn save(path: Path, round: Round) -> Songbook {
+// Adds the round, whose words have to be among those that the game knows.
+pub fn save(path: Path, known: Vocabulary, round: Round) -> Songbook {
+  claim never uses files except [update]
+  claim if succeeds { update returned _ }
+
+  update(path, known, (edit book) => book.add(round))
+}
+
+// Adds the word, unless someone has taught it meanwhile.
+pub fn teach(path: Path, known: Vocabulary, name: Spelling, parts: Uses) -> Songbook {
+  claim never uses files except [update]
+  claim if succeeds { update returned _ }
+
+  update(path, known, (edit book) => book.teach(name, parts))
+}
+
+// Adds the game's words and then the change to what the file holds now, which another player may
+// have added to, and returns the whole songbook. A file that can't be read, or that disagrees about
+// a word, is left as it is.
+fn update(path: Path, known: Vocabulary, change: readonly fn(edit Songbook)) -> Songbook {
   // An update takes turns with other players, and replaces the whole file or none of it.
   claim never uses files except [io.update]
   claim if succeeds { io.update returned _ }
 
-  // No key works during a save, not even Ctrl-C, so another player can't hold one up for long.
+  // No key works during an update, not even Ctrl-C, so another player can't hold one up for long.
   claim before io.update(wait: limit) { limit <= 5s }
 
   var book = Songbook.new()
   io.update(path, wait: 3s, contents => {
     book = if contents is some(saved) { decode(saved) } else { Songbook.new() }
-    book.add(round)
+    book.learn(known)
+    change(edit book)
     encode(book).into_bytes()
   })
 

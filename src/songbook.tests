@@ -1,18 +1,19 @@
 import sim
 import system { FakeDisk, FakeLog }
 import ./round { Cave }
-import ./samples { perfect_verse, round_from, round_of }
-import ./vocabulary { Word }
+import ./samples {
+  Kinds, Slips, perfect_verse, round_from, round_of, taught_round, vocabulary_from, vocabulary_of,
+}
 
 with Fs, Disk, FileInfo, FileControl = FakeDisk.new(), Log = FakeLog.new()
 
 test "any round comes back as it was saved, gaps and all" (cave: Cave, words: List<BuiltIn?>) {
   round = round_from(cave, words.map(said => said.map(word => Word.built_in(word))))
-  expect save("book", round).rounds == [round] and load("book").rounds == [round]
+  expect save("book", Vocabulary {}, round).rounds == [round] and load("book").rounds == [round]
 }
 
 test "the file names each round's cave and words" {
-  _ = save("book", round_of(:well, "old bells ring"))
+  _ = save("book", Vocabulary {}, round_of(:well, "old bells ring"))
   expect Fs.files["book"]
     == `{"stet_version":2,"rounds":[{"cave":"well","verse":["old","bells","ring",null,null,null,null]}]}`
 }
@@ -20,7 +21,7 @@ test "the file names each round's cave and words" {
 test "saving keeps the other rounds, and doesn't keep one twice" {
   (first, second) = (round_of(:well, perfect_verse), round_of(:cellar, "owls"))
   expect load("book").rounds.is_empty()
-  for round in [first, second, first] { _ = save("book", round) }
+  for round in [first, second, first] { _ = save("book", Vocabulary {}, round) }
   expect load("book").rounds == [first, second]
 }
 
@@ -38,7 +39,7 @@ test "a file that isn't a songbook is refused and left alone" {
   )
   Fs.files["book"] = copy contents.bytes
   expect load("book") fails json.Error { .. }
-  expect save("book", round_of(:well, "old")) fails json.Error { .. }
+  expect save("book", Vocabulary {}, round_of(:well, "old")) fails json.Error { .. }
   expect Fs.files["book"] == contents
 }
 
@@ -47,7 +48,7 @@ test "a file whose round has an unknown word is refused and left alone" {
     `{"stet_version":2,"rounds":[{"cave":"well","verse":["oak",null,null,null,null,null,null]}]}`
   Fs.files["book"] = copy contents.bytes
   expect load("book") fails UnknownWord { name: "oak" }
-  expect save("book", round_of(:well, "old")) fails UnknownWord { name: "oak" }
+  expect save("book", Vocabulary {}, round_of(:well, "old")) fails UnknownWord { name: "oak" }
   expect Fs.files["book"] == contents
 }
 
@@ -63,20 +64,102 @@ test "every word is read from a file of the first version" {
 }
 
 test "a songbook that can't be opened isn't taken for an empty one" {
-  _ = save("book", round_of(:well, "old"))
+  _ = save("book", Vocabulary {}, round_of(:well, "old"))
   Fs.denied.push("book")
   expect load("book") fails io.Error { reason: :denied, .. }
 }
 
 test "whatever fails during a save, the earlier rounds survive, and so does one that was saved" {
   (first, second) = (round_of(:well, perfect_verse), round_of(:cellar, "owls"))
-  _ = save("book", first)
+  _ = save("book", Vocabulary {}, first)
   simulate(() => sim.with_crashes(() => {
-    _ = save("book", second) catch _ { return }
+    _ = save("book", Vocabulary {}, second) catch _ { return }
     Log.line("saved")
   }))
 
   Disk.restart(Sim.below(9))
   rounds = load("book").rounds
   expect rounds == [first, second] or (rounds == [first] and not Log.lines.has("saved"))
+}
+
+test "the file lists each taught word with its uses" {
+  known = teach("book", Vocabulary {}, "bloom", [:noun, :verb]).vocabulary
+  _ = save("book", known, round_of(:well, "old bloom", known))
+  expect Fs.files["book"] == concat([
+    `{"stet_version":2,"rounds":[{"cave":"well","verse":["old","bloom",null,null,null,null,null]}],`,
+    `"words":{"bloom":["noun","verb"]}}`,
+  ])
+}
+
+test "a round with taught words comes back from a songbook that didn't have them" (
+  cave: Cave,
+  slips: Slips,
+  kinds: Kinds,
+) {
+  known = vocabulary_from(kinds)
+  round = taught_round(cave, slips, known)
+  _ = save("book", known, round)
+  expect load("book").rounds == [round] and load("book").vocabulary == known
+}
+
+test "a file with a word that couldn't be taught, or is listed twice, is refused and left alone" {
+  words = each(
+    `"":["noun"]`,
+    `"moonbeam":["noun"]`,
+    `"Moon":["noun"]`,
+    `"mo on":["noun"]`,
+    `"mé":["noun"]`,
+    `"light":["adjective","noun","verb"]`,
+    `"moon":[]`,
+    `"moon":null`,
+    `"moon":["noun","noun"]`,
+    `"moon":["pronoun"]`,
+    `"moon":["adjective","noun","verb","adverb"]`,
+    `"moon":["noun"],"moon":["noun"]`,
+    `"moon":["noun"],"sea":["noun"],"m\u006fon":["verb"]`,
+    `"moon":["noun"]},"words":{"moon":["verb"]`,
+  )
+  contents = concat([`{"stet_version":2,"rounds":[],"words":{`, words, "}}"])
+  Fs.files["book"] = contents
+  expect load("book") fails json.Error { .. }
+  expect teach("book", Vocabulary {}, "sun", [:noun]) fails json.Error { .. }
+  expect Fs.files["book"] == contents
+}
+
+test "the order in which a file lists a word's uses doesn't matter" {
+  Fs.files["book"] = copy `{"stet_version":2,"rounds":[],"words":{"bloom":["verb","noun"]}}`.bytes
+  known = vocabulary_of("bloom noun verb")
+  _ = save("book", known, round_of(:well, "bloom", known))
+  expect load("book").rounds == [round_of(:well, "bloom", known)]
+}
+
+test "a word that's taught again keeps its first uses, and the two sides still share their words" {
+  _ = teach("book", vocabulary_of("sun noun"), "moon", [:noun])
+  book = teach("book", vocabulary_of("sea noun"), "moon", [each(vocabulary.Part.noun, :verb)])
+  expect book.vocabulary == vocabulary_of("sun noun, moon noun, sea noun") and load("book") == book
+}
+
+test "nothing is written to a songbook that gives one of the game's words other uses" {
+  _ = teach("book", Vocabulary {}, "moon", [:noun, :verb])
+  before = Fs.files["book"]
+  known = vocabulary_of("sea noun, moon {each("noun", "adj", "adj noun verb")}")
+  expect save("book", known, round_of(:well, "old")) fails Clash { name: "moon" }
+  expect teach("book", known, "sun", [:noun]) fails Clash { name: "moon" }
+  expect Fs.files["book"] == before
+}
+
+test "whatever fails during a teaching, the rounds and words survive, and so does one that was taught" {
+  known = vocabulary_of("moon noun")
+  round = round_of(:well, "pale moon turns", known)
+  _ = save("book", known, round)
+  simulate(() => sim.with_crashes(() => {
+    _ = teach("book", Vocabulary {}, "sea", [:noun]) catch _ { return }
+    Log.line("taught")
+  }))
+
+  Disk.restart(Sim.below(9))
+  book = load("book")
+  expect book.rounds == [round]
+  expect book.vocabulary == vocabulary_of("moon noun, sea noun")
+    or (book.vocabulary == known and not Log.lines.has("taught"))
 }

@@ -43,7 +43,7 @@ pub fn App.unsaved_round(self) -> Round? {
 // Returns whether the round was saved.
 fn App.save(edit self) -> Bool {
   edit game = @game else panic("only an open round is saved")
-  @book = songbook.save(@path, game.composer.round) catch e {
+  @book = songbook.save(@path, @book.vocabulary, game.composer.round) catch e {
     game.save_failure = "Not saved: {e}"
     game.doubts_book = true
     return false

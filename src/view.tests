@@ -1,7 +1,7 @@
 import io
 import system { FakeDisk, FakeLog }
 import ./grammar { Pattern }
-import ./player { Player, rows }
+import ./player { Player, book_with, rows }
 import ./round { Cave }
 import ./samples { best_verse, perfect_verse, round_of, word_of }
 
@@ -198,7 +198,7 @@ test "a change to any one beat of a saved round is asked about, unless it leaves
 }
 
 test "the menu gives a saved round's score" {
-  var player = Player.new(Songbook { rounds: [round_of(:well, "old bells ring _ old")] })
+  var player = Player.new(book_with(round_of(:well, "old bells ring _ old")))
   expect player.press("").contains(" 3 of 28  old bells ring ___ old ___ ___")
 }
 

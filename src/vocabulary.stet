@@ -221,6 +221,11 @@ pub fn Vocabulary.find(self, name: Str) -> Word? {
 
 pub fn Vocabulary.has(self, word: Word) -> Bool { @find(word.name()) == word }
 
+// Both have a word of this name, and they give it different uses.
+pub fn Vocabulary.disagrees_with(self, other: Vocabulary, name: Str) -> Bool {
+  @find(name) is some(mine) and other.find(name) is some(theirs) and mine != theirs
+}
+
 pub fn Vocabulary.words(self) -> List<Word> {
   claim every word: Word { result.has(word) == @has(word) }
   claim every word: Word { result.count_of(word) <= 1 }
