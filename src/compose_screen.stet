@@ -8,10 +8,10 @@ import ./round { Round, Tunnel }
 import ./solver
 import ./strip
 import ./styles { muted, strong }
-import ./vocabulary { Word }
+import ./vocabulary { Word, max_letters }
 
-// Three marks, a word and its parts of speech.
-const tile_width = 26
+// Three marks, a word and its parts of speech. Every built-in word fits in this.
+const min_tile_width = 26
 const pattern_width = 19
 
 pub fn show(edit composer: Composer, takes_keys: Bool) {
@@ -72,11 +72,8 @@ fn preview(composer: Composer) {
   }
 
   ui.label("")
-  (advice, color): (Text, tui.Color) = match solver.outlook(
-    trial,
-    composer.slot,
-    vocabulary.Vocabulary {}.words(),
-  ) {
+  outlook = solver.outlook(trial, composer.slot, composer.vocabulary.words())
+  (advice, color): (Text, tui.Color) = match outlook {
     :perfect => ("★ Every column is a phrase.", :green)
     :in_reach => ("★ A perfect round is within reach.", :green)
     :change_this_slot => ("A perfect round needs another word here.", :yellow)
@@ -126,8 +123,9 @@ fn word_list(edit composer: Composer) {
   ])
 
   if choices.is_empty() { ui.text(why_no_words(composer), style: styles.bad) }
+  width = max(choices.map(word => tile_width(word)).max() else 0, min_tile_width)
   ui.with_size((columns, _) => {
-    across = ui.GridColumns.of(columns / tile_width) else 1
+    across = ui.GridColumns.of(columns / width) else 1
     composer.selected = ui.grid("words", choices.size, composer.selected, across, gap: 0, index => {
       ui.styled_text(tile(composer.round, composer.slot, choices[index]), wraps: false)
     })
@@ -145,6 +143,15 @@ fn why_no_words(composer: Composer) -> Text {
 // The marks are in the order of the preview's rows.
 fn tile(round: Round, slot: Size, word: Word) -> List<Run> {
   marks = Tunnel.all.reversed().map(tunnel => styles.mark(hints.outcome(round, slot, word, tunnel)))
-  name = Run { text: " {word.name().pad_end(7)}", style: Style { dim: round.verse.has(word) } }
+  name = Run {
+    text: " {word.name().pad_end(max_letters)}",
+    style: Style { dim: round.verse.has(word) },
+  }
+
   marks + [name] + styles.part_labels(word.parts())
+}
+
+// With a space after it, which at the end of a row is the scrollbar's.
+fn tile_width(word: Word) -> Int {
+  Tunnel.all.size + 1 + max_letters + word.parts().sum(part => 1 + part.label.size) + 1
 }

@@ -1,12 +1,16 @@
-import ./model { Song, agree_with, song_of }
+import ./model { Song, agree_with, kinds_among, song_of }
 import ./player { Player, text_at }
 import ./round { Cave }
-import ./samples { Slips, best_verse, built_in_words, round_of, spoiled_round, word_of }
+import ./samples {
+  Kinds, Slips, best_verse, built_in_words, round_of, sets_of_uses, taught_round, vocabulary_from,
+  word_of,
+}
 import ./view
+import ./vocabulary { Vocabulary }
 
 // Has opened the round, and gone to this slot.
-fn player_at(round: Round, slot: Size) -> Player {
-  var player = Player.writing(round)
+fn player_at(round: Round, slot: Size, known: Vocabulary = Vocabulary {}) -> Player {
+  var player = Player.writing(round, known)
   tabs = (slot - song_of(round).next_gap(0)).floor_mod(round.cave.slots)
   expect player.press("\t".repeat(tabs)).contains("Say on beat {slot + 1}:")
   player
@@ -26,14 +30,16 @@ fn beats_that_hear(song: Song, slot: Size) -> List<Int> {
 
 data Tile { word: Word, marks: Text }
 
-fn tiles_in_sight(screen: Str) -> List<Tile> {
+fn tiles_in_sight(screen: Str, known: Vocabulary) -> List<Tile> {
+  // There are two to a row when a word's uses need the room.
+  across = if text_at(screen, 16, 29, 10).is_empty() { 2 } else { 3 }
   var tiles = List<Tile>()
   for row in 16..23 {
     if screen.lines()[row].starts_with("No word suits") { continue }
-    for left in [0, 26, 52] {
-      text = text_at(screen, row, left, 26)
+    for place in 0..across {
+      text = text_at(screen, row, place * (79 / across), 79 / across)
       [marks, name, ..] = text.words().list() else continue
-      word = word_of(name)
+      word = word_of(name, known)
       expect text.words().list()[2..].join(" ") == word.parts().map(part => part.label).join(" ")
       expect tiles.all(earlier => earlier.word != word)
       tiles.push(Tile { word, marks })
@@ -44,10 +50,10 @@ fn tiles_in_sight(screen: Str) -> List<Tile> {
 }
 
 // Pages through the list of words from its top to its end.
-fn read_tiles(edit player: Player) -> List<Tile> {
+fn read_tiles(edit player: Player, known: Vocabulary) -> List<Tile> {
   var tiles = List<Tile>(), screen = player.press("\x1b[H")
   loop {
-    for shown in tiles_in_sight(screen) { tiles.push_unique(shown) }
+    for shown in tiles_in_sight(screen, known) { tiles.push_unique(shown) }
     next = player.press("\x1b[6~")
     if next == screen { return tiles }
     screen = next
@@ -55,8 +61,8 @@ fn read_tiles(edit player: Player) -> List<Tile> {
 }
 
 // Every word, in the vocabulary's order, with the marks that its three columns would have.
-fn tiles_of_the_model(song: Song, slot: Size) -> List<Tile> {
-  built_in_words.map(word => Tile {
+fn tiles_of_the_model(song: Song, slot: Size, known: Vocabulary) -> List<Tile> {
+  (built_in_words + known.taught.map((name, _) => word_of(name, known))).map(word => Tile {
     word,
     marks: beats_that_hear(song, slot)
       .map(beat => copy song.with_word(slot, word).mark(beat))
@@ -65,13 +71,15 @@ fn tiles_of_the_model(song: Song, slot: Size) -> List<Tile> {
 }
 
 // Returns how many words are suggested.
-fn check_suggestions(round: Round, slot: Size) -> Size {
-  var player = player_at(round, slot)
+fn check_suggestions(round: Round, slot: Size, known: Vocabulary = Vocabulary {}) -> Size {
+  var player = player_at(round, slot, known)
   suitable =
-    tiles_of_the_model(song_of(round), slot).filter(listed => not listed.marks.contains("✗"))
+    tiles_of_the_model(song_of(round), slot, known).filter(listed => not listed.marks.contains("✗"))
   expect player.press("").contains("▏ {suitable.size} suggested")
   expect player.press("").contains("No word suits every column here.") == suitable.is_empty()
-  expect read_tiles(edit player).sorted_by(shown => shown.word.name())
+  tiles = read_tiles(edit player, known)
+  expect tiles.map(shown => (shown.marks.count("!"), round.verse.has(shown.word))).is_sorted()
+  expect tiles.sorted_by(shown => shown.word.name())
     == suitable.sorted_by(listed => listed.word.name())
   suitable.size
 }
@@ -79,9 +87,12 @@ fn check_suggestions(round: Round, slot: Size) -> Size {
 test "the words on the screen are those that suit every column that they'd complete" (
   cave: Cave,
   slips: Slips,
+  kinds: Kinds,
   place: u8,
 ) {
-  _ = check_suggestions(spoiled_round(cave, slips), place % cave.slots)
+  for known in [Vocabulary {}, vocabulary_from(kinds)] {
+    _ = check_suggestions(taught_round(cave, slips, known), place % cave.slots, known)
+  }
 }
 
 test "they are too on each beat of a full verse, where a word completes three columns" {
@@ -100,10 +111,19 @@ test "the suggestions may be every word, one word or none" {
 test "the whole vocabulary is listed on request, and marks the columns that a word would spoil" {
   cave = each(Cave.all)
   round = round_of(cave, best_verse(cave)).with_word(4, none)
-  var player = player_at(round, 1)
+  known = each(Vocabulary {}, vocabulary_from(List.filled_by(sets_of_uses.size, kind => u8(kind))))
+  var player = player_at(round, 1, known)
   _ = player.press("1")
-  expect read_tiles(edit player)
-    == tiles_of_the_model(song_of(round), 1).sorted_by(listed => listed.word.name())
+  expect read_tiles(edit player, known)
+    == tiles_of_the_model(song_of(round), 1, known).sorted_by(listed => listed.word.name())
+}
+
+test "a taught word's uses show in full, whatever they are and wherever it is in a row" {
+  kind = u8(each(0..sets_of_uses.size))
+  known = vocabulary_from(List.filled(each(3, 30), kind))
+  var player = Player.writing(Round.new(:well), known)
+  _ = player.press("moon")
+  expect read_tiles(edit player, known).size == known.taught.size
 }
 
 test "the patterns on the screen are those that score, and no others" {
@@ -120,15 +140,15 @@ test "the patterns on the screen are those that score, and no others" {
 }
 
 // The word that the preview says would be said.
-fn previewed_word(screen: Str) -> Word? {
+fn previewed_word(screen: Str, known: Vocabulary) -> Word? {
   title = text_at(screen, 9, 0, 40)
   (name, _) = (try title.strip_prefix("If you say ")).cut(' ')
-  word_of(name)
+  word_of(name, known)
 }
 
-fn check_ticks(screen: Str, trial: Song, slot: Size) {
+fn check_ticks(screen: Str, trial: Song, slot: Size, known: Vocabulary) {
   ticked = beats_that_hear(trial, slot)
-    .filter(beat => previewed_word(screen) is not none and trial.has_phrase(beat))
+    .filter(beat => previewed_word(screen, known) is not none and trial.has_phrase(beat))
     .filter_map(beat => Pattern.all.find_where(pattern => agree_with(trial.echoes(beat), pattern)))
   for index in 0..Pattern.all.size {
     expect (text_at(screen, 10 + index / 2, 42 + index % 2 * 19, 1) == "✓") == ticked.has(index)
@@ -136,15 +156,20 @@ fn check_ticks(screen: Str, trial: Song, slot: Size) {
 }
 
 // The preview is of the verse with the selected word in it. Returns its advice.
-fn check_preview(screen: Str, song: Song, slot: Size) -> Text {
-  trial = if previewed_word(screen) is some(word) { song.with_word(slot, word) } else { song }
+fn check_preview(screen: Str, song: Song, slot: Size, known: Vocabulary = Vocabulary {}) -> Text {
+  trial = if previewed_word(screen, known) is some(word) {
+    song.with_word(slot, word)
+  } else {
+    song
+  }
+
   for index, beat in beats_that_hear(trial, slot) {
     expect text_at(screen, 10 + index, 0, 40)
       == "{beat + 1}  {trial.line(beat)} {trial.mark_and_points(beat)}"
   }
 
-  check_ticks(screen, trial, slot)
-  advice: Text = match trial.outlook(slot) {
+  check_ticks(screen, trial, slot, known)
+  advice: Text = match trial.outlook(slot, kinds_among(known.words())) {
     :perfect => "★ Every column is a phrase."
     :in_reach => "★ A perfect round is within reach."
     :change_this_slot => "A perfect round needs another word here."
@@ -248,14 +273,16 @@ type Presses = List<Press> where it.size <= 20
 test "each key acts on the beat that's shown, and the screen is true after it" (
   cave: Cave,
   slips: Slips,
+  kinds: Kinds,
   presses: Presses,
 ) {
-  round = spoiled_round(cave, slips)
-  var player = Player.writing(round)
+  known = vocabulary_from(kinds)
+  round = taught_round(cave, slips, known)
+  var player = Player.writing(round, known)
   var song = song_of(round), slot = song.next_gap(0), screen = player.press("")
   for press in presses {
     match press {
-      :enter | :space => if previewed_word(screen) is some(word) {
+      :enter | :space => if previewed_word(screen, known) is some(word) {
         song.verse[slot] = word
         slot = song.next_gap(slot)
       }
@@ -268,10 +295,10 @@ test "each key acts on the beat that's shown, and the screen is true after it" (
     screen = player.press(press.keys)
     expect song_of(view.composer_of(player.app).round) == song
     expect screen.contains("Say on beat {slot + 1}:")
-    _ = check_preview(screen, song, slot)
+    _ = check_preview(screen, song, slot, known)
 
     // The word that's previewed is the one that's highlighted in the list.
-    if previewed_word(screen) is some(word) {
+    if previewed_word(screen, known) is some(word) {
       expect ui.highlighted_text(player.frame()).lines()[4].words().get(1) == word.name()
     }
 

@@ -8,6 +8,7 @@ import ./vocabulary { Vocabulary, Word }
 
 pub type Composer {
   pub readonly round: Round,
+  pub readonly vocabulary: Vocabulary,
   pub readonly slot: Size = 0,
   pub readonly typed: Text = "",
   pub readonly shows_all_words: Bool = false,
@@ -17,10 +18,10 @@ pub type Composer {
   seed: Int,
 } where slot < round.verse.size
 
-pub fn Composer.new(take round: Round, seed: Int) -> Composer {
-  claim result.round == old round
+pub fn Composer.new(take round: Round, take known: Vocabulary, seed: Int) -> Composer {
+  claim result.round == old round and identical(result.vocabulary, old known)
 
-  var composer = Composer { round, seed }
+  var composer = Composer { round, vocabulary: known, seed }
   composer.go_to_gap()
   composer
 }
@@ -37,22 +38,23 @@ pub fn Composer.choices(self) -> List<Word> {
   // No word that belongs in the list is left out, and none is in it twice.
   claim every word: Word {
     result.has(word)
-      == if @is_suggesting() {
-        hints.suits(@round, @slot, word)
-      } else {
-        word.name().starts_with(@typed)
-      }
+      == (@vocabulary.has(word)
+        and if @is_suggesting() {
+          hints.suits(@round, @slot, word)
+        } else {
+          word.name().starts_with(@typed)
+        })
   }
 
   claim every word: Word { result.count_of(word) <= 1 }
 
   if @is_suggesting() {
-    var shuffled = Vocabulary {}.words(), rng = random.stream(@seed, @slot)
+    var shuffled = @vocabulary.words(), rng = random.stream(@seed, @slot)
     rng.shuffle(edit shuffled)
     return hints.suggestions(@round, @slot, shuffled)
   }
 
-  matches = Vocabulary {}.words().filter(word => word.name().starts_with(@typed))
+  matches = @vocabulary.words().filter(word => word.name().starts_with(@typed))
   if @typed.is_empty() { return matches.sorted_by(word => word.name()) }
 
   // A word that's typed in full comes first, so that "light" is never taken for "lights".
@@ -62,6 +64,24 @@ pub fn Composer.choices(self) -> List<Word> {
 }
 
 pub fn Composer.selected_word(self) -> Word? { @choices().get(@selected) }
+
+// Goes on with a vocabulary that may have grown. New words move the others about in the list, so
+// this finds the selected one again.
+pub fn Composer.learn(edit self, take known: Vocabulary) {
+  claim @round == old @round and @slot == old @slot and @typed == old @typed
+  claim identical(@vocabulary, old known)
+
+  word = @selected_word()
+  @vocabulary = known
+  @select(word)
+}
+
+// Selects the word if it's listed, and otherwise the first.
+pub fn Composer.select(edit self, word: Word?) {
+  claim @round == old @round and @slot == old @slot and @typed == old @typed
+
+  @selected = @choices().find_where(listed => word == listed) else 0
+}
 
 pub fn Composer.type_letter(edit self, letter: Char) {
   claim @round == old @round and @slot == old @slot
@@ -152,7 +172,5 @@ fn Composer.go_to(edit self, slot: Size) {
 
   @slot = slot
   @typed.clear()
-
-  // Select the word that's there, if it's listed, and otherwise the first.
-  @selected = @choices().find_where(word => @round.verse[slot] == word) else 0
+  @select(@round.verse[slot])
 }

@@ -1,8 +1,8 @@
 import ./model { song_of }
 import ./round { Cave }
-import ./samples { built_in_words, perfect_verse, round_from, round_of, word_of }
+import ./samples { built_in_words, perfect_verse, round_from, round_of, vocabulary_of, word_of }
 
-fn composer_with(verse: Str) -> Composer { Composer.new(round_of(:well, verse), 1) }
+fn composer_with(verse: Str) -> Composer { Composer.new(round_of(:well, verse), Vocabulary {}, 1) }
 
 fn Composer.type_and_say(edit self, letters: Str) {
   for letter in letters.chars { @type_letter(letter) }
@@ -24,6 +24,24 @@ test "every word can be said by typing it in full, whether or not it suits" {
     composer.type_and_say(word.name())
     expect composer.round.verse[2] == word
   }
+}
+
+test "a taught word is found by typing, in the same order as any other" {
+  known = vocabulary_of("star noun, stare verb, stamps nouns")
+  var composer = Composer.new(round_of(:well, "old bells"), known, 1)
+  for letter in "sta".chars { composer.type_letter(letter) }
+  expect composer.choices().map(word => copy word.name()) == ["stare", "stamps", "star", "stars"]
+  composer.type_letter('r')
+  expect composer.choices().map(word => copy word.name()) == ["star", "stare", "stars"]
+}
+
+test "the same word stays selected when the vocabulary grows" {
+  var composer = composer_with("old")
+  if each(true, false) { composer.toggle_all_words() }
+  composer.selected = each(0, 20)
+  before = composer.selected_word()
+  composer.learn(vocabulary_of("acorns nouns, moon noun"))
+  expect composer.selected_word() == before and composer.choices().size == 141
 }
 
 test "a word that isn't in the vocabulary says nothing" {
@@ -52,7 +70,8 @@ test "saying a word moves on to the next gap, round the end if need be" {
 }
 
 test "another seed offers the same words in another order" {
-  (one, other) = (composer_with("").choices(), Composer.new(Round.new(:well), 2).choices())
+  (one, other) =
+    (composer_with("").choices(), Composer.new(Round.new(:well), Vocabulary {}, 2).choices())
   expect one != other and Set.of(one) == Set.of(other)
 }
 
@@ -80,7 +99,7 @@ test "a move changes at most the beat that it's about" (
   moves: List<Move>,
 ) {
   start = round_from(cave, words)
-  var composer = Composer.new(start, 1)
+  var composer = Composer.new(start, Vocabulary {}, 1)
   var song = song_of(start), slot = song.next_gap(0), typed = ""
   for move in moves.first_items(40) {
     match move {

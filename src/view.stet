@@ -49,6 +49,7 @@ fn App.save(edit self) -> Bool {
     return false
   }
 
+  game.composer.learn(@book.vocabulary)
   game.doubts_book = false
   true
 }
@@ -71,7 +72,7 @@ pub fn show(edit app: App) {
     }
   } else if menu_screen.show(app.book.rounds, edit app.menu_selection) is some(picked) {
     app.seed += 1
-    app.game = Game { composer: Composer.new(picked, app.seed) }
+    app.game = Game { composer: Composer.new(picked, app.book.vocabulary, app.seed) }
   }
 
   if ui.is_pressed(:char('?')) { app.shows_help = true }

@@ -3,7 +3,7 @@ import system { FakeDisk, FakeLog }
 import ./grammar { Pattern }
 import ./player { Player, book_with, rows }
 import ./round { Cave }
-import ./samples { best_verse, perfect_verse, round_of, word_of }
+import ./samples { best_verse, perfect_verse, round_of, vocabulary_of, word_of }
 
 with Fs, Disk, FileInfo, FileControl = FakeDisk.new(), Log = FakeLog.new()
 
@@ -225,6 +225,16 @@ test "3 saves a round again after its songbook has been removed" {
   io.remove("book")
   _ = player.press("3")
   expect songbook.load("book").rounds == [round_of(:well, "old")]
+}
+
+test "a save brings in the words that others have taught, and Enter still says the word that was selected" {
+  var player = in_the_well()
+  _ = player.press("old \x1b[B")
+  selected = composer_of(player.app).selected_word()
+  _ = songbook.teach("book", vocabulary_of("sea noun"), "moon", [:noun])
+  expect player.press("").contains("139 suggested") and player.press("3").contains("141 suggested")
+  _ = player.press("\r")
+  expect composer_of(player.app).round.verse[1] == selected
 }
 
 type Step = say | take_back | remove_file | replace_file | spoil_file | fill_disk | free_disk
