@@ -136,7 +136,7 @@ fn why_no_words(composer: Composer) -> Text {
   if composer.typed.is_empty() {
     "No word suits every column here. Change another beat, or type a word anyway."
   } else {
-    "No word in the vocabulary begins with \"{composer.typed}\"."
+    "No word in the vocabulary begins with \"{composer.typed}\". Press 4 to teach a new word."
   }
 }
 

@@ -19,6 +19,7 @@ pub fn show() {
   ui.column(height: :fill, padding: (2, 0), () => {
     ui.label("How to play", style: strong)
     ui.text(writing.replace("\n", " "))
+    ui.text("To teach the tunnels a word of your own, type it and press 4.")
     ui.label("")
     ui.label("Read from the far tunnel to the near one, a column scores if it fits one of:")
     for pair in Pattern.all.chunks(2) {

@@ -1,6 +1,6 @@
 // tunnels [--print] [FILE]
 //
-// Runs the toy on the terminal until the player quits. Rounds are saved in FILE.
+// Runs the toy on the terminal until the player quits. Rounds and taught words are kept in FILE.
 import cli
 import io
 import screen_io { ScreenIo }
@@ -11,11 +11,11 @@ import ./songbook { Songbook }
 import ./view { App }
 
 // Nothing else can write over a songbook, or remove one.
-claim never uses files except [songbook.load, songbook.save]
+claim never uses files except [songbook.load, songbook.save, songbook.teach]
 
 // A verse toy: your words come back from three tunnels, and the echoes must form phrases.
 data Options {
-  file: cli.File?,  // the songbook that rounds are saved in (default: songbook.json)
+  file: cli.File?,  // the songbook for rounds and taught words (default: songbook.json)
   print: Bool,      // print the saved rounds as poems, instead of playing
 }
 

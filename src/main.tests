@@ -67,6 +67,13 @@ test "after Ctrl-C, an unsaved verse is printed" {
   expect Stdout.out.ends_with("Not saved, in The Well: old bells ___ ___ ___ ___ ___\n")
 }
 
+test "Ctrl-C in the teaching panel prints the verse, and teaches nothing" {
+  run_as_written()
+  Stdin.after(1s, "\rold moon42\x03")
+  expect main() == 130 and not Fs.files.has("songbook.json")
+  expect Stdout.out.ends_with("Not saved, in The Well: old ___ ___ ___ ___ ___ ___\n")
+}
+
 test "it won't start on a file that isn't a songbook" {
   run_as_written()
   Fs.files["songbook.json"] = copy "shopping list".bytes

@@ -1,21 +1,26 @@
 // Which screen is showing, and the keys that lead from one to another.
 import extra/term_ui as ui
+import extra/tui { Run }
 import ./compose_screen
 import ./composer { Composer }
 import ./help_screen
+import ./lesson { Lesson }
+import ./lesson_screen { Panel }
 import ./menu_screen
 import ./replay_screen { Replay }
 import ./round { Round }
 import ./songbook { Songbook }
 import ./styles { muted, strong }
+import ./vocabulary { Uses, taught_word }
 
 // A round that's open.
 type Game {
   composer: Composer,
   replay: Replay? = none,
   is_asking_to_save: Bool = false,
-  // Why the last save failed. It's shown until the next key.
-  save_failure: Text? = none,
+  panel: Panel? = none,
+  // What came of the last key, such as why a save failed. It's shown until the next one.
+  report: Run? = none,
   // After a failed save, there's no telling what the file holds until another succeeds.
   doubts_book: Bool = false,
 }
@@ -44,7 +49,7 @@ pub fn App.unsaved_round(self) -> Round? {
 fn App.save(edit self) -> Bool {
   edit game = @game else panic("only an open round is saved")
   @book = songbook.save(@path, @book.vocabulary, game.composer.round) catch e {
-    game.save_failure = "Not saved: {e}"
+    game.report = Run { text: "Not saved: {e}", style: styles.bad }
     game.doubts_book = true
     return false
   }
@@ -52,6 +57,32 @@ fn App.save(edit self) -> Bool {
   game.composer.learn(@book.vocabulary)
   game.doubts_book = false
   true
+}
+
+// Teaches the panel's word, and closes the panel unless that fails.
+fn App.teach(edit self, parts: Uses) {
+  edit game = @game else panic("a word is only taught in an open round")
+  edit panel = game.panel else panic("a word is only taught from the panel")
+  name = panel.lesson.name
+  @book = songbook.teach(@path, @book.vocabulary, name, parts) catch e {
+    panel.complaint = "Not taught: {e}"
+    return
+  }
+
+  word = @book.vocabulary.find(name) else panic("a teaching leaves its word in the songbook")
+  labels = word.parts().map(part => part.label).join(", ")
+  game.report = if word == taught_word(name, parts) {
+    Run { text: "The tunnels have learned {name} ({labels}).", style: styles.good }
+  } else {
+    Run {
+      text: "Someone has already taught {name} ({labels}), and that stands.",
+      style: styles.bad,
+    }
+  }
+
+  game.panel = none
+  game.composer.learn(@book.vocabulary)
+  game.composer.select(word)
 }
 
 // This runs again after every key or timer, so change the state only inside a handler.
@@ -69,6 +100,7 @@ pub fn show(edit app: App) {
       :save => _ = app.save()
       :save_and_leave => if app.save() { app.game = none }
       :leave => app.game = none
+      :teach(parts) => app.teach(parts)
     }
   } else if menu_screen.show(app.book.rounds, edit app.menu_selection) is some(picked) {
     app.seed += 1
@@ -78,11 +110,11 @@ pub fn show(edit app: App) {
   if ui.is_pressed(:char('?')) { app.shows_help = true }
 }
 
-type Request = nothing | save | save_and_leave | leave
+type Request = nothing | save | save_and_leave | leave | teach(Uses)
 
 fn show_game(edit game: Game, is_unsaved: Bool) -> Request {
   ui.intercept_keys(_ => {
-    game.save_failure = none
+    game.report = none
     false
   })
 
@@ -92,13 +124,27 @@ fn show_game(edit game: Game, is_unsaved: Bool) -> Request {
     replay_screen.show(game.composer.round, edit replay)
     if ui.is_pressed(:escape) { game.replay = none }
   } else {
-    compose_screen.show(edit game.composer, takes_keys: not game.is_asking_to_save)
+    compose_screen.show(
+      edit game.composer,
+      takes_keys: not game.is_asking_to_save and game.panel is none,
+    )
     ui.label(
-      "Enter say  Bksp unsay  Tab beat  1 all words  2 play  3 save  ? help  Esc menu",
+      "Enter say  Bksp undo  Tab beat  1 all  2 play  3 save  4 teach  ? help  Esc menu",
       style: muted,
     )
     if game.is_asking_to_save { return ask_to_save(edit game) }
+    if edit game.panel is some(panel) {
+      match lesson_screen.show(edit panel) {
+        :nothing => {}
+        :cancel => game.panel = none
+        :teach(parts) => return :teach(parts)
+      }
+
+      return :nothing
+    }
+
     if ui.is_pressed(:char('2')) { game.replay = Replay.new() }
+    if ui.is_pressed(:char('4')) { open_panel(edit game) }
     if ui.is_pressed(:escape) {
       if not is_unsaved { return :leave }
       game.is_asking_to_save = true
@@ -109,8 +155,18 @@ fn show_game(edit game: Game, is_unsaved: Bool) -> Request {
   if not game.composer.round.is_blank() and ui.is_pressed(:char('3')) { :save } else { :nothing }
 }
 
+fn open_panel(edit game: Game) {
+  typed = game.composer.typed
+  begun = Lesson.new(typed, game.composer.vocabulary) catch refusal {
+    game.report = Run { text: lesson_screen.explain(refusal, typed), style: styles.bad }
+    return
+  }
+
+  game.panel = Panel { lesson: begun }
+}
+
 fn notice(game: Game, is_unsaved: Bool) {
-  if game.save_failure is some(message) { return ui.text(message, style: styles.bad) }
+  if game.report is some(report) { return ui.text(report.text, style: report.style) }
   open = game.composer.round
   message = if not is_unsaved and not open.is_blank() {
     "This round is saved in your songbook."
