@@ -168,3 +168,31 @@ test "--print gives the model's columns in every cave, with the oldest round fir
   expect main() == 0
   expect Stdout.out.lines().filter(line => not line.is_empty()).join("\n") == expected.join("\n")
 }
+
+test "--print gives a round's taught words, from the songbook alone" {
+  run_as_written()
+  Stdin.after(1s, "\rold trees43\r\rring cold light dreams calm 3\x03")
+  expect main() == 130
+
+  Stdout.out.clear()
+  Fs.files["copy.json"] = Fs.files.swap_remove("songbook.json") else panic("nothing was saved")
+  Env.arguments = ["--print", "copy.json"]
+  expect main() == 0 and Stdout.out.ends_with("score 28 of 28\n")
+  expect Stdout.out.contains("\nold trees ring cold light dreams calm\n\n  old trees ring\n")
+}
+
+test "teaching a word to a songbook of the first version doesn't change what --print gives" {
+  run_as_written()
+  Fs.files["songbook.json"] = copy `{"rounds":[{"cave":"well","verse":["old","bells","ring","cold","light","dreams","calm"]}]}`.bytes
+  Env.arguments = ["--print"]
+  expect main() == 0
+  before = Stdout.out
+
+  Env.arguments = []
+  Stdin.after(1s, "\rmoon42\r\x03")
+  expect main() == 130 and songbook.load("songbook.json").vocabulary.find("moon") is not none
+
+  Stdout.out.clear()
+  Env.arguments = ["--print"]
+  expect main() == 0 and Stdout.out == before
+}

@@ -9,8 +9,8 @@ import ./vocabulary { Vocabulary }
 pub data Player { app: App, session: ui.Session }
 
 // At the menu, on an 80 by 24 terminal.
-pub fn Player.new(take book: Songbook) -> Player {
-  var player = Player { app: App.new("book", book, 1), session: ui.Session.new((80, 24)) }
+pub fn Player.new(take book: Songbook, path: Path = "book") -> Player {
+  var player = Player { app: App.new(path, book, 1), session: ui.Session.new((80, 24)) }
   _ = player.frame()
   player
 }

@@ -1,6 +1,6 @@
 // These tests run the real main as several processes on a simulated machine.
 import tasks
-import server/scenarios { read_file, set_disk_fault, start_command }
+import server/scenarios { read_file, run_command, set_disk_fault, start_command }
 import ./main
 
 test "players who save at the same moment keep each other's rounds" with scenarios {
@@ -29,5 +29,41 @@ test "a player who is stuck in a save doesn't freeze another" with scenarios {
     expect other.terminal_output().contains("Not saved, in The Well: moths")
     expect stuck.wait_for_exit(2m) == 130
     expect read_file("songbook.json") is some(saved) and saved.contains("owls")
+  })
+}
+
+test "players who teach at the same moment keep each other's words, and agree on their uses"
+    with scenarios {
+  scenarios.run(main.main, autostart: false, () => {
+    words = ["sun", "sea", "sky"]
+    players = words.map(_ => start_command("", has_terminal: true))
+    _ = tasks.sleep(1s)
+    for index, player in players {
+      player.type_text("\rmoon4{index + 1}\r\r{words[index]}42\r\r3\x03")
+    }
+
+    for player in players { expect player.wait_for_exit(1m) == 130 }
+    printed = run_command("--print")
+    expect printed.exit_code == 0
+      and words.all(word => printed.stdout.contains("\nmoon {word} ___"))
+  })
+}
+
+test "a teaching gives up behind a player who is stuck in a save" with scenarios {
+  scenarios.run(main.main, autostart: false, () => {
+    stuck = start_command("", has_terminal: true)
+    other = start_command("", has_terminal: true)
+    _ = tasks.sleep(1s)
+    set_disk_fault(:slow(1m))
+    stuck.type_text("\rowls 3\x03")
+    _ = tasks.sleep(1s)
+    set_disk_fault(:ok)
+
+    other.type_text("\rmoon42\r")
+    _ = tasks.sleep(4s)
+    expect other.terminal_output().contains("Not taught:")
+    other.type_text("\x03")
+    expect other.wait_for_exit(10s) == 130 and stuck.wait_for_exit(2m) == 130
+    expect read_file("songbook.json") is some(saved) and not saved.contains("moon")
   })
 }

@@ -1,0 +1,182 @@
+// Taught words from the player's side: in play, across games, and in a songbook that's shared.
+import io
+import system { FakeDisk, FakeLog }
+import ./player { Player }
+import ./round { Round }
+import ./samples { round_of, vocabulary_of }
+import ./songbook
+import ./view { composer_of }
+import ./vocabulary
+
+with Fs, Disk, FileInfo, FileControl = FakeDisk.new(), Log = FakeLog.new()
+
+fn in_the_well(path: Path = "book") -> Player {
+  var player = Player.new(songbook.load(path), path)
+  _ = player.press("\r")
+  player
+}
+
+test "a taught word scores, and its round comes back from a copy of the songbook" {
+  var player = in_the_well()
+  screen = player.press("old trees43\r")
+  expect screen.contains("Say on beat 2: trees▏") and screen.contains("If you say trees")
+  expect composer_of(player.app).round == round_of(:well, "old")
+  book = songbook.load("book")
+  expect book.vocabulary == vocabulary_of("trees nouns") and book.rounds.is_empty()
+
+  expect player.press("\rring cold light dreams calm 3").contains("7 of 7 phrases   score 28 of 28")
+  io.make_folders("elsewhere")
+  io.save("elsewhere/book", io.read("book"))
+  var later = Player.new(songbook.load("elsewhere/book"), "elsewhere/book")
+  expect later.press("").contains("28 of 28  old trees ring cold light dreams calm")
+  _ = later.press("\x1b[F\r2")
+  expect later.wait(3).contains("▸ old trees ring ✓ +4")
+
+  var stranger = in_the_well("another")
+  expect stranger.press("trees").contains("No word in the vocabulary")
+}
+
+test "taught words are suggested where they suit, in this game and the next" {
+  var teacher = in_the_well()
+  _ = teacher.press("trees43\r\x1bbloom424\r\x1b")
+  var player = if each(true, false) { teacher } else { in_the_well() }
+  expect player.press("").contains("141 suggested")
+  expect player.press("old bells ").contains("▏ 49 suggested")
+  names = composer_of(player.app).choices().map(word => copy word.name())
+  expect names.has("bloom") and not names.has("trees")
+
+  screen = player.press("\x1b0\x1b[B\r")
+  expect screen.starts_with("The Cellar") and screen.contains("141 suggested")
+}
+
+test "the advice counts a taught word whose uses no built-in word has" {
+  var player = in_the_well()
+  expect player.press("bend still velvet glass burns tame")
+    .contains("A perfect round needs another word here.")
+  expect player.press("\x1bdead413\r\x1btame").contains("A perfect round is within reach.")
+  screen = player.press("\r")
+  expect screen.contains("Say on beat 7: ▏ 1 suggested") and screen.contains("If you say dead")
+  expect player.press("\r").contains("score 28 of 28")
+}
+
+test "when two players teach one word, the first one's uses stand" {
+  var first = in_the_well(), second = in_the_well(), third = in_the_well()
+  expect first.press("moon42\r\x1bpale moon turns pale moon 3")
+    .contains("2 of 7 phrases   score 4 of 28")
+
+  screen = second.press("pale moon44\r")
+  expect screen.contains("Someone has already taught moon (noun), and that stands.")
+  expect second.press("\rturns ").contains("1 of 7 phrases")
+  _ = second.press("sea42\r")
+  expect third.press("moon42\r").contains("The tunnels have learned moon (noun).")
+
+  book = songbook.load("book")
+  expect book.vocabulary == vocabulary_of("moon noun, sea noun")
+  expect book.rounds.map(round => round.score()) == [4]
+}
+
+test "a songbook that's removed gets the game's words back, and one that disagrees is left alone" {
+  var player = in_the_well()
+  _ = player.press("moon42\r\x1bpale moon turns ")
+  io.remove("book")
+  _ = player.press("3")
+  expect songbook.load("book").rounds.map(round => round.score()) == [4]
+
+  io.remove("book")
+  _ = songbook.teach("book", vocabulary_of("sun noun"), "moon", [:verb])
+  before = io.read("book")
+  expect player.press("3")
+    .contains("Not saved: the songbook gives moon other uses than this game does")
+  expect player.press("sea42\r").contains("Not taught: the songbook gives moon other uses")
+  expect player.press("\x1b\x1b1").contains("140 from the whole vocabulary")
+  expect io.read("book") == before and player.press("\x1b").contains("This round isn't saved")
+}
+
+test "a word can't be taught until the songbook's folder exists" {
+  var player = in_the_well("songs/book")
+  screen = player.press("moon42\r")
+  expect screen.contains("Teach the word") and screen.contains("no such file or folder")
+  expect player.press("\x1b").contains("No word in the vocabulary")
+  io.make_folders("songs")
+  expect player.press("42\r").contains("If you say moon")
+}
+
+test "a teaching notices that the songbook no longer has the open round" {
+  var player = in_the_well()
+  _ = player.press("old 3")
+  is_removed = each(true, false)
+  if is_removed { io.remove("book") }
+  expect player.press("moon42\r\x1b\x1b").contains("This round isn't saved") == is_removed
+}
+
+type Name = moon | sea | sky
+
+table Use | key: Str {
+  noun    | "2"
+  verb    | "4"
+}
+
+type Seat = left | right
+type Step = teach(Seat, Name, Use) | say_and_save(Seat, Name) | remove_file
+type Steps = List<Step> where it.size <= 12
+
+// Each word's one use, by its name.
+type Glossary = Map<Text, Text>
+
+fn glossary_of(known: vocabulary.Vocabulary) -> Glossary {
+  Map.of_pairs(
+    known.taught.map((name, parts) => (copy name[..], parts.map(part => part.label).join(" ")))
+  )
+}
+
+// Gives each side the other's words, unless they disagree about one.
+fn share(edit game: Glossary, edit file: Glossary) -> Bool {
+  if game.any((name, use) => file.has(name) and file[name] != use) { return false }
+  for name, use in game { file[name] = use }
+  game = copy file
+  true
+}
+
+test "two games and their songbook hold just the words and rounds that they should" (steps: Steps) {
+  var players = [in_the_well(), in_the_well()]
+  var games = [Glossary(), Glossary()], file = Glossary(), rounds = List<Round>()
+  for step in steps {
+    match step {
+      :teach(seat, word, use) => {
+        edit player = players[Int(seat)]
+        edit game = games[Int(seat)]
+        expect player.press("{word.name}4").contains("Teach the word") == not game.has(word.name)
+        if not game.has(word.name) {
+          agrees = share(edit game, edit file)
+          expect player.press("{use.key}\r").contains("Not taught:") == not agrees
+          if agrees {
+            game[word.name] = file.get_or_insert(word.name, use.name)
+          } else {
+            _ = player.press("\x1b")
+          }
+        }
+
+        _ = player.press("\x1b")
+      }
+      :say_and_save(seat, word) => {
+        edit player = players[Int(seat)]
+        edit game = games[Int(seat)]
+        said = if game.has(word.name) { word.name } else { "old" }
+        agrees = share(edit game, edit file)
+        expect player.press("{said} 3").contains("Not saved:") == not agrees
+        if agrees { rounds.push_unique(composer_of(player.app).round) }
+      }
+      :remove_file => {
+        io.remove("book")
+        file.clear()
+        rounds.clear()
+      }
+    }
+
+    book = songbook.load("book")
+    expect book.rounds == rounds and glossary_of(book.vocabulary) == file
+    for seat, player in players {
+      expect glossary_of(composer_of(player.app).vocabulary) == games[seat]
+    }
+  }
+}
