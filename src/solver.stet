@@ -53,10 +53,10 @@ pub fn perfect_ending(round: Round, words: [Word]) -> Round? {
 
   proof an_ending_needs_every_column(round, words)
   if not round.cave.counted_beats().all(beat => is_alive(round, beat)) { return none }
-  var trial = copy round
+  var trial = copy round, dead_ends = List.filled(round.verse.size, 0)
   strongest = strongest_of(words)
   proof the_strongest_words_are_enough(round, strongest, words)
-  if fill_gaps(edit trial, strongest) { trial } else { none }
+  if fill_gaps(edit trial, strongest, edit dead_ends) { trial } else { none }
 }
 
 pub proof fn every_cave_has_a_perfect_round(cave: Cave, known: Vocabulary) {
@@ -165,17 +165,40 @@ fn is_alive(round: Round, beat: Int) -> Bool {
   round.column(beat).verdict() is :phrase(_) | :open
 }
 
-// Leaves the round as it was if it returns false.
-fn fill_gaps(edit round: Round, words: [Word]) -> Bool {
+// The gap where the search has most often run out of words. If gaps were filled in order, a clash
+// among the last few would be found again for each way to fill the others, and taught words can
+// make millions of those.
+fn hardest_gap(round: Round, dead_ends: [Int]) -> Size? {
+  require dead_ends.size == round.verse.size
+  claim if result is some(slot) {
+    slot < round.verse.size and round.verse[slot] is none
+  } else {
+    round.is_finished()
+  }
+
+  var hardest: Size? = none
+  for slot, said in round.verse {
+    if said is none and not (hardest is some(other) and dead_ends[other] >= dead_ends[slot]) {
+      hardest = slot
+    }
+  }
+
+  hardest
+}
+
+// Leaves the round as it was if it returns false. `dead_ends` has a count for each slot.
+fn fill_gaps(edit round: Round, words: [Word], edit dead_ends: List<Int>) -> Bool {
+  require dead_ends.size == round.verse.size
   proved require is_all_alive(round)
   decreases round.verse.count(word => word is none)
+  claim dead_ends.size == old dead_ends.size
   claim if result { is_perfect_ending(old round, round, words) }
   claim if not result {
     round == old round and not can_become_perfect(old round, words)
   }
 
   spec start = round
-  slot = round.verse.find_where(word => word is none) else return true
+  slot = hardest_gap(round, dead_ends) else return true
 
   for tried, word in words {
     invariant every other in 0..start.cave.slots {
@@ -194,10 +217,11 @@ fn fill_gaps(edit round: Round, words: [Word]) -> Bool {
       three_columns_are_enough(start, round, slot)
     }
 
-    if is_promising and fill_gaps(edit round, words) { return true }
+    if is_promising and fill_gaps(edit round, words, edit dead_ends) { return true }
   }
 
   round.put(slot, none)
+  dead_ends[slot] += 1
   proof a_gap_needs_a_word(start, slot, words)
   false
 }
