@@ -1,11 +1,11 @@
 // The screen on which a round is written.
 import extra/term_ui as ui
 import extra/tui { Run, Style }
+import ./advisor { Advisor }
 import ./composer { Composer }
 import ./grammar { Pattern }
 import ./hints
 import ./round { Round, Tunnel }
-import ./solver
 import ./strip
 import ./styles { muted, strong }
 import ./vocabulary { Word, max_letters }
@@ -14,12 +14,13 @@ import ./vocabulary { Word, max_letters }
 const min_tile_width = 26
 const pattern_width = 19
 
-pub fn show(edit composer: Composer, takes_keys: Bool) {
+pub fn show(edit composer: Composer, edit advisor: Advisor, takes_keys: Bool) {
+  word = composer.selected_word()
   strip.show(composer.round, :slot(composer.slot))
   ui.label("")
   ui.row(gap: 2, () => {
-    ui.column(width: :fill, () => preview(composer))
-    ui.column(width: :fixed(2 * pattern_width), () => pattern_list(composer))
+    ui.column(width: :fill, () => preview(composer, word, edit advisor))
+    ui.column(width: :fixed(2 * pattern_width), () => pattern_list(composer, word))
   })
 
   word_list(edit composer)
@@ -53,8 +54,7 @@ fn section(runs: [Run]) {
 }
 
 // The three columns that this beat's word is heard in, as they'd be with the selected word.
-fn preview(composer: Composer) {
-  word = composer.selected_word()
+fn preview(composer: Composer, word: Word?, edit advisor: Advisor) {
   trial = composer.round.with_word(composer.slot, word else composer.round.verse[composer.slot])
   title = if word is some(selected) {
     "If you say {selected.name()}"
@@ -72,7 +72,7 @@ fn preview(composer: Composer) {
   }
 
   ui.label("")
-  outlook = solver.outlook(trial, composer.slot, composer.vocabulary.words())
+  outlook = advisor.outlook(trial, composer.slot, composer.vocabulary.words())
   (advice, color): (Text, tui.Color) = match outlook {
     :perfect => ("★ Every column is a phrase.", :green)
     :in_reach => ("★ A perfect round is within reach.", :green)
@@ -87,8 +87,7 @@ fn preview(composer: Composer) {
 
 // Lists every pattern, and ticks one for each phrase that the selected word would complete: the
 // first that it fits, which is also the one that colors its words.
-fn pattern_list(composer: Composer) {
-  word = composer.selected_word()
+fn pattern_list(composer: Composer, word: Word?) {
   section([
     Run { text: "Patterns", style: strong },
     Run { text: " read far to near", style: muted },

@@ -1,6 +1,7 @@
 // Which screen is showing, and the keys that lead from one to another.
 import extra/term_ui as ui
 import extra/tui { Run }
+import ./advisor { Advisor }
 import ./compose_screen
 import ./composer { Composer }
 import ./help_screen
@@ -16,6 +17,7 @@ import ./vocabulary { Uses, taught_word }
 // A round that's open.
 type Game {
   composer: Composer,
+  advisor: Advisor = Advisor.new(),
   replay: Replay? = none,
   is_asking_to_save: Bool = false,
   panel: Panel? = none,
@@ -126,6 +128,7 @@ fn show_game(edit game: Game, is_unsaved: Bool) -> Request {
   } else {
     compose_screen.show(
       edit game.composer,
+      edit game.advisor,
       takes_keys: not game.is_asking_to_save and game.panel is none,
     )
     ui.label(
