@@ -44,6 +44,17 @@ pub spec fn can_become_phrase(column: Column) -> Bool {
   any filled: Column { keeps_echoes(column, filled) and is_phrase(filled) }
 }
 
+// Built-in words would do for that, so it's true whatever has been taught.
+spec fn needs_no_teaching(column: Column) -> Bool {
+  any filled: Column {
+    keeps_echoes(column, filled)
+      and is_phrase(filled)
+      and (column.first is not none or filled.first is some(:built_in(_)))
+      and (column.second is not none or filled.second is some(:built_in(_)))
+      and (column.third is not none or filled.third is some(:built_in(_)))
+  }
+}
+
 // The two differ only where `column` has a gap.
 pub spec fn keeps_echoes(column: Column, filled: Column) -> Bool {
   (column.first is none or filled.first == column.first)
@@ -74,6 +85,7 @@ pub fn Column.verdict(self) -> Verdict {
   claim if result is :phrase(pattern) { fits(self, pattern) }
   claim (result is :phrase(_) | :babble) == @is_complete()
   claim (result is :phrase(_) | :open) == can_become_phrase(self)
+  claim if result is :open { needs_no_teaching(self) }
 
   for pattern in Pattern.all {
     if @allows(pattern) {
@@ -85,9 +97,9 @@ pub fn Column.verdict(self) -> Verdict {
   if @is_complete() { :babble } else { :doomed }
 }
 
-// The vocabulary has a word for every part of speech.
+// There's a built-in word for every part of speech.
 spec fn word_for(part: Part) -> Word {
-  claim result.parts().has(part)
+  claim result is :built_in(_) and result.parts().has(part)
 
   :built_in(match part {
     :adjective => :old
@@ -101,7 +113,7 @@ spec fn word_for(part: Part) -> Word {
 
 proof fn gaps_can_be_filled(column: Column, pattern: Pattern) {
   require column.allows(pattern)
-  claim can_become_phrase(column)
+  claim can_become_phrase(column) and needs_no_teaching(column)
 
   filled = Column {
     first: column.first else word_for(pattern.first),

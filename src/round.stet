@@ -133,6 +133,12 @@ spec fn bonus(round: Round, said_on: Int) -> Int {
   })
 }
 
+proof fn a_bonus_is_a_count_of_one(round: Round, tunnel: Tunnel, beat: Int) {
+  require beat >= round.cave.delay(tunnel)
+  claim bonus(round, beat - round.cave.delay(tunnel))
+    == Int(round.verse.count(word => word == round.echo(tunnel, beat)) == 1)
+}
+
 // The most that a column can score.
 pub const full_points = 4
 
@@ -150,6 +156,9 @@ pub fn Round.points(self, beat: Int) -> Int {
   }
 
   if @column(beat).verdict() is not :phrase(_) { return 0 }
+  proof a_bonus_is_a_count_of_one(self, :far, beat)
+  proof a_bonus_is_a_count_of_one(self, :middle, beat)
+  proof a_bonus_is_a_count_of_one(self, :near, beat)
   1 + Tunnel.all.count(tunnel => @verse.count(word => word == @echo(tunnel, beat)) == 1)
 }
 

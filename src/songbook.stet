@@ -45,7 +45,16 @@ pub fn Songbook.learn(edit self, known: Vocabulary) {
     if @vocabulary.disagrees_with(known, name) { fail Clash { name } }
   }
 
-  for name, parts in known.taught { @teach(name, parts) }
+  for name, parts in known.taught {
+    invariant @rounds == old @rounds
+    invariant every other: Text {
+      @vocabulary.find(other)
+        == ((old @vocabulary).find(other)
+          else if _rest.has(other) { none } else { known.find(other) })
+    }
+
+    @teach(name, parts)
+  }
 }
 
 // A word that's there already keeps its uses.
@@ -59,8 +68,11 @@ fn Songbook.teach(edit self, name: Spelling, parts: Uses) {
   if not @vocabulary.taught.has(name) { @vocabulary.taught[name] = parts }
 }
 
-// A songbook as its file has it, where a round only names its words.
-data SavedBook { rounds: List<SavedRound>, words: Map<Spelling, Uses> = Map() }
+// A songbook as its file has it, where a round only names its words. The words are a list, since a
+// type with a version and a Map can't be proved to read back.
+data SavedBook { rounds: List<SavedRound>, words: List<SavedWord> = [] }
+
+data SavedWord { name: Spelling, parts: Uses }
 
 data SavedRound { cave: Cave, verse: List<Text?> }
   where verse.size == cave.slots, "the verse is the wrong length for its cave"
@@ -85,13 +97,37 @@ data SavedBookV1 is Json { rounds: List<SavedRoundV1> }
 data SavedRoundV1 { cave: Cave, verse: List<BuiltIn?> }
   where verse.size == cave.slots, "the verse is the wrong length for its cave"
 
-pub data UnknownWord { name: Text }
+pub type Flaw = unknown_word(Text) | listed_twice(Text)
 
-pub UnknownWord is Shown {
-  fn text(self) -> LogLine { "a round has the unknown word {@name}" }
+pub Flaw is Shown {
+  fn text(self) -> LogLine {
+    match self {
+      :unknown_word(name) => "a round has the unknown word {name}"
+      :listed_twice(name) => "the word {name} is listed twice"
+    }
+  }
+}
+
+// The saved round's names mean this round's words, in this vocabulary.
+spec fn stands_for(saved: SavedRound, round: Round, known: Vocabulary) -> Bool {
+  saved.cave == round.cave and every slot, said in saved.verse {
+    if said is some(name) {
+      round.verse[slot] is not none and round.verse[slot] == known.find(name)
+    } else {
+      round.verse[slot] is none
+    }
+  }
+}
+
+spec fn has_unknown_word(saved: SavedRound, known: Vocabulary) -> Bool {
+  any said in saved.verse { said is some(name) and known.find(name) is none }
 }
 
 fn spell_out(round: Round) -> SavedRound {
+  claim every known: Vocabulary {
+    if can_say(known, round) { stands_for(result, round, known) }
+  }
+
   SavedRound {
     cave: round.cave,
     verse: round.verse.map(said => said.map(word => copy word.name())),
@@ -99,27 +135,79 @@ fn spell_out(round: Round) -> SavedRound {
 }
 
 fn look_up(saved: SavedRound, known: Vocabulary) -> Round {
+  claim if succeeds { can_say(known, result) and stands_for(saved, result, known) }
+  claim fails == has_unknown_word(saved, known)
+
   var round = Round.new(saved.cave)
   for slot, said in saved.verse {
     if said is some(name) {
-      round.put(slot, known.find(name) else fail UnknownWord { name })
+      round.put(slot, known.find(name) else fail Flaw.unknown_word(name))
     }
   }
 
   round
 }
 
+fn spell_out_all(rounds: [Round]) -> List<SavedRound> {
+  claim result.size == rounds.size
+  claim every known: Vocabulary {
+    every index, round in rounds {
+      if can_say(known, round) { stands_for(result[index], round, known) }
+    }
+  }
+
+  rounds.map(round => spell_out(round))
+}
+
+fn look_up_all(saved: [SavedRound], known: Vocabulary) -> List<Round> {
+  claim fails == any round in saved { has_unknown_word(round, known) }
+  claim if succeeds {
+    result.size == saved.size and every index, round in result {
+      can_say(known, round) and stands_for(saved[index], round, known)
+    }
+  }
+
+  saved.map(round => look_up(round, known))
+}
+
+// The list has each taught word once, and no other.
+spec fn lists(words: [SavedWord], known: Vocabulary) -> Bool {
+  words.all_distinct(word => word.name)
+    and (every word in words { known.taught.get(word.name) == word.parts })
+    and every name, _ in known.taught {
+      any word in words { word.name == name }
+    }
+}
+
+fn list_words(known: Vocabulary) -> List<SavedWord> {
+  claim lists(result, known)
+
+  known.taught.entry_list().map(entry => SavedWord { name: entry.key, parts: entry.value })
+}
+
+fn gather(words: [SavedWord]) -> Vocabulary {
+  claim succeeds == words.all_distinct(word => word.name)
+  claim if succeeds { lists(words, result) }
+
+  var known = Vocabulary {}
+  for index, word in words {
+    invariant lists(words[..index], known)
+
+    if known.taught.has(word.name) { fail Flaw.listed_twice(word.name) }
+    known.taught[word.name] = word.parts
+  }
+
+  known
+}
+
 fn encode(book: Songbook) -> Text {
-  json.encode(SavedBook {
-    rounds: book.rounds.map(round => spell_out(round)),
-    words: book.vocabulary.taught,
-  })
+  json.encode(SavedBook { rounds: spell_out_all(book.rounds), words: list_words(book.vocabulary) })
 }
 
 fn decode(contents: [u8]) -> Songbook {
   saved = json.decode_saved<SavedBook>(contents)
-  known = Vocabulary { taught: saved.words }
-  Songbook { rounds: saved.rounds.map(round => look_up(round, known)), vocabulary: known }
+  known = gather(saved.words)
+  Songbook { rounds: look_up_all(saved.rounds, known), vocabulary: known }
 }
 
 // A file that isn't there yet is an empty songbook.
@@ -168,4 +256,14 @@ fn update(path: Path, known: Vocabulary, change: readonly fn(edit Songbook)) -> 
   book
 }
 
-pub proof fn reads_back(book: Songbook) { claim decode(encode(book)) == book }
+pub proof fn reads_back(book: Songbook) {
+  claim decode(encode(book)) == book
+
+  known = gather(list_words(book.vocabulary))
+  prove known == book.vocabulary
+  prove every name: Text { known.find(name) == book.vocabulary.find(name) }
+  saved = spell_out_all(book.rounds)
+  prove every index, round in saved { stands_for(round, book.rounds[index], known) }
+  prove every round in saved { not has_unknown_word(round, known) }
+  prove look_up_all(saved, known) == book.rounds
+}

@@ -47,8 +47,8 @@ test "a file whose round has an unknown word is refused and left alone" {
   contents =
     `{"stet_version":2,"rounds":[{"cave":"well","verse":["oak",null,null,null,null,null,null]}]}`
   Fs.files["book"] = copy contents.bytes
-  expect load("book") fails UnknownWord { name: "oak" }
-  expect save("book", Vocabulary {}, round_of(:well, "old")) fails UnknownWord { name: "oak" }
+  expect load("book") fails :unknown_word("oak")
+  expect save("book", Vocabulary {}, round_of(:well, "old")) fails :unknown_word("oak")
   expect Fs.files["book"] == contents
 }
 
@@ -87,7 +87,7 @@ test "the file lists each taught word with its uses" {
   _ = save("book", known, round_of(:well, "old bloom", known))
   expect Fs.files["book"] == concat([
     `{"stet_version":2,"rounds":[{"cave":"well","verse":["old","bloom",null,null,null,null,null]}],`,
-    `"words":{"bloom":["noun","verb"]}}`,
+    `"words":[{"name":"bloom","parts":["noun","verb"]}]}`,
   ])
 }
 
@@ -102,32 +102,43 @@ test "a round with taught words comes back from a songbook that didn't have them
   expect load("book").rounds == [round] and load("book").vocabulary == known
 }
 
-test "a file with a word that couldn't be taught, or is listed twice, is refused and left alone" {
-  words = each(
-    `"":["noun"]`,
-    `"moonbeam":["noun"]`,
-    `"Moon":["noun"]`,
-    `"mo on":["noun"]`,
-    `"mé":["noun"]`,
-    `"light":["adjective","noun","verb"]`,
-    `"moon":[]`,
-    `"moon":null`,
-    `"moon":["noun","noun"]`,
-    `"moon":["pronoun"]`,
-    `"moon":["adjective","noun","verb","adverb"]`,
-    `"moon":["noun"],"moon":["noun"]`,
-    `"moon":["noun"],"sea":["noun"],"m\u006fon":["verb"]`,
-    `"moon":["noun"]},"words":{"moon":["verb"]`,
+test "a file with a word that couldn't be taught is refused and left alone" {
+  word = each(
+    `{"name":"","parts":["noun"]}`,
+    `{"name":"moonbeam","parts":["noun"]}`,
+    `{"name":"Moon","parts":["noun"]}`,
+    `{"name":"mo on","parts":["noun"]}`,
+    `{"name":"mé","parts":["noun"]}`,
+    `{"name":"light","parts":["adjective","noun","verb"]}`,
+    `{"name":"moon","parts":[]}`,
+    `{"name":"moon","parts":null}`,
+    `{"name":"moon","parts":["noun","noun"]}`,
+    `{"name":"moon","parts":["pronoun"]}`,
+    `{"name":"moon","parts":["adjective","noun","verb","adverb"]}`,
   )
-  contents = concat([`{"stet_version":2,"rounds":[],"words":{`, words, "}}"])
+  contents = concat([`{"stet_version":2,"rounds":[],"words":[`, word, "]}"])
   Fs.files["book"] = contents
   expect load("book") fails json.Error { .. }
   expect teach("book", Vocabulary {}, "sun", [:noun]) fails json.Error { .. }
   expect Fs.files["book"] == contents
 }
 
+test "a file that lists a word twice is refused and left alone, even if the uses agree" {
+  contents = concat([
+    `{"stet_version":2,"rounds":[],"words":[{"name":"moon","parts":["noun"]},`,
+    `{"name":"sea","parts":["noun"]},{"name":"moon","parts":["`,
+    each("noun", "verb"),
+    `"]}]}`,
+  ])
+  Fs.files["book"] = contents
+  expect load("book") fails :listed_twice("moon")
+  expect teach("book", Vocabulary {}, "sun", [:noun]) fails :listed_twice("moon")
+  expect Fs.files["book"] == contents
+}
+
 test "the order in which a file lists a word's uses doesn't matter" {
-  Fs.files["book"] = copy `{"stet_version":2,"rounds":[],"words":{"bloom":["verb","noun"]}}`.bytes
+  Fs.files["book"] =
+    copy `{"stet_version":2,"rounds":[],"words":[{"name":"bloom","parts":["verb","noun"]}]}`.bytes
   known = vocabulary_of("bloom noun verb")
   _ = save("book", known, round_of(:well, "bloom", known))
   expect load("book").rounds == [round_of(:well, "bloom", known)]

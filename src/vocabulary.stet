@@ -169,6 +169,14 @@ pub table BuiltIn | parts: [Part] {
   still           | [:adjective, :verb, :adverb]
 }
 
+proof fn each_built_in_word_is_listed_once() {
+  claim every word: BuiltIn {
+    BuiltIn.all.has(word) and BuiltIn.from_name(word.name) == word
+  }
+
+  claim BuiltIn.all.all_distinct(word => word)
+}
+
 pub const max_letters = 7
 pub const max_uses = 3
 
@@ -191,6 +199,8 @@ pub type Word = built_in(BuiltIn) | taught(Frozen<Taught>)
 
 // Puts the uses in order, so that two words with the same name and set of uses are equal.
 pub fn taught_word(name: Spelling, parts: Uses) -> Word {
+  claim result.name() == name and every part: Part { result.can_be(part) == parts.has(part) }
+
   :taught(Frozen.of(Taught { name, parts: Part.all.filter(part => parts.has(part)) }))
 }
 
@@ -214,12 +224,27 @@ pub fn Word.can_be(self, part: Part) -> Bool { @parts().has(part) }
 pub data Vocabulary { taught: Map<Spelling, Uses> = Map() }
 
 pub fn Vocabulary.find(self, name: Str) -> Word? {
+  claim if result is some(word) { word.name() == name }
+
   if BuiltIn.from_name(name) is some(word) { return :built_in(word) }
   spelling = try Spelling.of(name)
   taught_word(spelling, try @taught.get(spelling))
 }
 
 pub fn Vocabulary.has(self, word: Word) -> Bool { @find(word.name()) == word }
+
+pub proof fn every_word_is_found(known: Vocabulary) {
+  claim every word: BuiltIn { known.has(:built_in(word)) }
+  claim every name, parts in known.taught { known.has(taught_word(name, parts)) }
+
+  each_built_in_word_is_listed_once()
+  prove every name, parts in known.taught { known.has(taught_word(name, parts)) } by {
+    prove BuiltIn.from_name(name) is none
+    prove Spelling.of(name) == name
+    prove known.taught.get(name) == parts
+    prove known.find(name) == taught_word(name, parts)
+  }
+}
 
 // Both have a word of this name, and they give it different uses.
 pub fn Vocabulary.disagrees_with(self, other: Vocabulary, name: Str) -> Bool {
@@ -230,6 +255,22 @@ pub fn Vocabulary.words(self) -> List<Word> {
   claim every word: Word { result.has(word) == @has(word) }
   claim every word: Word { result.count_of(word) <= 1 }
 
-  BuiltIn.all.map(word => Word.built_in(word))
-    + @taught.map((name, parts) => taught_word(name, parts))
+  proof each_built_in_word_is_listed_once()
+  proof every_word_is_found(self)
+  built_in = BuiltIn.all.map(word => Word.built_in(word))
+  taught = @taught.entry_list().map(entry => taught_word(entry.key, entry.value))
+  prove every word in built_in { word is :built_in(_) and @has(word) }
+  prove every word in taught { word is :taught(_) and @has(word) }
+  prove every word: Word {
+    if @has(word) and word is :built_in(_) { built_in.has(word) }
+  }
+
+  prove every word: Word {
+    if @has(word) and word is :taught(_) { taught.has(word) }
+  }
+
+  prove built_in.all_distinct(word => word)
+  prove taught.all_distinct(word => word)
+  prove (built_in + taught).all_distinct(word => word)
+  built_in + taught
 }
