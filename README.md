@@ -18,7 +18,7 @@ with different delays.
 
 ## Running it
     stet build                # writes tmp/main
-    tmp/main                  # plays, and saves rounds in ./songbook.json
+    tmp/main                  # plays, and keeps rounds and words in ./songbook.json
     tmp/main mine.json        # uses another songbook
     tmp/main --print          # prints the saved rounds as poems
 
@@ -34,6 +34,7 @@ It's laid out for a terminal of 80 by 24 or more. For a first round, press Enter
 | 1 | list the whole vocabulary, or just the suggestions |
 | 2 | replay the round |
 | 3 | save it, after which it's on the menu |
+| 4 | teach the tunnels the word that you've typed |
 | ? | help |
 | Esc | go back, or quit from the menu |
 
@@ -41,9 +42,22 @@ A paste is ignored, so type your words. Closing the terminal saves nothing, so p
 songbook that can't be written doesn't stop the game from starting: you're told when it first has
 something to write there.
 
+## Your own words
+Type a word of up to 7 letters that the tunnels don't know, such as `moon`, and press 4. Keys 1 to 6
+turn its uses on and off, and Enter teaches it with one, two or three of them. From then on it's like
+any other word, and it can't be changed or removed.
+
+The word goes into the songbook at once, and belongs to that songbook. If you share one, each save or
+teaching brings you the words that others have taught there, and gives it any of yours that it lacks.
+Whoever teaches a word first decides its uses. If the songbook is replaced by one that gives a word of
+yours other uses, your game won't write to it, and names the word.
+
+Songbooks from before words could be taught still open. Once this version has written to one, earlier
+versions of the program refuse it.
+
 ## What's proved, and what's tested
-The proofs are about the rules, for every verse in every cave. They stop short of the screen, the
-keys and the disk.
+The proofs are about the rules, for every verse in every cave, whatever words have been taught. They
+stop short of the screen, the keys and the disk.
 
 Proved:
 - Each tunnel returns each word after exactly its delay, on every turn, and nothing before that.
@@ -53,33 +67,42 @@ Proved:
   phrase, since none comes earlier and later columns only repeat those. A round is perfect just when
   they're all phrases.
 - An unfinished column is judged hopeless just when no words could make it a phrase.
-- The suggestions are exactly the words that make a phrase of every counted column that they
-  complete, each listed once.
+- The suggestions are exactly the words, built in or taught, that make a phrase of every counted
+  column that they complete, each listed once.
 - Saying a word puts the selected word on the current beat. Taking one back clears that beat, or the
   one before it if it's empty. Neither changes another beat, and typing or moving changes none.
-- Every cave has a perfect round, and one is judged within reach just when some words in the gaps
-  would make one. Otherwise "another word here" means that changing this beat would do. "Try beat N
-  again" means that changing that one would. "Change this and beat N" means that those two would,
-  and no one beat would. "Redo several beats" means that no one beat would do, even along with this
-  one. All of that is about the verse with the selected word said.
+- Every cave has a perfect round, and one is judged within reach just when some built-in or taught
+  words in the gaps would make one. Otherwise "another word here" means that changing this beat would
+  do. "Try beat N again" means that changing that one would. "Change this and beat N" means that those
+  two would, and no one beat would. "Redo several beats" means that no one beat would do, even along
+  with this one. All of that is about the verse with the selected word said.
 - The rules, the suggestions and the moves can't panic. Nor can the search for a perfect round, unless
   it runs out of stack: it goes one call deeper for each gap. The screens aren't covered.
-- Adding a round to a songbook keeps the others, and a songbook's JSON reads back unchanged. Nothing
-  but a save writes a file, and a save succeeds only if its update of the file did. It asks to wait
-  no more than 5 seconds for its turn.
+- Letters can be taught just when there are 1 to 7 of them, a to z, and they aren't a word already.
+- Adding a round or a word to a songbook keeps its other rounds and words, and never changes a word's
+  uses. A songbook gains all of a game's words, unless they disagree about one, and then it gains none.
+- A songbook has every word of its rounds, though that's checked each time that a round is added. Its
+  JSON reads back unchanged, with each word's uses.
+- Nothing but a save or a teaching writes a file, and each succeeds only if its update of the file
+  did. It asks to wait no more than 5 seconds for its turn.
 
 Only tested:
 - What the player reads. The strip as it scrolls, the replay, the suggestions and their marks, the
   preview and its ticks, the advice, the score and `--print` are read back in every cave, and compared
-  with a plain model of the rules (src/model.tests). That shares the program's tables, and none of its
-  logic. The delays and the patterns on the screen are compared with those tables.
+  with a plain model of the rules (src/model.tests). That shares the program's tables and its list of
+  words, and none of its logic. The delays and the patterns on the screen are compared with those
+  tables.
 - Which key does what, which word is selected, and where the cursor goes after a word is said.
 - That leaving a round asks first if it isn't saved.
 - The order of the suggestions, and which beat the advice names when several would do.
-- Any word can be in a perfect round in any cave, and words of one use can't make one by themselves.
-  Each cave's top score can be reached.
-- That a save adds to what the file holds, through crashes, a full disk and several players saving at
-  once, and that the menu opens the round that was picked.
+- Any built-in word can be in a perfect round in any cave, and those of one use can't make one by
+  themselves. Each cave's top score can be reached.
+- That a save or a teaching adds to what the file holds, through crashes, a full disk and several
+  players writing at once, and that the menu opens the round that was picked.
+- That the open round is given the songbook's words, at the start and after each save or teaching.
+- That a key is answered within half a second with 500 taught words. test/run.stet times the hardest
+  verse and uses that a long random search found.
 
-Checked as it runs: a songbook is refused unless each round has a known cave, known words and the
-right length. The parts of speech were marked by hand, and a phrase that fits needn't make sense.
+Checked as it runs: a songbook is refused unless each round has a known cave, the right length and
+only words that are built in or taught there, and each taught word could be taught and is listed once.
+The parts of speech are marked by hand, and a phrase that fits needn't make sense.

@@ -3,8 +3,8 @@ must not panic
 
 import ./vocabulary { Part, Word }
 
-// These are chosen so that any word can be part of a perfect round, but no round is perfect without
-// words of several uses, which is what makes those precious.
+// These are chosen so that any built-in word can be part of a perfect round, but no round is
+// perfect without words of several uses, which is what makes those precious.
 pub table Pattern      | first: Part  | second: Part   | third: Part    | example: Str {
   old_bells_ring       | :adjective   | :plural_noun   | :verb          | "old bells ring"
   cold_rain_falls      | :adjective   | :noun          | :singular_verb | "cold rain falls"
