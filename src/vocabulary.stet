@@ -240,9 +240,6 @@ pub proof fn every_word_is_found(known: Vocabulary) {
   each_built_in_word_is_listed_once()
   prove every name, parts in known.taught { known.has(taught_word(name, parts)) } by {
     prove BuiltIn.from_name(name) is none
-    prove Spelling.of(name) == name
-    prove known.taught.get(name) == parts
-    prove known.find(name) == taught_word(name, parts)
   }
 }
 
@@ -259,7 +256,6 @@ pub fn Vocabulary.words(self) -> List<Word> {
   proof every_word_is_found(self)
   built_in = BuiltIn.all.map(word => Word.built_in(word))
   taught = @taught.entry_list().map(entry => taught_word(entry.key, entry.value))
-  prove every word in built_in { word is :built_in(_) and @has(word) }
   prove every word in taught { word is :taught(_) and @has(word) }
   prove every word: Word {
     if @has(word) and word is :built_in(_) { built_in.has(word) }
@@ -270,7 +266,6 @@ pub fn Vocabulary.words(self) -> List<Word> {
   }
 
   prove built_in.all_distinct(word => word)
-  prove taught.all_distinct(word => word)
   prove (built_in + taught).all_distinct(word => word)
   built_in + taught
 }

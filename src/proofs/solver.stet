@@ -45,7 +45,6 @@ proof fn a_gap_needs_a_word(round: Round, slot: Size, words: [Word]) {
     if is_perfect_ending(round, ending, words) {
       // The slot is heard in a phrase, so the ending has a word there.
       prove grammar.is_phrase(ending.column(slot + round.cave.far))
-      prove is_perfect_ending(round.with_word(slot, ending.verse[slot]), ending, words)
     }
   }
 }
@@ -83,6 +82,7 @@ proof fn swap_from(slot: Size, round: Round, ending: Round, strongest: [Word], w
   claim can_become_perfect(round, strongest)
 
   if slot == round.cave.slots {
+    // No gap is left to swap, so this is the ending that was wanted.
     prove is_perfect_ending(round, ending, strongest)
   } else if round.verse[slot] is none and ending.verse[slot] is some(weak) {
     if strongest.first_where(word => covers(word, weak)) is some(strong) {
