@@ -59,16 +59,17 @@ fn write_songbook(kinds: [Int], verse: [Int]) {
   taught = kinds + verse.filter(kind => kind != 0)
   words = List.filled_by(500, index => {
     bits = [0, 1, 2, 3, 4, 5].filter(bit => (taught[index % taught.size] >> bit) % 2 == 1)
-    "{name_of(index)}:[{bits.map(bit => "\"{parts[bit]}\"").join(",")}]"
+    listed = bits.map(bit => "\"{parts[bit]}\"").join(",")
+    `{"name":` + name_of(index) + `,"parts":[` + listed + "]}"
   })
 
   names = verse.map(kind => if taught.find(kind) is some(index) { name_of(index) } else { "null" })
   io.save("songbook.json", concat([
     `{"stet_version":2,"rounds":[{"cave":"mountain","verse":[`,
     names.join(","),
-    `]}],"words":{`,
+    `]}],"words":[`,
     words.join(","),
-    "}}",
+    "]}",
   ]))
 }
 
