@@ -87,6 +87,8 @@ pub fn Round.is_blank(self) -> Bool { @verse.all(word => word is none) }
 
 pub fn Round.is_finished(self) -> Bool { @verse.all(word => word is not none) }
 
+pub fn Round.says(self, name: Str) -> Bool { @verse.any(said => said?.name() == name) }
+
 // What the singer says on this beat.
 pub fn Round.spoken(self, beat: Int) -> Word? {
   if beat < 0 { none } else { @verse[beat % @verse.size] }

@@ -1,4 +1,4 @@
-// The file of saved rounds and taught words. Both are only ever added to it.
+// The file of saved rounds and taught words. Nothing leaves it but a word that's forgotten.
 import io
 import json { Json }
 import ./round { Cave, Round }
@@ -66,6 +66,34 @@ fn Songbook.teach(edit self, name: Spelling, parts: Uses) {
   }
 
   if not @vocabulary.taught.has(name) { @vocabulary.taught[name] = parts }
+}
+
+// A round has this word, so it can't be forgotten.
+pub type InUse = by_saved_round(Text) | by_open_round(Text)
+
+pub InUse is Shown {
+  fn text(self) -> LogLine {
+    match self {
+      :by_saved_round(name) => "a saved round has {name}, and couldn't be played without it"
+      :by_open_round(name) => "this verse has {name}, so take it back first"
+    }
+  }
+}
+
+// Removes the word, unless it has other uses here than in the game, in which case those stand.
+fn Songbook.forget(edit self, name: Spelling, known: Vocabulary, open: Round) {
+  spec stands = (old @vocabulary).disagrees_with(known, name)
+  claim @rounds == old @rounds
+  claim fails == (not stands and (open.says(name) or @rounds.any(round => round.says(name))))
+  claim if fails or stands { identical(self, old self) } else { @vocabulary.find(name) is none }
+  claim every other: Text {
+    other == name or @vocabulary.find(other) == (old @vocabulary).find(other)
+  }
+
+  if @vocabulary.disagrees_with(known, name) { return }
+  if @rounds.any(round => round.says(name)) { fail InUse.by_saved_round(name) }
+  if open.says(name) { fail InUse.by_open_round(name) }
+  @vocabulary = @vocabulary.without(name)
 }
 
 // A songbook as its file has it, where a round only names its words. The words are a list, since a
@@ -234,10 +262,23 @@ pub fn teach(path: Path, known: Vocabulary, name: Spelling, parts: Uses) -> Song
   update(path, known, (edit book) => book.teach(name, parts))
 }
 
+// Removes the word, unless the open round or a saved one has it, or someone has given it other uses
+// meanwhile.
+pub fn forget(path: Path, known: Vocabulary, name: Spelling, open: Round) -> Songbook {
+  claim never uses files except [update]
+  claim if succeeds { update returned _ }
+
+  update(path, known.without(name), (edit book) => book.forget(name, known, open))
+}
+
 // Adds the game's words and then the change to what the file holds now, which another player may
 // have added to, and returns the whole songbook. A file that can't be read, or that disagrees about
-// a word, is left as it is.
-fn update(path: Path, known: Vocabulary, change: readonly fn(edit Songbook)) -> Songbook {
+// a word, is left as it is, and so is one whose change fails.
+fn update<E>(
+  path: Path,
+  known: Vocabulary,
+  change: readonly fn(edit Songbook) fails E,
+) -> Songbook {
   // An update takes turns with other players, and replaces the whole file or none of it.
   claim never uses files except [io.update]
   claim if succeeds { io.update returned _ }

@@ -174,3 +174,85 @@ test "whatever fails during a teaching, the rounds and words survive, and so doe
   expect book.vocabulary == vocabulary_of("moon noun, sea noun")
     or (book.vocabulary == known and not Log.lines.has("taught"))
 }
+
+const blank = Round.new(:well)
+
+test "forgetting any one word leaves the rounds, and the other words in their order" (
+  kinds: Kinds,
+) {
+  known = vocabulary_from(kinds)
+  round = round_of(:well, perfect_verse)
+  for name in known.taught.keys() {
+    io.remove("book")
+    _ = save("book", known, round)
+    book = forget("book", known, name, round_of(:well, "old"))
+    expect book.rounds == [round] and load("book") == book
+    expect book.vocabulary.words() == known.words().filter(word => word.name() != name)
+  }
+}
+
+test "a forgetting shares the other words, whether or not the songbook has that one" {
+  _ = teach("book", vocabulary_of(each("moon noun, moons nouns", "moons nouns")), "sun", [:noun])
+  book = forget("book", vocabulary_of("moon noun, sea noun"), "moon", blank)
+  expect book.vocabulary == vocabulary_of("moons nouns, sun noun, sea noun")
+    and load("book") == book
+}
+
+test "a word that a saved round or the open one has isn't forgotten, on whichever beat it is" {
+  known = vocabulary_of("moon noun, sea noun")
+  round = blank.with_word(each(0..7), known.find("moon"))
+  _ = teach("book", Vocabulary {}, "moon", [:noun])
+  without_round = Fs.files["book"]
+  expect forget("book", known, "moon", round) fails :by_open_round("moon")
+  expect Fs.files["book"] == without_round
+
+  for saved in [round_of(:well, "old"), round, round_of(:cellar, "owls")] {
+    _ = save("book", vocabulary_of("moon noun"), saved)
+  }
+
+  with_round = Fs.files["book"]
+  expect forget("book", known, "moon", each(blank, round)) fails :by_saved_round("moon")
+  expect Fs.files["book"] == with_round
+}
+
+test "a word that the songbook gives other uses keeps them, and the others are still shared" {
+  theirs = vocabulary_of("moon noun verb")
+  round = round_of(:well, each("old", "moon"), theirs)
+  _ = save("book", theirs, round)
+  known = vocabulary_of("moon noun, sea noun")
+  book = forget("book", known, "moon", round_of(:well, each("", "moon"), known))
+  expect book.vocabulary == vocabulary_of("moon noun verb, sea noun")
+  expect book.rounds == [round] and load("book") == book
+}
+
+test "a word is forgotten in whatever order the file lists its uses" {
+  Fs.files["book"] =
+    copy `{"stet_version":2,"rounds":[],"words":[{"name":"bloom","parts":["verb","noun"]}]}`.bytes
+  expect forget("book", vocabulary_of("bloom noun verb"), "bloom", blank) == Songbook.new()
+}
+
+test "nothing is forgotten if the songbook disagrees about another word" {
+  _ = teach("book", vocabulary_of("sea verb"), "moon", [each(vocabulary.Part.noun, :verb)])
+  before = Fs.files["book"]
+  expect forget("book", vocabulary_of("moon noun, sea noun"), "moon", blank) fails Clash {
+    name: "sea",
+  }
+
+  expect Fs.files["book"] == before
+}
+
+test "whatever fails during a forgetting, the rest survives, and a word that was forgotten stays so" {
+  known = vocabulary_of("moon noun, sea noun")
+  round = round_of(:well, "pale moon turns", known)
+  _ = save("book", known, round)
+  simulate(() => sim.with_crashes(() => {
+    _ = forget("book", known, "sea", blank) catch _ { return }
+    Log.line("forgotten")
+  }))
+
+  Disk.restart(Sim.below(9))
+  book = load("book")
+  expect book.rounds == [round]
+  expect book.vocabulary == vocabulary_of("moon noun")
+    or (book.vocabulary == known and not Log.lines.has("forgotten"))
+}

@@ -243,6 +243,14 @@ pub proof fn every_word_is_found(known: Vocabulary) {
   }
 }
 
+// The other words keep their order, which the order of the suggestions depends on.
+pub fn Vocabulary.without(self, name: Spelling) -> Vocabulary {
+  claim result.find(name) is none
+  claim every other: Text { other == name or result.find(other) == @find(other) }
+
+  Vocabulary { taught: @taught.filter((other, _) => other != name) }
+}
+
 // Both have a word of this name, and they give it different uses.
 pub fn Vocabulary.disagrees_with(self, other: Vocabulary, name: Str) -> Bool {
   @find(name) is some(mine) and other.find(name) is some(theirs) and mine != theirs
