@@ -65,8 +65,8 @@ pub fn Composer.choices(self) -> List<Word> {
 
 pub fn Composer.selected_word(self) -> Word? { @choices().get(@selected) }
 
-// Goes on with a vocabulary that may have grown. New words move the others about in the list, so
-// this finds the selected one again.
+// Goes on with a vocabulary that may have changed. That moves the words about in the list, so this
+// finds the selected one again.
 pub fn Composer.learn(edit self, take known: Vocabulary) {
   claim @round == old @round and @slot == old @slot and @typed == old @typed
   claim identical(@vocabulary, old known)
@@ -74,6 +74,18 @@ pub fn Composer.learn(edit self, take known: Vocabulary) {
   word = @selected_word()
   @vocabulary = known
   @select(word)
+}
+
+// Gives this word's uses to each word of its name in the verse.
+pub fn Composer.adopt_uses(edit self, word: Word) {
+  claim @slot == old @slot and @typed == old @typed and @round.cave == (old @round).cave
+  claim every slot, said in (old @round).verse {
+    @round.verse[slot] == if said?.name() == word.name() { word } else { said }
+  }
+
+  for slot in 0..@round.verse.size {
+    if @round.verse[slot]?.name() == word.name() { @round.put(slot, word) }
+  }
 }
 
 // Selects the word if it's listed, and otherwise the first.

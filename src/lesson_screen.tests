@@ -32,7 +32,7 @@ test "4 says why it can't teach what's typed, and changes nothing" {
   before = player.press(typed)
   after = player.press("4")
   expect rows(after, 1, 2) == reason and rows(after, 2, 24) == rows(before, 2, 24)
-  expect player.press("5") == before and not Fs.files.has("book")
+  expect player.press("6") == before and not Fs.files.has("book")
 }
 
 test "the panel shows the word and the six parts of speech in full, and which are on" {

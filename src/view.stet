@@ -12,7 +12,7 @@ import ./replay_screen { Replay }
 import ./round { Round }
 import ./songbook { Songbook }
 import ./styles { muted, strong }
-import ./vocabulary { Uses, taught_word }
+import ./vocabulary { Spelling, Uses, Word, taught_word }
 
 // A round that's open.
 type Game {
@@ -72,12 +72,11 @@ fn App.teach(edit self, parts: Uses) {
   }
 
   word = @book.vocabulary.find(name) else panic("a teaching leaves its word in the songbook")
-  labels = word.parts().map(part => part.label).join(", ")
   game.report = if word == taught_word(name, parts) {
-    Run { text: "The tunnels have learned {name} ({labels}).", style: styles.good }
+    Run { text: "The tunnels have learned {with_uses(word)}.", style: styles.good }
   } else {
     Run {
-      text: "Someone has already taught {name} ({labels}), and that stands.",
+      text: "Someone has already taught {with_uses(word)}, and that stands.",
       style: styles.bad,
     }
   }
@@ -85,6 +84,35 @@ fn App.teach(edit self, parts: Uses) {
   game.panel = none
   game.composer.learn(@book.vocabulary)
   game.composer.select(word)
+}
+
+// Forgets a taught word, or takes the songbook's uses for it if those are different.
+fn App.forget(edit self, name: Spelling) {
+  edit game = @game else panic("a word is only forgotten in an open round")
+  mine = @book.vocabulary.find(name) else panic("only a word that's known is forgotten")
+  @book = songbook.forget(@path, @book.vocabulary, name, game.composer.round) catch e {
+    game.report = Run { text: "Not forgotten: {e}", style: styles.bad }
+    return
+  }
+
+  if @book.vocabulary.find(name) is some(theirs) {
+    game.composer.adopt_uses(theirs)
+    game.report = Run {
+      text: "The songbook has {with_uses(theirs)}, and that stands.",
+      style: styles.bad,
+    }
+  } else {
+    game.report = Run { text: "The tunnels have forgotten {with_uses(mine)}.", style: styles.good }
+  }
+
+  game.composer.learn(@book.vocabulary)
+  game.composer.select(none)
+}
+
+// As in "bloom (noun, verb)".
+fn with_uses(word: Word) -> Text {
+  labels = word.parts().map(part => part.label).join(", ")
+  "{word.name()} ({labels})"
 }
 
 // This runs again after every key or timer, so change the state only inside a handler.
@@ -103,6 +131,7 @@ pub fn show(edit app: App) {
       :save_and_leave => if app.save() { app.game = none }
       :leave => app.game = none
       :teach(parts) => app.teach(parts)
+      :forget(name) => app.forget(name)
     }
   } else if menu_screen.show(app.book.rounds, edit app.menu_selection) is some(picked) {
     app.seed += 1
@@ -112,7 +141,7 @@ pub fn show(edit app: App) {
   if ui.is_pressed(:char('?')) { app.shows_help = true }
 }
 
-type Request = nothing | save | save_and_leave | leave | teach(Uses)
+type Request = nothing | save | save_and_leave | leave | teach(Uses) | forget(Spelling)
 
 fn show_game(edit game: Game, is_unsaved: Bool) -> Request {
   ui.intercept_keys(_ => {
@@ -148,6 +177,7 @@ fn show_game(edit game: Game, is_unsaved: Bool) -> Request {
 
     if ui.is_pressed(:char('2')) { game.replay = Replay.new() }
     if ui.is_pressed(:char('4')) { open_panel(edit game) }
+    if ui.is_pressed(:char('5')) { return ask_to_forget(edit game) }
     if ui.is_pressed(:escape) {
       if not is_unsaved { return :leave }
       game.is_asking_to_save = true
@@ -166,6 +196,19 @@ fn open_panel(edit game: Game) {
   }
 
   game.panel = Panel { lesson: begun }
+}
+
+fn ask_to_forget(edit game: Game) -> Request {
+  typed = game.composer.typed
+  reason: Text = match game.composer.vocabulary.find(typed) {
+    some(:taught(_)) => return :forget(typed)
+    some(:built_in(_)) => "The tunnels can't forget \"{typed}\": it's built in."
+    none if typed.is_empty() => "Type a taught word first, and then press 5 to forget it."
+    none => "That isn't a taught word. Type one in full, and then press 5 to forget it."
+  }
+
+  game.report = Run { text: reason, style: styles.bad }
+  :nothing
 }
 
 fn notice(game: Game, is_unsaved: Bool) {

@@ -277,7 +277,7 @@ test "whatever has become of the file, 3 leaves the round in it, or else leaving
 test "no keys break the screen, at any size" (presses: List<u8>, columns: u8, lines: u8) {
   keys = [
     "\r", "\r", "\r", "\t", "\x7f", "\x1b", "\x1b[B", "\x1b[F", "s", "é", "0", "1", "2", "3", "4",
-    "?",
+    "5", "?",
   ]
   var player = at_the_menu()
   player.session.resize((columns / 2, lines / 6))

@@ -1,0 +1,188 @@
+// Forgetting a taught word, from the player's side.
+import io
+import system { FakeDisk, FakeLog }
+import ./player { Player, rows }
+import ./samples { round_of, vocabulary_of }
+import ./songbook
+import ./view { composer_of }
+import ./vocabulary { Vocabulary }
+
+with Fs, Disk, FileInfo, FileControl = FakeDisk.new(), Log = FakeLog.new()
+
+fn in_the_well() -> Player {
+  var player = Player.new(songbook.load("book"))
+  _ = player.press("\r")
+  player
+}
+
+fn listed(player: Player) -> List<Text> {
+  composer_of(player.app).choices().map(word => copy word.name())
+}
+
+// Presses 5, which has to give this reason until the next key, and change nothing else.
+fn check_refused(edit player: Player, reason: Str) {
+  (before, file) = (player.press("6"), Fs.files.get("book"))
+  after = player.press("5")
+  expect rows(after, 1, 2) == reason and rows(after, 2, 24) == rows(before, 2, 24)
+  expect player.press("6") == before and Fs.files.get("book") == file
+}
+
+test "a forgotten word is gone from this round, the next round and the next game" {
+  var player = in_the_well()
+  expect player.press("mooon42\r\x1b").contains("140 suggested")
+  screen = player.press("mooon5")
+  expect rows(screen, 1, 2) == "The tunnels have forgotten mooon (noun)."
+  expect screen.contains("Say on beat 1: mooon▏ 0 from the whole vocabulary")
+  expect player.press("\x1b").contains("139 suggested")
+  expect player.press("\x1b\r").contains("139 suggested")
+
+  var later = in_the_well()
+  expect later.press("").contains("139 suggested")
+}
+
+test "a forgotten word can be taught again with other uses, and the verse stays unsaved" {
+  var player = in_the_well()
+  expect player.press("bloom42\r\x1bold bells ").contains("Say on beat 3: ▏ 48 suggested")
+  expect not player.press("bloom4").contains("Teach the word")
+  expect player.press("5424\r\x1b").contains("Say on beat 3: ▏ 49 suggested")
+  expect composer_of(player.app).round == round_of(:well, "old bells")
+  book = songbook.load("book")
+  expect book.vocabulary == vocabulary_of("bloom noun verb") and book.rounds.is_empty()
+  expect player.press("\x1b").contains("This round isn't saved")
+}
+
+test "the advice no longer counts a forgotten word" {
+  var player = in_the_well()
+  expect player.press("dead413\r\x1bbend still velvet glass burns tame")
+    .contains("A perfect round is within reach.")
+  expect player.press("\x1bdead5\x1btame").contains("A perfect round needs another word here.")
+}
+
+test "after a forgetting, the screen is that of a game that never taught the word" {
+  var player = in_the_well(), other = Player.new(songbook.load("other"), "other")
+  _ = player.press("dead413\r\x1bsea42\r\x1bsky44\r\x1bbend still velvet glass burns ")
+  _ = other.press("\rsea42\r\x1bsky44\r\x1bbend still velvet glass burns ")
+  expect rows(player.press("dead5"), 2, 24) == rows(other.press("dead"), 2, 24)
+  for keys in ["\x1b", "\t", "\t", "1", "s", "\x1b\x1b0\r"] {
+    expect player.press(keys) == other.press(keys) and listed(player) == listed(other)
+  }
+}
+
+test "5 says why it can't forget what's typed, and changes nothing" {
+  unknown = "That isn't a taught word. Type one in full, and then press 5 to forget it."
+  (typed, reason) = each(
+    ("", "Type a taught word first, and then press 5 to forget it."),
+    ("moo", unknown),
+    ("moonlighting", unknown),
+    ("light\x1b[C", `The tunnels can't forget "light": it's built in.`),
+  )
+  var player = in_the_well()
+  _ = player.press("moon42\r\x1bmoons43\r\x1b{typed}")
+  check_refused(edit player, reason)
+}
+
+test "5 forgets the typed word and not the selected one, and selects the first that's left" {
+  var player = in_the_well()
+  _ = player.press("moon42\r\x1bmoons43\r\x1bMoon25\x1b")
+  expect listed(player) == ["moon", "moons"]
+  expect player.press("\x1b[C").contains("If you say moons")
+  screen = player.press("5")
+  expect screen.contains("forgotten moon (noun).") and screen.contains("If you say moons")
+  expect listed(player) == ["moons"]
+
+  expect player.press("\x1bmoo42\r\x1bmoor42\r\x7f\x1b[F").contains("If you say moor")
+  expect player.press("5").contains("If you say moons")
+}
+
+test "5 forgets nothing in a replay, the help or the panel, and nor does a paste" {
+  var player = in_the_well()
+  _ = player.press("moon42\r\x1bold ")
+  _ = player.press(
+    each("moon25\x1b", "moon?5\x1b", "moons45\x1b", "\x1bmoon5\x1b", "moon\x1b[200~5\x1b[201~")
+  )
+  expect composer_of(player.app).vocabulary == vocabulary_of("moon noun")
+  expect songbook.load("book").vocabulary == vocabulary_of("moon noun")
+}
+
+test "a word stays while the songbook can't be read, and is forgotten once that's removed" {
+  var player = in_the_well()
+  before = player.press("moon42\r\x1bsea42\r\x1bmoon")
+  io.save("book", "junk")
+  screen = player.press("5")
+  expect screen.contains("Not forgotten: ") and screen.contains("If you say moon")
+  expect player.press("6") == before and io.read("book") == "junk"
+
+  io.remove("book")
+  expect player.press("5").contains("forgotten moon (noun).")
+  expect songbook.load("book").vocabulary == vocabulary_of("sea noun")
+}
+
+test "a forgetting that fails doesn't change whether the open round counts as saved" {
+  var player = in_the_well()
+  before = player.press("moon42\r\x1bold 3moon")
+  Fs.free_bytes = 0
+  expect player.press("5").contains("Not forgotten: ")
+  expect player.press("6") == before and before.contains("This round is saved")
+}
+
+test "a word in the open verse is forgotten only once it's taken back" {
+  var player = in_the_well()
+  _ = player.press("moonlit41\r\x1bpale moonlit moonlit")
+  check_refused(edit player, "Not forgotten: this verse has moonlit, so take it back first")
+  expect player.press("\x1b\x7fmoonlit5").contains("forgotten moonlit (adj).")
+  expect player.press("3").contains("This round is saved")
+  expect songbook.load("book").vocabulary == Vocabulary {}
+}
+
+test "a word in a saved round isn't forgotten, even if another player has only just saved that" {
+  var player = in_the_well()
+  _ = player.press("moonlit41\r\x1b")
+  if each(true, false) {
+    _ = player.press("moonlit 3\x7f")
+  } else {
+    var other = in_the_well()
+    _ = other.press("sea42\r\x1bmoonlit 3")
+  }
+
+  _ = player.press("moonlit")
+  check_refused(
+    edit player,
+    "Not forgotten: a saved round has moonlit, and couldn't be played without it",
+  )
+}
+
+test "a forgetting exchanges the other words, and a game that still has the word brings it back" {
+  _ = songbook.teach("book", Vocabulary {}, "moon", [:noun])
+  var first = in_the_well(), second = in_the_well()
+  _ = second.press("sea42\r\x1b")
+  expect first.press("moon5\x1bsea").contains("If you say sea")
+  expect songbook.load("book").vocabulary == vocabulary_of("sea noun")
+  _ = second.press("sky42\r")
+  expect songbook.load("book").vocabulary == vocabulary_of("moon noun, sea noun, sky noun")
+}
+
+test "5 takes the uses that another player has given the word, and then the round can be saved" {
+  _ = songbook.teach("book", Vocabulary {}, "moon", [:noun])
+  var first = in_the_well(), second = in_the_well()
+  _ = first.press("moon5424\r")
+  expect second.press("old bells ring 3").contains("Not saved: the songbook gives moon other uses")
+  screen = second.press("moon5")
+  expect rows(screen, 1, 2) == "The songbook has moon (noun, verb), and that stands."
+  expect rows(screen, 16, 17).ends_with(" moon    noun verb")
+  expect second.press("3").contains("This round is saved")
+  book = songbook.load("book")
+  expect book.rounds.map(round => round.score()) == [4]
+  expect book.vocabulary == vocabulary_of("moon noun verb")
+}
+
+test "a word that takes other uses keeps its beats in the verse, and scores by them" {
+  _ = songbook.teach("book", Vocabulary {}, "moon", [:noun])
+  var first = in_the_well(), second = in_the_well()
+  _ = first.press("moon544\r")
+  expect second.press("old bells moon \t\tmoon ").contains("0 of 7 phrases")
+  screen = second.press("moon5")
+  expect screen.contains("1 of 7 phrases   score 3 of 28") and screen.contains("beat 7: moon▏")
+  _ = second.press("3")
+  expect songbook.load("book").rounds
+    == [round_of(:well, "old bells moon _ _ moon", vocabulary_of("moon verb"))]
+}
