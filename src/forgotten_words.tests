@@ -43,7 +43,8 @@ test "a forgotten word is gone from this round, the next round and the next game
 test "a forgotten word can be taught again with other uses, and the verse stays unsaved" {
   var player = in_the_well()
   expect player.press("bloom42\r\x1bold bells ").contains("Say on beat 3: ▏ 48 suggested")
-  expect not player.press("bloom4").contains("Teach the word")
+  screen = player.press("bloom4")
+  expect screen.contains("Press 5") and not screen.contains("Teach the word")
   expect player.press("5424\r\x1b").contains("Say on beat 3: ▏ 49 suggested")
   expect composer_of(player.app).round == round_of(:well, "old bells")
   book = songbook.load("book")
@@ -185,4 +186,15 @@ test "a word that takes other uses keeps its beats in the verse, and scores by t
   _ = second.press("3")
   expect songbook.load("book").rounds
     == [round_of(:well, "old bells moon _ _ moon", vocabulary_of("moon verb"))]
+}
+
+test "the help and 4's answer for a taught word mention 5, and show in full" {
+  var player = in_the_well()
+  expect rows(player.press("moonlit41\r4"), 1, 2)
+    == `The tunnels already know "moonlit": it has been taught. Press 5 to forget it.`
+  help = player.press("?")
+  expect help.contains("To forget a word that you've taught, type it and press 5.")
+  expect help.contains("How to play") and help.contains("to say something else there.")
+  expect help.contains("they're all phrases.")
+  expect rows(help, 22, 24) == "  ✗ not a phrase\nEsc back"
 }

@@ -20,6 +20,7 @@ pub fn show() {
     ui.label("How to play", style: strong)
     ui.text(writing.replace("\n", " "))
     ui.text("To teach the tunnels a word of your own, type it and press 4.")
+    ui.text("To forget a word that you've taught, type it and press 5.")
     ui.label("")
     ui.label("Read from the far tunnel to the near one, a column scores if it fits one of:")
     for pair in Pattern.all.chunks(2) {

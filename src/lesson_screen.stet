@@ -77,6 +77,6 @@ pub fn explain(refusal: Refusal, typed: Str) -> Text {
     :nothing_typed => "Type a word first, and then press 4 to teach it."
     :misspelled => "A word can only be taught if it has 1 to {max_letters} letters, a to z."
     :built_in => "The tunnels already know \"{typed}\": it's built in."
-    :taught => "The tunnels already know \"{typed}\": it has been taught."
+    :taught => "The tunnels already know \"{typed}\": it has been taught. Press 5 to forget it."
   }
 }

@@ -26,7 +26,7 @@ test "4 says why it can't teach what's typed, and changes nothing" {
     ("", "Type a word first, and then press 4 to teach it."),
     ("moonbeam", "A word can only be taught if it has 1 to 7 letters, a to z."),
     ("light\x1b[C", `The tunnels already know "light": it's built in.`),
-    ("moon", `The tunnels already know "moon": it has been taught.`),
+    ("moon", `The tunnels already know "moon": it has been taught. Press 5 to forget it.`),
   )
   var player = Player.writing(Round.new(:well), vocabulary_of("moon noun"))
   before = player.press(typed)
