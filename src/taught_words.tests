@@ -117,7 +117,14 @@ table Use | key: Str {
 }
 
 type Seat = left | right
-type Step = teach(Seat, Name, Use) | say_and_save(Seat, Name) | remove_file
+
+type Step =
+  | teach(Seat, Name, Use)
+  | forget(Seat, Name)
+  | say(Seat, Name)
+  | say_and_save(Seat, Name)
+  | remove_file
+
 type Steps = List<Step> where it.size <= 12
 
 // Each word's one use, by its name.
@@ -137,9 +144,44 @@ fn share(edit game: Glossary, edit file: Glossary) -> Bool {
   true
 }
 
+// Returns how the player's message begins. `is_said` is whether a saved round or the open one has
+// the word.
+fn forget(edit game: Glossary, edit file: Glossary, name: Str, is_said: Bool) -> Text {
+  use = game.get(name) else return "That isn't a taught word."
+  stands = file.has(name) and file[name] != use
+  var others = game.filter((other, _) => other != name)
+  if (is_said and not stands) or not share(edit others, edit file) { return "Not forgotten:" }
+  if not stands { file.swap_remove(name) }
+  message = if stands {
+    "The songbook has {name} ({file[name]})"
+  } else {
+    "The tunnels have forgotten {name} ({use})"
+  }
+
+  game = copy file
+  message
+}
+
+fn names_in(round: Round) -> List<Text?> {
+  round.verse.map(said => said.map(word => copy word.name()))
+}
+
 test "two games and their songbook hold just the words and rounds that they should" (steps: Steps) {
+  // Two games that have a word from the start soon come to disagree about it.
+  for has_moon in [false, true] {
+    io.remove("book")
+    if has_moon {
+      _ = songbook.teach("book", vocabulary.Vocabulary {}, "moon", [:noun])
+    }
+
+    check_steps(steps)
+  }
+}
+
+fn check_steps(steps: Steps) {
   var players = [in_the_well(), in_the_well()]
-  var games = [Glossary(), Glossary()], file = Glossary(), rounds = List<Round>()
+  var file = glossary_of(songbook.load("book").vocabulary)
+  var games = [copy file, copy file], rounds = List<Round>()
   for step in steps {
     match step {
       :teach(seat, word, use) => {
@@ -157,6 +199,18 @@ test "two games and their songbook hold just the words and rounds that they shou
         }
 
         _ = player.press("\x1b")
+      }
+      :forget(seat, word) => {
+        edit player = players[Int(seat)]
+        verse = names_in(composer_of(player.app).round)
+        is_said = verse.has(word.name) or rounds.any(round => names_in(round).has(word.name))
+        message = forget(edit games[Int(seat)], edit file, word.name, is_said)
+        expect player.press("{word.name}5").lines()[1].starts_with(message)
+        expect names_in(composer_of(player.app).round) == verse
+        _ = player.press("\x1b")
+      }
+      :say(seat, word) => if games[Int(seat)].has(word.name) {
+        _ = players[Int(seat)].press("{word.name} ")
       }
       :say_and_save(seat, word) => {
         edit player = players[Int(seat)]
@@ -176,7 +230,11 @@ test "two games and their songbook hold just the words and rounds that they shou
     book = songbook.load("book")
     expect book.rounds == rounds and glossary_of(book.vocabulary) == file
     for seat, player in players {
-      expect glossary_of(composer_of(player.app).vocabulary) == games[seat]
+      composer = composer_of(player.app)
+      expect glossary_of(composer.vocabulary) == games[seat]
+      expect composer.round.verse.all(
+        said => said is none or (said is some(word) and composer.vocabulary.has(word))
+      )
     }
   }
 }

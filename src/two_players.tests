@@ -67,3 +67,48 @@ test "a teaching gives up behind a player who is stuck in a save" with scenarios
     expect read_file("songbook.json") is some(saved) and not saved.contains("moon")
   })
 }
+
+// Runs a game that teaches moon.
+fn teach_moon() {
+  teacher = start_command("", has_terminal: true)
+  _ = tasks.sleep(1s)
+  teacher.type_text("\rmoon42\r\x03")
+  expect teacher.wait_for_exit(1m) == 130
+}
+
+test "a word that's forgotten as others save and teach costs them no round or word" with scenarios {
+  scenarios.run(main.main, autostart: false, () => {
+    teach_moon()
+    var keys = ["\rmoon5\x03", "\rpale moon 3\x03", "\rsea42\r\r3\x03"]
+    keys.swap(0, each(0..3))
+    players = keys.map(_ => start_command("", has_terminal: true))
+    _ = tasks.sleep(1s)
+    for index, player in players { player.type_text(keys[index]) }
+    for player in players { expect player.wait_for_exit(1m) == 130 }
+    printed = run_command("--print")
+    expect printed.exit_code == 0
+    expect printed.stdout.contains("\npale moon ___") and printed.stdout.contains("\nsea ___")
+  })
+}
+
+test "a forgetting gives up behind a player who is stuck in a save" with scenarios {
+  scenarios.run(main.main, autostart: false, () => {
+    teach_moon()
+    stuck = start_command("", has_terminal: true)
+    other = start_command("", has_terminal: true)
+    _ = tasks.sleep(1s)
+    set_disk_fault(:slow(1m))
+    stuck.type_text("\rowls 3\x03")
+    _ = tasks.sleep(1s)
+    set_disk_fault(:ok)
+
+    other.type_text("\rmoon5")
+    _ = tasks.sleep(2s)
+    expect not other.terminal_output().contains("forgotten")
+    _ = tasks.sleep(2s)
+    expect other.terminal_output().contains("Not forgotten:")
+    other.type_text("\x03")
+    expect other.wait_for_exit(10s) == 130 and stuck.wait_for_exit(2m) == 130
+    expect read_file("songbook.json") is some(saved) and saved.contains("moon")
+  })
+}

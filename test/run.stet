@@ -1,5 +1,6 @@
 // Plays the built program, PROGRAM, on a terminal of its own: it writes a round and saves it, and
-// then replays it in a second run. Later runs teach a word, and time the keys with 500 taught.
+// then replays it in a second run. Later runs teach a word and forget it, and time the keys with
+// 500 taught.
 import exec
 import io
 import net
@@ -74,6 +75,7 @@ fn write_songbook(kinds: [Int], verse: [Int]) {
 }
 
 // Opens the saved round, and visits each beat with the whole vocabulary and with the suggestions.
+// Then forgets the last word.
 fn time_the_keys() {
   var steps: List<(Str, Str)> = [("\x1b[F\r", "Esc menu")]
   prompts = List.filled_by(12, slot => "Say on beat {(slot + 1) % 12 + 1}:")
@@ -88,6 +90,9 @@ fn time_the_keys() {
     steps.push(("\t", prompt))
   }
 
+  steps.push(("moonqtf", "1 from the whole vocabulary"))
+  steps.push(("5", "forgotten moonqtf"))
+  steps.push(("\x1b", "suggested"))
   steps.push(("\x1b", "The Cellar"))
   play(steps, limit: 500ms)
 }
@@ -114,6 +119,8 @@ fn main() {
 
   play([("\rtrees43\r", "If you say trees"), ("\x1b", "140 suggested"), ("\x1b", "The Cellar")])
   play([("\r", "140 suggested"), ("\x1b", "The Cellar")])
+  play([("\rtrees5", "forgotten trees (nouns)"), ("\x1b", "139 suggested"), ("\x1b", "The Cellar")])
+  play([("\r", "139 suggested"), ("\x1b", "The Cellar")])
 
   // This takes many seconds if the search fills its gaps in order.
   write_songbook(
