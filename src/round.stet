@@ -87,7 +87,11 @@ pub fn Round.is_blank(self) -> Bool { @verse.all(word => word is none) }
 
 pub fn Round.is_finished(self) -> Bool { @verse.all(word => word is not none) }
 
-pub fn Round.says(self, name: Str) -> Bool { @verse.any(said => said?.name() == name) }
+pub fn Round.says(self, name: Str) -> Bool {
+  claim result == any said in @verse { said is some(word) and word.name() == name }
+
+  @verse.any(said => said?.name() == name)
+}
 
 // What the singer says on this beat.
 pub fn Round.spoken(self, beat: Int) -> Word? {

@@ -268,6 +268,18 @@ pub fn forget(path: Path, known: Vocabulary, name: Spelling, open: Round) -> Son
   claim never uses files except [update]
   claim if succeeds { update returned _ }
 
+  // The game goes on with the result, which has all its other words, and never this one as it was.
+  claim if succeeds {
+    every word: Word {
+      if known.has(word) { result.vocabulary.has(word) == (word.name() != name) }
+    }
+  }
+
+  // The open round isn't left with a word that's unknown, which it couldn't be saved with.
+  claim if succeeds and can_say(known, open) {
+    not has_unknown_word(spell_out(open), result.vocabulary)
+  }
+
   update(path, known.without(name), (edit book) => book.forget(name, known, open))
 }
 
