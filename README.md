@@ -35,6 +35,7 @@ It's laid out for a terminal of 80 by 24 or more. For a first round, press Enter
 | 2 | replay the round |
 | 3 | save it, after which it's on the menu |
 | 4 | teach the tunnels the word that you've typed |
+| 5 | forget the taught word that you've typed |
 | ? | help |
 | Esc | go back, or quit from the menu |
 
@@ -45,12 +46,21 @@ something to write there.
 ## Your own words
 Type a word of up to 7 letters that the tunnels don't know, such as `moon`, and press 4. Keys 1 to 6
 turn its uses on and off, and Enter teaches it with one, two or three of them. From then on it's like
-any other word, and it can't be changed or removed.
+any other word.
 
-The word goes into the songbook at once, and belongs to that songbook. If you share one, each save or
-teaching brings you the words that others have taught there, and gives it any of yours that it lacks.
-Whoever teaches a word first decides its uses. If the songbook is replaced by one that gives a word of
-yours other uses, your game won't write to it, and names the word.
+To forget a word that you taught by mistake, type it in full and press 5. It leaves your game and the
+songbook at once, and you can teach it again with any uses. A word that's in your verse has to be taken
+back first. One that's in a saved round can't be forgotten, since that round needs it.
+
+The word goes into the songbook at once, and belongs to that songbook. If you share one, each save,
+teaching or forgetting brings you the words that others have taught there, and gives it any of yours
+that it lacks. So another running game that still has a word that you've forgotten brings it back at
+its next write.
+
+Whoever teaches a word first decides its uses. If the songbook comes to give a word of yours other
+uses, because it was replaced or the word was forgotten and taught again, your game won't write to it,
+and names the word. Type that word and press 5 to take the songbook's uses, in your verse too. That
+only works while it's the one word that they disagree about. With more, start the game again.
 
 Songbooks from before words could be taught still open. Once this version has written to one, earlier
 versions of the program refuse it.
@@ -81,10 +91,15 @@ Proved:
 - Letters can be taught just when there are 1 to 7 of them, a to z, and they aren't a word already.
 - Adding a round or a word to a songbook keeps its other rounds and words, and never changes a word's
   uses. A songbook gains all of a game's words, unless they disagree about one, and then it gains none.
+- Forgetting a word from a songbook keeps its rounds, and its other words with their uses. If the
+  songbook gives the word other uses than the game does, those stay. Otherwise the word is gone, unless
+  a saved round or the open one has it, and then it's refused. The vocabulary that a forgetting gives
+  back has all the game's other words, and a word for each that's in the open verse.
+- When a word takes the songbook's uses, each beat that has it gets them, and no other beat changes.
 - A songbook has every word of its rounds, though that's checked each time that a round is added. Its
   JSON reads back unchanged, with each word's uses.
-- Nothing but a save or a teaching writes a file, and each succeeds only if its update of the file
-  did. It asks to wait no more than 5 seconds for its turn.
+- Nothing but a save, a teaching or a forgetting writes a file, and each succeeds only if its update
+  of the file did. It asks to wait no more than 5 seconds for its turn.
 
 Only tested:
 - What the player reads. The strip as it scrolls, the replay, the suggestions and their marks, the
@@ -97,9 +112,11 @@ Only tested:
 - The order of the suggestions, and which beat the advice names when several would do.
 - Any built-in word can be in a perfect round in any cave, and those of one use can't make one by
   themselves. Each cave's top score can be reached.
-- That a save or a teaching adds to what the file holds, through crashes, a full disk and several
-  players writing at once, and that the menu opens the round that was picked.
-- That the open round is given the songbook's words, at the start and after each save or teaching.
+- That a save or a teaching adds to what the file holds, and a forgetting removes just its word,
+  through crashes, a full disk and several players writing at once, and that the menu opens the round
+  that was picked.
+- That the open round is given the songbook's words, at the start and after each save, teaching or
+  forgetting, so that its lists and advice are as if a forgotten word had never been taught.
 - That a key is answered within half a second with 500 taught words. test/run.stet times the hardest
   verse and uses that a long random search found.
 
