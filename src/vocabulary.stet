@@ -273,7 +273,6 @@ pub fn Vocabulary.words(self) -> List<Word> {
     if @has(word) and word is :taught(_) { taught.has(word) }
   }
 
-  prove built_in.all_distinct(word => word)
   prove (built_in + taught).all_distinct(word => word)
   built_in + taught
 }
