@@ -81,25 +81,30 @@ Proved:
   column that they complete, each listed once.
 - Saying a word puts the selected word on the current beat. Taking one back clears that beat, or the
   one before it if it's empty. Neither changes another beat, and typing or moving changes none.
-- Every cave has a perfect round, and one is judged within reach just when some built-in or taught
-  words in the gaps would make one. Otherwise "another word here" means that changing this beat would
-  do. "Try beat N again" means that changing that one would. "Change this and beat N" means that those
-  two would, and no one beat would. "Redo several beats" means that no one beat would do, even along
-  with this one. All of that is about the verse with the selected word said.
+- Every cave has a perfect round, and the advice about reaching one is right:
+  - "Within reach" is given just when the verse isn't perfect yet, and some built-in or taught words in
+    its gaps would make it so.
+  - "Another word here" means that changing this beat would do.
+  - "Try beat N again" means that changing that one would.
+  - "Change this and beat N" means that those two would, and no one beat would.
+  - "Redo several beats" means that no one beat would do, even along with this one.
 - The rules, the suggestions and the moves can't panic. Nor can the search for a perfect round, unless
-  it runs out of stack: it goes one call deeper for each gap. The screens aren't covered.
+  it runs out of stack: it goes one call deeper for each gap. That doesn't cover the screens, or
+  reading and writing the songbook.
 - Letters can be taught just when there are 1 to 7 of them, a to z, and they aren't a word already.
-- Adding a round or a word to a songbook keeps its other rounds and words, and never changes a word's
-  uses. A songbook gains all of a game's words, unless they disagree about one, and then it gains none.
-- Forgetting a word from a songbook keeps its rounds, and its other words with their uses. If the
-  songbook gives the word other uses than the game does, those stay. Otherwise the word is gone, unless
-  a saved round or the open one has it, and then it's refused. The vocabulary that a forgetting gives
-  back has all the game's other words, and a word for each that's in the open verse.
 - When a word takes the songbook's uses, each beat that has it gets them, and no other beat changes.
-- A songbook has every word of its rounds, though that's checked each time that a round is added. Its
-  JSON reads back unchanged, with each word's uses.
+- After a forgetting, the songbook that the game goes on with has all the game's other words, and
+  still knows every word of the open verse.
 - Nothing but a save, a teaching or a forgetting writes a file, and each succeeds only if its update
-  of the file did. It asks to wait no more than 5 seconds for its turn.
+  of the file did. It asks to wait no more than 5 seconds for another player's write.
+
+Proved of a songbook in memory. That 3, 4 and 5 make these changes to the file is only tested.
+- Adding a round or a word keeps the other rounds and words, and never changes a word's uses.
+- A songbook gains all of a game's words, unless they disagree about one, and then it gains none.
+- Forgetting a word keeps the rounds, and the other words with their uses.
+- If the songbook gives that word other uses than the game does, those stay. Otherwise the word is
+  removed, unless a saved round or the open one has it, and then forgetting is refused.
+- A songbook's JSON reads back unchanged, with each word's uses.
 
 Only tested:
 - What the player reads. The strip as it scrolls, the replay, the suggestions and their marks, the
@@ -107,6 +112,7 @@ Only tested:
   with a plain model of the rules (src/model.tests). That shares the program's tables and its list of
   words, and none of its logic. The delays and the patterns on the screen are compared with those
   tables.
+- That the advice on the screen is about the verse as it would be with the selected word said.
 - Which key does what, which word is selected, and where the cursor goes after a word is said.
 - That leaving a round asks first if it isn't saved.
 - The order of the suggestions, and which beat the advice names when several would do.
@@ -120,6 +126,8 @@ Only tested:
 - That a key is answered within half a second with 500 taught words. test/run.stet times the hardest
   verse and uses that a long random search found.
 
-Checked as it runs: a songbook is refused unless each round has a known cave, the right length and
-only words that are built in or taught there, and each taught word could be taught and is listed once.
+Checked as it runs: a round is only added to a songbook that has all its words. A songbook is refused
+unless each round has a known cave, the right length and only words that are built in or taught there,
+and each taught word could be taught and is listed once.
+
 The parts of speech are marked by hand, and a phrase that fits needn't make sense.
