@@ -39,3 +39,40 @@ README.md or NOTES.md names each of these gaps. I saw each one, and each could h
 6. **Closing the terminal loses an unsaved verse.**
 
 Also, letters outside a to z are dropped as they're typed, so `café` and 4 offers to teach "caf".
+
+## 2027-01-08, second review, at f7a1f54
+No bug found.
+
+### What I tried
+I used the built program in tmux, and looked where the review above didn't.
+- 3,240 random screens in all six caves, with and without taught words, against a new model. It checked
+  the order of the suggestions and of a search, each word's marks, the ticks, the cursor, and all six
+  kinds of advice, with the beat that's named. Then 36 replays, for their echoes and the top tempo.
+- Clicks and the wheel, stray keys in both dialogs, keys in one burst, Ctrl-Z in a replay and in the
+  panel, resizing through 44 widths from 80 to 156, and `TERM=dumb`.
+- Signals, SIGKILL among them, around and during saves to a songbook of 30,000 rounds. None was lost,
+  and the next save worked. A game stopped in the middle of its save finished it when it went on.
+- The program from before words could be taught (7337ec8), running on the same songbook as this one.
+  Its round was kept, and it refused to write over the newer file.
+- Other JSON, unknown or repeated fields, a byte order mark and escape codes in a songbook. Odd and
+  255-byte file names, a limit on file size, a folder renamed or removed in play, a menu that shrinks
+  under its selection, and `--print` to a full disk.
+
+I didn't try a songbook that another user owns, or that permissions protect, since I ran as root.
+
+### For the owner to decide
+These follow from rules in NOTES.md, and add to the six above. I saw each one.
+1. **A key pressed during the wait wipes the reason for a failure.** While another game's write is
+   stuck, type a taught word, press 5, and a second later press Esc. After 3 seconds "Not forgotten"
+   is drawn and at once erased, by the Esc that was waiting. The word stays, and the screen says
+   nothing. "Not saved" goes the same way, though Esc still asks before leaving. Each extra 3 also
+   waits its own 3 seconds, so five of them held up Ctrl-C for 15. Should keys pressed during the wait
+   be dropped?
+2. **A finished round that isn't perfect can show "★ Every column is a phrase."** In the Well, say
+   `old bells ring cold light dreams bells`, which has 5 of 7 phrases. The last word doesn't suit, so
+   the first suggestion is selected in its place, and the star and three ticks are for that word,
+   under "If you say rain". The top of the screen says to press 3, which would save the 5 of 7. A
+   second Enter replaces `bells`, unasked. Should a full verse keep its own word selected?
+
+Also, a songbook that's shared by a hard link splits in two at the first write, without a warning.
+The other name keeps the old contents.
