@@ -2,7 +2,7 @@
 import io
 import system { FakeDisk, FakeLog }
 import ./player { Player, rows }
-import ./samples { round_of, vocabulary_of }
+import ./samples { perfect_verse, round_of, vocabulary_of }
 import ./songbook
 import ./view { composer_of }
 import ./vocabulary { Vocabulary }
@@ -186,6 +186,41 @@ test "a word that takes other uses keeps its beats in the verse, and scores by t
   _ = second.press("3")
   expect songbook.load("book").rounds
     == [round_of(:well, "old bells moon _ _ moon", vocabulary_of("moon verb"))]
+}
+
+test "5 settles two words that another player has corrected, one at a time" {
+  _ = songbook.teach("book", vocabulary_of("moon noun"), "sea", [:noun])
+  var first = in_the_well(), second = in_the_well()
+  _ = second.press("{perfect_verse} ")
+  _ = first.press("moon5424\r\x1bsea5424\r")
+  file = io.read("book")
+  expect second.press("3").contains("Not saved: ")
+
+  screen = second.press("sea5")
+  expect rows(screen, 1, 2) == "The songbook has sea (noun, verb), and that stands."
+  expect rows(screen, 16, 17).ends_with(" sea     noun verb")
+  expect rows(second.press("\x1bmoon"), 16, 17).ends_with(" moon    noun")
+  expect second.press("\x1b3").contains("Not saved: the songbook gives moon other uses")
+  expect io.read("book") == file
+
+  expect second.press("moon5\x1b3").contains("This round is saved")
+  book = songbook.load("book")
+  expect book.rounds.map(round => round.score()) == [28]
+  expect book.vocabulary == vocabulary_of("moon noun verb, sea noun verb")
+}
+
+test "a word that's settled has its new uses in the menu's rounds too" {
+  before = vocabulary_of("moon noun, sea noun")
+  after = vocabulary_of("moon noun verb, sea noun verb")
+  _ = songbook.save("book", before, round_of(:well, "old moon falls", before))
+  var player = in_the_well()
+  io.remove("book")
+  _ = songbook.save("book", after, round_of(:well, "old moon falls", after))
+
+  expect player.press("moon5\x1b\x1b\x1b[F\r").contains("score 4 of 28")
+  expect player.press("3").contains("Not saved: the songbook gives sea other uses")
+  expect player.press("sea5\x1b3").contains("This round is saved")
+  expect songbook.load("book").rounds == [round_of(:well, "old moon falls", after)]
 }
 
 test "the help and 4's answer for a taught word mention 5, and show in full" {
