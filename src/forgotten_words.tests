@@ -2,7 +2,8 @@
 import io
 import system { FakeDisk, FakeLog }
 import ./player { Player, rows }
-import ./samples { perfect_verse, round_of, vocabulary_of }
+import ./round { Cave }
+import ./samples { Slips, perfect_verse, round_of, taught_round, vocabulary_from, vocabulary_of }
 import ./songbook
 import ./view { composer_of }
 import ./vocabulary { Vocabulary }
@@ -221,6 +222,43 @@ test "a word that's settled has its new uses in the menu's rounds too" {
   expect player.press("3").contains("Not saved: the songbook gives sea other uses")
   expect player.press("sea5\x1b3").contains("This round is saved")
   expect songbook.load("book").rounds == [round_of(:well, "old moon falls", after)]
+}
+
+// A taught word's kind in the game and in the songbook, and how soon the player settles it.
+data Dispute { mine: u8, theirs: u8, turn: u8 }
+type Disputes = List<Dispute> where it.size <= 8
+
+test "however many words the songbook disagrees about, 5 on each lets the verse be saved" (
+  cave: Cave,
+  slips: Slips,
+  disputes: Disputes,
+  reopens: Bool,
+) {
+  var mine = vocabulary_from(disputes.map(dispute => dispute.mine))
+  theirs = vocabulary_from(disputes.map(dispute => dispute.theirs))
+  file = songbook.teach("book", theirs, "sun", [:noun])
+  var player = Player.writing(taught_round(cave, slips, mine), mine)
+  names = mine.taught.keys()
+  var unsettled = List
+    .filled_by(names.size, index => index)
+    .sorted_by(index => disputes[index].turn)
+    .map(index => copy names[index])
+    .filter(name => mine.taught[name] != theirs.taught[name])
+  while not unsettled.is_empty() {
+    screen = player.press("3")
+    expect unsettled.any(name => screen.contains("Not saved: the songbook gives {name} other"))
+    expect songbook.load("book") == file and composer_of(player.app).vocabulary == mine
+
+    name = unsettled.remove(0)
+    expect player.press("{name}5").contains("The songbook has {name} (")
+    mine.taught[name] = theirs.taught[name]
+    _ = player.press(if reopens { "\x1b\x1b0\r" } else { "\x1b" })
+    expect composer_of(player.app).round == taught_round(cave, slips, mine)
+  }
+
+  expect player.press("3").contains("This round is saved")
+  book = songbook.load("book")
+  expect book.rounds == [taught_round(cave, slips, theirs)] and book.vocabulary == file.vocabulary
 }
 
 test "the help and 4's answer for a taught word mention 5, and show in full" {

@@ -150,16 +150,15 @@ fn forget(edit game: Glossary, edit file: Glossary, name: Str, is_said: Bool) ->
   use = game.get(name) else return "That isn't a taught word."
   stands = file.has(name) and file[name] != use
   var others = game.filter((other, _) => other != name)
-  if (is_said and not stands) or not share(edit others, edit file) { return "Not forgotten:" }
-  if not stands { file.swap_remove(name) }
-  message = if stands {
-    "The songbook has {name} ({file[name]})"
-  } else {
-    "The tunnels have forgotten {name} ({use})"
+  if stands {
+    if share(edit others, edit file) { game = copy file } else { game[name] = file[name] }
+    return "The songbook has {name} ({file[name]})"
   }
 
+  if is_said or not share(edit others, edit file) { return "Not forgotten:" }
+  file.swap_remove(name)
   game = copy file
-  message
+  "The tunnels have forgotten {name} ({use})"
 }
 
 fn names_in(round: Round) -> List<Text?> {
@@ -174,14 +173,21 @@ test "two games and their songbook hold just the words and rounds that they shou
       _ = songbook.teach("book", vocabulary.Vocabulary {}, "moon", [:noun])
     }
 
-    check_steps(steps)
+    check_steps([in_the_well(), in_the_well()], steps)
   }
 }
 
-fn check_steps(steps: Steps) {
-  var players = [in_the_well(), in_the_well()]
-  var file = glossary_of(songbook.load("book").vocabulary)
-  var games = [copy file, copy file], rounds = List<Round>()
+test "they do too if the games begin by disagreeing about two words" (steps: Steps) {
+  _ = songbook.teach("book", vocabulary_of("moon noun, sea noun"), "sky", [:noun])
+  left = in_the_well()
+  io.remove("book")
+  _ = songbook.teach("book", vocabulary_of("moon verb"), "sea", [:verb])
+  check_steps([left, in_the_well()], steps)
+}
+
+fn check_steps(take players: List<Player>, steps: Steps) {
+  var file = glossary_of(songbook.load("book").vocabulary), rounds = List<Round>()
+  var games = players.map(player => glossary_of(composer_of(player.app).vocabulary))
   for step in steps {
     match step {
       :teach(seat, word, use) => {
