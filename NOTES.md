@@ -15,6 +15,7 @@
 8. Scores, suggestions and advice are as right with taught words as without.
 9. Forgetting a word removes no other word, and changes no other word's uses.
 10. Once I'm told that a word is forgotten, the word lists and the advice are as if it had never been taught.
+11. However many words the songbook disagrees about, 5 on each lets me save my verse without starting again.
 
 ## Other rules
 - The verse loops: after its last word you go straight on with the first.
@@ -48,4 +49,5 @@
 - Forgetting leaves the verse, the beat and the typed letters alone, selects the first word listed, and doesn't save the open round. If it's refused or fails, I'm told why until the next key, and nothing changes.
 - A word isn't forgotten while the open verse has it, or a round that's in the file at that moment, whoever saved it. If both have it, I'm told of the saved round.
 - A forgetting exchanges the other words as a teaching does, and fails in the same way if the songbook disagrees about one of them. It succeeds if the songbook already lacks the word.
-- If the songbook gives the word that I'm forgetting other uses than my game does, those stand: the game takes them and tells me, even if a round has the word. In the open verse it keeps its beats, and scores by its new uses.
+- If the songbook gives the word that I'm forgetting other uses than my game does, those stand: the game takes them and tells me, even if a round has the word. In the open verse and the menu's rounds it keeps its beats, and scores by its new uses.
+- While the songbook disagrees about other words too, that settles the one word alone: nothing is written, and no words or rounds are brought. Settling the last one exchanges the other words, as a forgetting does.

@@ -59,8 +59,8 @@ its next write.
 
 Whoever teaches a word first decides its uses. If the songbook comes to give a word of yours other
 uses, because it was replaced or the word was forgotten and taught again, your game won't write to it,
-and names the word. Type that word and press 5 to take the songbook's uses, in your verse too. That
-only works while it's the one word that they disagree about. With more, start the game again.
+and names the word. Type that word and press 5 to take the songbook's uses, in your verse too. If they
+disagree about several words, do that for each. The file isn't changed until you've settled the last.
 
 Songbooks from before words could be taught still open. Once this version has written to one, earlier
 versions of the program refuse it.

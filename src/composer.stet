@@ -83,9 +83,7 @@ pub fn Composer.adopt_uses(edit self, word: Word) {
     @round.verse[slot] == if said?.name() == word.name() { word } else { said }
   }
 
-  for slot in 0..@round.verse.size {
-    if @round.verse[slot]?.name() == word.name() { @round.put(slot, word) }
-  }
+  @round = @round.with_uses_of(word)
 }
 
 // Selects the word if it's listed, and otherwise the first.

@@ -252,7 +252,10 @@ test "however many words the songbook disagrees about, 5 on each lets the verse 
     name = unsettled.remove(0)
     expect player.press("{name}5").contains("The songbook has {name} (")
     mine.taught[name] = theirs.taught[name]
-    _ = player.press(if reopens { "\x1b\x1b0\r" } else { "\x1b" })
+    _ = player.press("\x1b")
+
+    // After the last word, the menu is the file's, which doesn't have this round yet.
+    if reopens and not unsettled.is_empty() { _ = player.press("\x1b0\r") }
     expect composer_of(player.app).round == taught_round(cave, slips, mine)
   }
 

@@ -83,6 +83,19 @@ pub fn Round.with_word(self, slot: Size, word: Word?) -> Round {
   changed
 }
 
+// Gives this word's uses to each word of its name in the verse.
+pub fn Round.with_uses_of(self, word: Word) -> Round {
+  claim result.cave == @cave
+  claim every slot, said in @verse {
+    result.verse[slot] == if said?.name() == word.name() { word } else { said }
+  }
+
+  Round {
+    cave: @cave,
+    verse: @verse.map(said => if said?.name() == word.name() { word } else { said }),
+  }
+}
+
 pub fn Round.is_blank(self) -> Bool { @verse.all(word => word is none) }
 
 pub fn Round.is_finished(self) -> Bool { @verse.all(word => word is not none) }

@@ -23,8 +23,9 @@ pub fn Songbook.add(edit self, round: Round) {
   @rounds.push_unique(round)
 }
 
-// The songbook gives this word other uses than the game does.
-pub data Clash { name: Text }
+// The songbook, whose words are `theirs`, gives this one other uses than the game does. It may
+// disagree about more.
+pub data Clash { name: Text, theirs: Vocabulary }
 
 pub Clash is Shown {
   fn text(self) -> LogLine { "the songbook gives {@name} other uses than this game does" }
@@ -42,7 +43,7 @@ pub fn Songbook.learn(edit self, known: Vocabulary) {
   }
 
   for name, _ in known.taught {
-    if @vocabulary.disagrees_with(known, name) { fail Clash { name } }
+    if @vocabulary.disagrees_with(known, name) { fail Clash { name, theirs: @vocabulary } }
   }
 
   for name, parts in known.taught {
@@ -66,6 +67,21 @@ fn Songbook.teach(edit self, name: Spelling, parts: Uses) {
   }
 
   if not @vocabulary.taught.has(name) { @vocabulary.taught[name] = parts }
+}
+
+// Gives the word these uses, in the rounds too. This is for a game's own copy of a songbook, since
+// the uses in a file always stand.
+pub fn Songbook.with_uses(self, name: Spelling, parts: Uses) -> Songbook {
+  claim result.rounds == @rounds.map(round => round.with_uses_of(taught_word(name, parts)))
+  claim result.vocabulary.find(name) == taught_word(name, parts)
+  claim every other: Text {
+    other == name or result.vocabulary.find(other) == @vocabulary.find(other)
+  }
+
+  word = taught_word(name, parts)
+  var known = copy @vocabulary
+  known.taught[name] = parts
+  Songbook { rounds: @rounds.map(round => round.with_uses_of(word)), vocabulary: known }
 }
 
 // A round has this word, so it can't be forgotten.

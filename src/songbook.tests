@@ -154,8 +154,8 @@ test "nothing is written to a songbook that gives one of the game's words other 
   _ = teach("book", Vocabulary {}, "moon", [:noun, :verb])
   before = Fs.files["book"]
   known = vocabulary_of("sea noun, moon {each("noun", "adj", "adj noun verb")}")
-  expect save("book", known, round_of(:well, "old")) fails Clash { name: "moon" }
-  expect teach("book", known, "sun", [:noun]) fails Clash { name: "moon" }
+  expect save("book", known, round_of(:well, "old")) fails Clash { name: "moon", .. }
+  expect teach("book", known, "sun", [:noun]) fails Clash { name: "moon", .. }
   expect Fs.files["book"] == before
 }
 
@@ -236,6 +236,7 @@ test "nothing is forgotten if the songbook disagrees about another word" {
   before = Fs.files["book"]
   expect forget("book", vocabulary_of("moon noun, sea noun"), "moon", blank) fails Clash {
     name: "sea",
+    ..,
   }
 
   expect Fs.files["book"] == before

@@ -10,7 +10,7 @@ import ./lesson_screen { Panel }
 import ./menu_screen
 import ./replay_screen { Replay }
 import ./round { Round }
-import ./songbook { Songbook }
+import ./songbook { Clash, Songbook }
 import ./styles { muted, strong }
 import ./vocabulary { Spelling, Uses, Word, taught_word }
 
@@ -29,7 +29,7 @@ type Game {
 
 pub type App {
   path: Path,
-  // What the file held when it was last read or saved.
+  // What the file held at the start or after the last write, with any uses that 5 has taken since.
   book: Songbook,
   seed: Int,
   menu_selection: Size = 0,
@@ -91,8 +91,15 @@ fn App.forget(edit self, name: Spelling) {
   edit game = @game else panic("a word is only forgotten in an open round")
   mine = @book.vocabulary.find(name) else panic("only a word that's known is forgotten")
   @book = songbook.forget(@path, @book.vocabulary, name, game.composer.round) catch e {
-    game.report = Run { text: "Not forgotten: {e}", style: styles.bad }
-    return
+    match e {
+      // Nothing can be written while other words disagree, but this one is settled all the same.
+      Clash(clash) if clash.theirs.disagrees_with(@book.vocabulary, name) =>
+        @book.with_uses(name, clash.theirs.taught[name])
+      else => {
+        game.report = Run { text: "Not forgotten: {e}", style: styles.bad }
+        return
+      }
+    }
   }
 
   if @book.vocabulary.find(name) is some(theirs) {
