@@ -1,9 +1,13 @@
 // Leaving a round, when the songbook may have changed since the game last wrote to it.
 import io
+import json
 import system { FakeDisk, FakeLog }
 import ./player { Player }
+import ./poem
+import ./round { Round }
 import ./samples { round_of, vocabulary_of }
 import ./songbook
+import ./view { composer_of }
 
 with Fs, Disk, FileInfo, FileControl = FakeDisk.new(), Log = FakeLog.new()
 
@@ -25,4 +29,75 @@ test "Esc asks about a round whose songbook has been removed, and 3 puts back th
   expect player.press("\x1b3").contains("4 of 28  old bells ring")
   expect songbook.load("book").rounds == [round_of(:well, "old bells ring")]
   expect player.press("\x1b[F\r\x1b").contains(menu)
+}
+
+type Step =
+  | say
+  | take_back
+  | save
+  | leave
+  | remove_file
+  | spoil_file
+  | back_up
+  | restore
+  | another_saves_the_same
+
+type Steps = List<Step> where it.size <= 20
+
+fn file_has(round: Round) -> Bool {
+  book = songbook.load("book") catch _ { return false }
+  book.rounds.has(round)
+}
+
+test "whatever has become of the file, Esc goes by what it holds" (steps: Steps) {
+  check_steps(steps)
+}
+
+// Screens are slow to draw, so that test tries only a few lists.
+test "it does after any two steps" { check_steps([each(Step.all), each(Step.all)]) }
+
+fn check_steps(steps: Steps) {
+  var player = in_the_well()
+  _ = player.press("old 3")
+  var backup = io.read("book"), has_failed = false, asked_about = List<Round>()
+  for step in steps + [Step.leave] {
+    open = composer_of(player.app).round
+    match step {
+      :say => _ = player.press("old ")
+      :take_back => if open.verse[1] is not none { _ = player.press("\x7f") }
+      :save => {
+        has_failed = player.press("3").contains("Not saved:")
+        if not has_failed { asked_about.clear() }
+      }
+      :leave => {
+        (file, known) = (Fs.files.get("book"), composer_of(player.app).vocabulary)
+        if player.press("\x1b").contains(question) {
+          expect not file_has(open) or has_failed or not asked_about.is_empty()
+          expect not player.press("\x1b").contains("This round is saved")
+          asked_about.push(open)
+        } else {
+          expect file_has(open) and not has_failed and not asked_about.has(open)
+          reopen(edit player, open)
+          asked_about.clear()
+        }
+
+        expect Fs.files.get("book") == file and composer_of(player.app).vocabulary == known
+      }
+      :remove_file => io.remove("book")
+      :spoil_file => io.save("book", "junk")
+      :back_up => if io.exists("book") { backup = io.read("book") }
+      :restore => io.save("book", backup)
+      :another_saves_the_same => {
+        _ = songbook.save("book", vocabulary_of("moon noun"), open) catch json.Error(_) {}
+      }
+    }
+  }
+}
+
+// A round that was left without a question has to be on the menu.
+fn reopen(edit player: Player, round: Round) {
+  listed = player.press("").lines().filter(line => line.contains("♪")).map(line => copy line)
+  place = listed.find_where(line => line.contains(poem.verse(round))) else panic("it isn't listed")
+  _ = player.press("\x1b[F" + "\x1b[A".repeat(listed.size - 1 - place) + "\r")
+  expect composer_of(player.app).round == round
 }
