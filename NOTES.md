@@ -1,8 +1,7 @@
 # Notes
 
 ## Open questions
-- Should a word that a saved round has be forgettable? The ticket doesn't make an exception, but the round couldn't come back without it (rule 6), so 5 refuses. The program never removes a round, so such a word stays for good.
-- Should a word in the open verse be forgettable? The verse has to stay as it was, and then neither its advice could be as if the word had never been taught (rule 10), nor could it be saved (rule 6). So 5 refuses until the word is taken back.
+- Does the file lack my round if it has the same verse, but gives one of its words other uses? The ticket calls that "the same round", but rule 6 promises the same score too. So leaving asks only if the score differs.
 
 ## Rules that must always hold
 1. Each tunnel gives back every word I say, unchanged, exactly its stated delay later, and gives back nothing else.
@@ -16,6 +15,7 @@
 9. Forgetting a word removes no other word, and changes no other word's uses.
 10. Once I'm told that a word is forgotten, the word lists and the advice are as if it had never been taught.
 11. However many words the songbook disagrees about, 5 on each lets me save my verse without starting again.
+12. I never leave a verse that the file lacks without being asked, or having it printed, short of closing the terminal or killing the program.
 
 ## Other rules
 - The verse loops: after its last word you go straight on with the first.
@@ -38,6 +38,9 @@
 - Changing a saved round and saving it adds another. The program never removes one.
 - A songbook that can't be read stops the program at the start, and is never overwritten. That includes one with a taught word that couldn't be taught or is listed twice, or with a round whose word is neither built in nor taught there. A word's uses may be listed in any order, but none twice.
 - Esc asks before it leaves an unsaved round. Ctrl-C doesn't ask: it prints the verse, and exits with 130.
+- Leaving a round that isn't blank goes by what the file holds at that moment. If it lacks the round or can't be read, that verse counts as unsaved until a save succeeds, or I leave it anyway. Until the next write, "This round is saved" goes by that look.
+- Looking writes nothing, brings no words, and doesn't wait for another player. The menu stays as it was, except that it gains the round that I leave, if another player saved the same one.
+- The file holds a round if it has one with the same cave, words and score, even if a word has other uses there.
 - 4 teaches the letters that are typed, whichever word is selected. If they aren't 1 to 7 letters, or are a word already, it says why until the next key, and for a taught word mentions 5. It does nothing in a replay.
 - In the teaching panel all uses begin off, and Enter needs one to three of them. Keys other than 1 to 6, Enter, Esc and Ctrl-C do nothing there, though Ctrl-Z still suspends and Ctrl-L redraws.
 - Teaching or cancelling leaves the verse, the beat and the typed letters alone. The word just taught is selected, even if someone else's uses stood.

@@ -43,6 +43,10 @@ A paste is ignored, so type your words. Closing the terminal saves nothing, so p
 songbook that can't be written doesn't stop the game from starting: you're told when it first has
 something to write there.
 
+When you leave a round, the game looks at the songbook. If that lacks the round or can't be read, Esc
+asks first, and Ctrl-C prints the verse. 3 saves the open round again, but other rounds that were
+removed from the file aren't put back.
+
 ## Your own words
 Type a word of up to 7 letters that the tunnels don't know, such as `moon`, and press 4. Keys 1 to 6
 turn its uses on and off, and Enter teaches it with one, two or three of them. From then on it's like

@@ -31,6 +31,55 @@ test "Esc asks about a round whose songbook has been removed, and 3 puts back th
   expect player.press("\x1b[F\r\x1b").contains(menu)
 }
 
+test "a blank round leaves at once, whatever has become of the songbook" {
+  var player = in_the_well()
+  io.save("book", "junk")
+  expect player.press("old \x1b\x1b\x7f\x1b").contains(menu)
+}
+
+test "a saved round is still saved after a change to it was asked about, and taken back" {
+  var player = in_the_well()
+  _ = player.press("old 3")
+  is_removed = each(true, false)
+  if is_removed { io.remove("book") }
+  expect player.press("bells \x1b").contains(question)
+  expect player.press("\x1b\x7f").contains("This round is saved") == not is_removed
+  expect player.press("\x1b").contains(question) == is_removed
+}
+
+test "a round that the file lacked isn't called saved when it's opened again" {
+  var player = in_the_well()
+  _ = player.press("old 3")
+  io.remove("book")
+  screen = player.press("\x1b0\x1b[F\r")
+  expect screen.contains("you say      │ old") and not screen.contains("saved")
+}
+
+test "leaving brings none of another player's words or rounds" {
+  var player = in_the_well(), other = in_the_well()
+  _ = player.press("old 3")
+  _ = other.press("moon42\r\r3")
+  screen = player.press("\x1b")
+  expect screen.contains(menu) and not screen.contains("moon")
+  expect player.press("\r").contains("139 suggested")
+}
+
+test "a round whose word has other uses in the file is saved if it scores the same there" {
+  var player = in_the_well()
+  _ = player.press("old moon42\r\rfalls 3")
+  (listing, is_saved) = each(("moon noun verb", true), ("moon verb", false))
+  theirs = vocabulary_of(listing)
+  io.remove("book")
+  _ = songbook.save("book", theirs, round_of(:well, "old moon falls", theirs))
+  expect player.press("\x1b").contains(if is_saved { menu } else { question })
+}
+
+test "the same verse in another cave isn't the open round" {
+  _ = songbook.save("book", vocabulary_of("moon noun"), round_of(:sea_cave, "old"))
+  var player = Player.writing(round_of(:viaduct, "old"))
+  expect player.press("\x1b").contains(question)
+}
+
 type Step =
   | say
   | take_back

@@ -106,6 +106,16 @@ pub fn Round.says(self, name: Str) -> Bool {
   @verse.any(said => said?.name() == name)
 }
 
+// Both have the same cave and the same names on each beat, whatever uses those have.
+pub fn Round.reads_like(self, other: Round) -> Bool {
+  if @cave != other.cave { return false }
+  for slot, said in @verse {
+    if said?.name() != other.verse[slot]?.name() { return false }
+  }
+
+  true
+}
+
 // What the singer says on this beat.
 pub fn Round.spoken(self, beat: Int) -> Word? {
   if beat < 0 { none } else { @verse[beat % @verse.size] }

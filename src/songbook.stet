@@ -23,6 +23,12 @@ pub fn Songbook.add(edit self, round: Round) {
   @rounds.push_unique(round)
 }
 
+// Whether the round would come back from this songbook with the same words and score. It may, even
+// if one of its words has other uses here.
+pub fn Songbook.holds(self, round: Round) -> Bool {
+  @rounds.any(saved => saved.reads_like(round) and saved.score() == round.score())
+}
+
 // The songbook, whose words are `theirs`, gives this one other uses than the game does. It may
 // disagree about more.
 pub data Clash { name: Text, theirs: Vocabulary }

@@ -132,3 +132,22 @@ test "a saved verse is printed at the end if its songbook has been spoiled" with
     expect read_file("songbook.json") == "junk"
   })
 }
+
+test "leaving doesn't wait for a player who is stuck in a save" with scenarios {
+  scenarios.run(main.main, autostart: false, () => {
+    stuck = start_command("", has_terminal: true)
+    other = start_command("", has_terminal: true)
+    _ = tasks.sleep(1s)
+    other.type_text("\rmoths 3")
+    _ = tasks.sleep(1s)
+    set_disk_fault(:slow(1m))
+    stuck.type_text("\rowls 3\x03")
+    _ = tasks.sleep(1s)
+    set_disk_fault(:ok)
+
+    other.type_text("\x1b")
+    _ = tasks.sleep(200ms)
+    other.type_text("q")
+    expect other.wait_for_exit(200ms) == 0 and stuck.wait_for_exit(2m) == 130
+  })
+}

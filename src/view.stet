@@ -8,11 +8,12 @@ import ./help_screen
 import ./lesson { Lesson }
 import ./lesson_screen { Panel }
 import ./menu_screen
+import ./poem
 import ./replay_screen { Replay }
 import ./round { Round }
 import ./songbook { Clash, Songbook }
 import ./styles { muted, strong }
-import ./vocabulary { Spelling, Uses, Word, taught_word }
+import ./vocabulary { Spelling, Uses, Vocabulary, Word, taught_word }
 
 // A round that's open.
 type Game {
@@ -25,12 +26,16 @@ type Game {
   report: Run? = none,
   // After a failed save, there's no telling what the file holds until another succeeds.
   doubts_book: Bool = false,
+  // The verses that the file lacked as the player went to leave. They too wait for a save.
+  missed_verses: Set<Text> = Set(),
 }
 
 pub type App {
   path: Path,
   // What the file held at the start or after the last write, with any uses that 5 has taken since.
   book: Songbook,
+  // What it held when the player last went to leave a round, unless there's been a write since.
+  last_look: Frozen<Songbook>? = none,
   seed: Int,
   menu_selection: Size = 0,
   game: Game? = none,
@@ -39,12 +44,37 @@ pub type App {
 
 pub fn App.new(path: Path, take book: Songbook, seed: Int) -> App { App { path, book, seed } }
 
-// The open round, if leaving it now would lose something.
-pub fn App.unsaved_round(self) -> Round? {
-  game = try @game
+// Whether leaving would lose something, as far as the game knows without reading the file.
+fn App.is_unsaved(self) -> Bool {
+  game = @game else return false
   open = game.composer.round
-  is_saved = not game.doubts_book and @book.rounds.has(open)
-  if open.is_blank() or is_saved { none } else { open }
+  if open.is_blank() { return false }
+  if game.doubts_book or game.missed_verses.has(poem.verse(open)) { return true }
+  if @last_look is some(file) { not file.holds(open) } else { not @book.rounds.has(open) }
+}
+
+// Reads the file, and returns the open round if leaving it now would lose something.
+pub fn App.look_before_leaving(edit self) -> Round? {
+  claim never uses files except [songbook.load]
+
+  open = try @game?.composer.round
+  if open.is_blank() { return none }
+
+  // No round can be counted on to come back from a file that can't be read.
+  @last_look = Frozen.of(songbook.load(@path) catch _ { Songbook.new() })
+  if not @is_unsaved() {
+    @book.add(open)  // If it was another player who saved it, the menu doesn't have it yet.
+    return none
+  }
+
+  if edit @game is some(game) { game.missed_verses.add(poem.verse(open)) }
+  open
+}
+
+// Goes back to the menu, or asks first.
+fn App.leave_if_saved(edit self) {
+  if @look_before_leaving() is none { @game = none }
+  if edit @game is some(game) { game.is_asking_to_save = true }
 }
 
 // Returns whether the round was saved.
@@ -56,8 +86,10 @@ fn App.save(edit self) -> Bool {
     return false
   }
 
+  @last_look = none
   game.composer.learn(@book.vocabulary)
   game.doubts_book = false
+  game.missed_verses.clear()
   true
 }
 
@@ -71,6 +103,7 @@ fn App.teach(edit self, parts: Uses) {
     return
   }
 
+  @last_look = none
   word = @book.vocabulary.find(name) else panic("a teaching leaves its word in the songbook")
   game.report = if word == taught_word(name, parts) {
     Run { text: "The tunnels have learned {with_uses(word)}.", style: styles.good }
@@ -93,27 +126,34 @@ fn App.forget(edit self, name: Spelling) {
   @book = songbook.forget(@path, @book.vocabulary, name, game.composer.round) catch e {
     match e {
       // Nothing can be written while other words disagree, but this one is settled all the same.
-      Clash(clash) if clash.theirs.disagrees_with(@book.vocabulary, name) =>
-        @book.with_uses(name, clash.theirs.taught[name])
-      else => {
-        game.report = Run { text: "Not forgotten: {e}", style: styles.bad }
-        return
+      Clash(clash) if clash.theirs.disagrees_with(@book.vocabulary, name) => {
+        @book = @book.with_uses(name, clash.theirs.taught[name])
+        game.part_with(mine, @book.vocabulary)
       }
+      else => game.report = Run { text: "Not forgotten: {e}", style: styles.bad }
     }
+
+    return
   }
 
-  if @book.vocabulary.find(name) is some(theirs) {
-    game.composer.adopt_uses(theirs)
-    game.report = Run {
+  @last_look = none
+  game.part_with(mine, @book.vocabulary)
+}
+
+// Goes on with a vocabulary that lacks this word, or gives it other uses, and says which.
+fn Game.part_with(edit self, mine: Word, known: Vocabulary) {
+  if known.find(mine.name()) is some(theirs) {
+    @composer.adopt_uses(theirs)
+    @report = Run {
       text: "The songbook has {with_uses(theirs)}, and that stands.",
       style: styles.bad,
     }
   } else {
-    game.report = Run { text: "The tunnels have forgotten {with_uses(mine)}.", style: styles.good }
+    @report = Run { text: "The tunnels have forgotten {with_uses(mine)}.", style: styles.good }
   }
 
-  game.composer.learn(@book.vocabulary)
-  game.composer.select(none)
+  @composer.learn(known)
+  @composer.select(none)
 }
 
 // As in "bloom (noun, verb)".
@@ -130,13 +170,14 @@ pub fn show(edit app: App) {
     return
   }
 
-  is_unsaved = app.unsaved_round() is not none
+  is_unsaved = app.is_unsaved()
   if edit app.game is some(game) {
     match show_game(edit game, is_unsaved) {
       :nothing => {}
       :save => _ = app.save()
       :save_and_leave => if app.save() { app.game = none }
       :leave => app.game = none
+      :leave_if_saved => app.leave_if_saved()
       :teach(parts) => app.teach(parts)
       :forget(name) => app.forget(name)
     }
@@ -148,7 +189,14 @@ pub fn show(edit app: App) {
   if ui.is_pressed(:char('?')) { app.shows_help = true }
 }
 
-type Request = nothing | save | save_and_leave | leave | teach(Uses) | forget(Spelling)
+type Request =
+  | nothing
+  | save
+  | save_and_leave
+  | leave
+  | leave_if_saved
+  | teach(Uses)
+  | forget(Spelling)
 
 fn show_game(edit game: Game, is_unsaved: Bool) -> Request {
   ui.intercept_keys(_ => {
@@ -185,10 +233,7 @@ fn show_game(edit game: Game, is_unsaved: Bool) -> Request {
     if ui.is_pressed(:char('2')) { game.replay = Replay.new() }
     if ui.is_pressed(:char('4')) { open_panel(edit game) }
     if ui.is_pressed(:char('5')) { return ask_to_forget(edit game) }
-    if ui.is_pressed(:escape) {
-      if not is_unsaved { return :leave }
-      game.is_asking_to_save = true
-    }
+    if ui.is_pressed(:escape) { return :leave_if_saved }
   }
 
   // A round that seems saved is saved again, since the file may have changed since it was read.
