@@ -125,9 +125,11 @@ fn word_list(edit composer: Composer) {
   width = max(choices.map(word => tile_width(word)).max() else 0, min_tile_width)
   ui.with_size((columns, _) => {
     across = ui.GridColumns.of(columns / width) else 1
-    composer.selected = ui.grid("words", choices.size, composer.selected, across, gap: 0, index => {
+    position = ui.grid("words", choices.size, composer.selected, across, gap: 0, index => {
       ui.styled_text(tile(composer.round, composer.slot, choices[index]), wraps: false)
     })
+
+    if position != composer.selected { composer.pick(position) }
   })
 }
 

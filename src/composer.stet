@@ -13,13 +13,24 @@ pub type Composer {
   pub readonly typed: Text = "",
   pub readonly shows_all_words: Bool = false,
   // A position in `choices`.
-  pub selected: Size = 0,
+  pub readonly selected: Size = 0,
   // Shuffles equally good suggestions, so that each game starts from different words.
   seed: Int,
 } where slot < round.verse.size
+  // Nothing but typing or picking sets another word up to replace one of the player's.
+  claim every pub method except [pick] {
+    if (old self).spares_own_word() { @spares_own_word() }
+  }
+
+// Unless something is typed, saying the selected word wouldn't replace this beat's own.
+spec fn Composer.spares_own_word(self) -> Bool {
+  own = @round.verse[@slot]
+  not @typed.is_empty() or own is none or @selected_word() is none or @selected_word() == own
+}
 
 pub fn Composer.new(take round: Round, take known: Vocabulary, seed: Int) -> Composer {
   claim result.round == old round and identical(result.vocabulary, old known)
+  claim result.spares_own_word()
 
   var composer = Composer { round, vocabulary: known, seed }
   composer.go_to_gap()
@@ -91,6 +102,13 @@ pub fn Composer.select(edit self, word: Word?) {
   claim @round == old @round and @slot == old @slot and @typed == old @typed
 
   @selected = @choices().find_where(listed => word == listed) else 0
+}
+
+// Selects the word at this position in `choices`, because the player chose it.
+pub fn Composer.pick(edit self, position: Size) {
+  claim @round == old @round and @slot == old @slot and @typed == old @typed
+
+  @selected = position
 }
 
 pub fn Composer.type_letter(edit self, letter: Char) {

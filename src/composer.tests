@@ -20,7 +20,7 @@ test "every word can be said by typing it in full, whether or not it suits" {
   selected = each(0, 5)
   for word in built_in_words {
     var composer = composer_with("old bells")
-    composer.selected = selected
+    composer.pick(selected)
     composer.type_and_say(word.name())
     expect composer.round.verse[2] == word
   }
@@ -38,7 +38,7 @@ test "a taught word is found by typing, in the same order as any other" {
 test "the same word stays selected when the vocabulary grows" {
   var composer = composer_with("old")
   if each(true, false) { composer.toggle_all_words() }
-  composer.selected = each(0, 20)
+  composer.pick(each(0, 20))
   before = composer.selected_word()
   composer.learn(vocabulary_of("acorns nouns, moon noun"))
   expect composer.selected_word() == before and composer.choices().size == 141
@@ -108,7 +108,7 @@ test "a move changes at most the beat that it's about" (
         composer.type_letter(letter)
         typed.push_char(letter)
       }
-      :select(index) => composer.selected = index
+      :select(index) => composer.pick(index)
       :step(distance) => {
         composer.step(distance)
         slot = (slot + distance).floor_mod(cave.slots)
