@@ -16,6 +16,7 @@
 10. Once I'm told that a word is forgotten, the word lists and the advice are as if it had never been taught.
 11. However many words the songbook disagrees about, 5 on each lets me save my verse without starting again.
 12. I never leave a verse that the file lacks without being asked, or having it printed, short of closing the terminal or killing the program.
+13. A word in my verse is only replaced by one that I typed for or picked.
 
 ## Other rules
 - The verse loops: after its last word you go straight on with the first.
@@ -26,6 +27,8 @@
 - A word that doesn't suit can still be typed and said. It just isn't suggested.
 - Suggestions that would doom an unfinished column come last, and among equals a word that's already in the verse comes after new ones. The rest of the order is shuffled for each game.
 - Typing searches the whole vocabulary. A word typed in full comes first, and then those that suit.
+- On an empty beat, or while I type, the first word listed is selected. Otherwise the beat's own word is, even once I've taken back my last letter. If that isn't listed, none is, and Enter and Space change nothing.
+- With no word selected, an arrow, Home, Page Up or Page Down selects the first, End the last, and a click the one under it. The wheel only scrolls.
 - After a word is said, the cursor goes to the next beat that has none, or stays if the verse is full.
 - Backspace or Delete on a beat with no word goes back one beat and clears that. It stops at the first beat, though Tab and Shift-Tab go round the ends. Ctrl-H is Backspace too.
 - A column that fits several patterns scores once, and only the first of them is ticked.

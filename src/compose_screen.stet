@@ -23,7 +23,7 @@ pub fn show(edit composer: Composer, edit advisor: Advisor, takes_keys: Bool) {
     ui.column(width: :fixed(2 * pattern_width), () => pattern_list(composer, word))
   })
 
-  word_list(edit composer)
+  word_list(edit composer, word)
   ui.intercept_keys(
     event => takes_keys and event is :key(key, mods) and handle_key(edit composer, key, mods)
   )
@@ -108,8 +108,9 @@ fn pattern_list(composer: Composer, word: Word?) {
   }
 }
 
-fn word_list(edit composer: Composer) {
+fn word_list(edit composer: Composer, selected_word: Word?) {
   choices = composer.choices()
+  selected = choices.find_where(word => selected_word == word)
   source = if composer.is_suggesting() {
     "{choices.size} suggested"
   } else {
@@ -125,12 +126,37 @@ fn word_list(edit composer: Composer) {
   width = max(choices.map(word => tile_width(word)).max() else 0, min_tile_width)
   ui.with_size((columns, _) => {
     across = ui.GridColumns.of(columns / width) else 1
-    position = ui.grid("words", choices.size, composer.selected, across, gap: 0, index => {
+    position = word_grid(choices.size, selected, across, index => {
       ui.styled_text(tile(composer.round, composer.slot, choices[index]), wraps: false)
     })
 
-    if position != composer.selected { composer.pick(position) }
+    if position != selected and position is some(picked) { composer.pick(picked) }
   })
+}
+
+// Like `ui.grid`, but it can begin with no tile selected.
+fn word_grid(count: Size, selected: Size?, across: ui.GridColumns, draw: fn(Size)) -> Size? {
+  if selected is some(position) {
+    return ui.grid("words", count, position, across, gap: 0, draw)
+  }
+
+  var picked: Size? = none
+  for key in [tui.Key.up, :down, :left, :right, :page_up, :page_down, :home, :end] {
+    if count > 0 and ui.is_pressed(key) {
+      picked = if key is :end { count - 1 } else { 0 }
+    }
+  }
+
+  ui.scroll_list("unselected", count.ceil_div(across), takes_focus: false, row => ui.row(() => {
+    for index in row * across..(row + 1) * across {
+      ui.column(width: :fill, () => if index < count {
+        draw(index)
+        if ui.is_clicked() { picked = index }
+      })
+    }
+  }))
+
+  picked
 }
 
 fn why_no_words(composer: Composer) -> Text {

@@ -12,8 +12,8 @@ pub type Composer {
   pub readonly slot: Size = 0,
   pub readonly typed: Text = "",
   pub readonly shows_all_words: Bool = false,
-  // A position in `choices`.
-  pub readonly selected: Size = 0,
+  // It only counts while it's among the `choices`.
+  selected: Word? = none,
   // Shuffles equally good suggestions, so that each game starts from different words.
   seed: Int,
 } where slot < round.verse.size
@@ -25,7 +25,7 @@ pub type Composer {
 // Unless something is typed, saying the selected word wouldn't replace this beat's own.
 spec fn Composer.spares_own_word(self) -> Bool {
   own = @round.verse[@slot]
-  not @typed.is_empty() or own is none or @selected_word() is none or @selected_word() == own
+  not @typed.is_empty() or own is none or @selected == own
 }
 
 pub fn Composer.new(take round: Round, take known: Vocabulary, seed: Int) -> Composer {
@@ -74,17 +74,18 @@ pub fn Composer.choices(self) -> List<Word> {
   )
 }
 
-pub fn Composer.selected_word(self) -> Word? { @choices().get(@selected) }
+pub fn Composer.selected_word(self) -> Word? {
+  word = try @selected
+  if @choices().has(word) { word } else { none }
+}
 
-// Goes on with a vocabulary that may have changed. That moves the words about in the list, so this
-// finds the selected one again.
+// Goes on with a vocabulary that may have changed, and with the same word selected if it can.
 pub fn Composer.learn(edit self, take known: Vocabulary) {
   claim @round == old @round and @slot == old @slot and @typed == old @typed
   claim identical(@vocabulary, old known)
 
-  word = @selected_word()
   @vocabulary = known
-  @select(word)
+  if @selected_word() is none { @reset_selection() }
 }
 
 // Gives this word's uses to each word of its name in the verse.
@@ -95,27 +96,29 @@ pub fn Composer.adopt_uses(edit self, word: Word) {
   }
 
   @round = @round.with_uses_of(word)
+  @reset_selection()
 }
 
-// Selects the word if it's listed, and otherwise the first.
-pub fn Composer.select(edit self, word: Word?) {
+// Selects this beat's own word, or the first one listed if the beat is empty or something is typed.
+pub fn Composer.reset_selection(edit self) {
   claim @round == old @round and @slot == old @slot and @typed == old @typed
 
-  @selected = @choices().find_where(listed => word == listed) else 0
+  own = @round.verse[@slot]
+  @selected = if own is none or not @typed.is_empty() { @choices().first() } else { own }
 }
 
 // Selects the word at this position in `choices`, because the player chose it.
 pub fn Composer.pick(edit self, position: Size) {
   claim @round == old @round and @slot == old @slot and @typed == old @typed
 
-  @selected = position
+  @selected = @choices().get(position)
 }
 
 pub fn Composer.type_letter(edit self, letter: Char) {
   claim @round == old @round and @slot == old @slot
 
   @typed.push_char(letter.lower_ascii())
-  @selected = 0
+  @reset_selection()
 }
 
 pub fn Composer.toggle_all_words(edit self) {
@@ -144,6 +147,12 @@ pub fn Composer.say(edit self) {
     hints.sounds_well(@round, old @slot)
   }
 
+  // A word is only replaced by one that was picked, or that begins with what's typed.
+  claim if (old self).spares_own_word() and (old @round).verse[old @slot] is some(own) {
+    @round.verse[old @slot] is some(said)
+      and (said == own or (not (old @typed).is_empty() and said.name().starts_with(old @typed)))
+  }
+
   word = @selected_word() else return
   @round.put(@slot, word)
   @go_to_gap()
@@ -167,7 +176,7 @@ pub fn Composer.take_back(edit self) {
     }
 
   if @typed.pop() is not none {
-    @selected = 0
+    @reset_selection()
     return
   }
 
@@ -200,5 +209,5 @@ fn Composer.go_to(edit self, slot: Size) {
 
   @slot = slot
   @typed.clear()
-  @select(@round.verse[slot])
+  @reset_selection()
 }

@@ -3,8 +3,10 @@ import system { FakeDisk, FakeLog }
 import extra/term_ui as ui
 import ./player { Player, rows, text_at }
 import ./round { Round }
-import ./samples { round_of }
+import ./samples { perfect_verse, round_of }
+import ./songbook
 import ./view { composer_of }
+import ./vocabulary { Vocabulary }
 
 with Fs, Disk, FileInfo, FileControl = FakeDisk.new(), Log = FakeLog.new()
 
@@ -46,4 +48,60 @@ test "a saved round's own word is selected only while it's listed" {
   expect player.press("1") == screen and highlighted(edit player) is none
   expect advice(player.press("\t\t")) == "For a perfect round, try beat 1 again."
   expect highlighted(edit player) == "ring"
+}
+
+fn on_the_flawed_beat() -> Player {
+  var player = Player.writing(Round.new(:well))
+  _ = player.press("{flawed_verse} ")
+  player
+}
+
+test "with none selected, an arrow picks the first word, End the last and a click its own" {
+  (keys, position) = each(
+    ("\x1b[A", 0),
+    ("\x1b[B", 0),
+    ("\x1b[C", 0),
+    ("\x1b[D", 0),
+    ("\x1b[H", 0),
+    ("\x1b[6~", 0),
+    ("\x1b[F", 47),
+    ("\x1b[B\x1b[B\x1b[C", 4),
+    ("\x1b[<0;6;17M\x1b[<0;6;17m", 0),
+    ("\x1b[<0;32;18M\x1b[<0;32;18m", 4),
+  )
+  var player = on_the_flawed_beat()
+  word = composer_of(player.app).choices()[position]
+  expect player.press(keys).contains("If you say {word.name()} ")
+  expect highlighted(edit player) == word.name()
+  _ = player.press("\r")
+  expect composer_of(player.app).round == round_of(:well, flawed_verse).with_word(6, word)
+}
+
+test "the words stay where they are as the first is selected" {
+  var player = on_the_flawed_beat()
+  player.session.resize((each(80, 81, 82, 140), 24))
+  expect rows(player.press(""), 15, 24) == rows(player.press("\x1b[C"), 15, 24)
+}
+
+test "whatever else was pressed, Enter keeps a word unless another is typed for or picked" {
+  keys = each(
+    "s\x7f",
+    "s\x1b[C\x7f",
+    "s\x1b",
+    "\x1b[C\t\x1b[Z",
+    "\x1b[C11",
+    "1s\x7f",
+    "3",
+    "s42\r\x7f",
+    "s42\r5\x7f",
+    "\x1b\x1b[C\x1b",
+    "2\x1b[C\x1b",
+    "?\x1b[C\x1b",
+  )
+  verse = each(flawed_verse, perfect_verse)
+  var player = Player.writing(Round.new(:well))
+  _ = songbook.teach("book", Vocabulary {}, "bloom", [:adjective, :noun, :verb])
+  _ = player.press("{verse} {keys}")
+  _ = player.press("\r")
+  expect composer_of(player.app).round == round_of(:well, verse)
 }

@@ -116,7 +116,7 @@ fn App.teach(edit self, parts: Uses) {
 
   game.panel = none
   game.composer.learn(@book.vocabulary)
-  game.composer.select(word)
+  game.composer.reset_selection()  // The word is typed in full, so it comes first.
 }
 
 // Forgets a taught word, or takes the songbook's uses for it if those are different.
@@ -153,7 +153,7 @@ fn Game.part_with(edit self, mine: Word, known: Vocabulary) {
   }
 
   @composer.learn(known)
-  @composer.select(none)
+  @composer.reset_selection()
 }
 
 // As in "bloom (noun, verb)".
