@@ -21,22 +21,27 @@ fn press(game: HostProcess, keys: Str, pause: Duration = 200ms) -> Text {
   screen_of(game)
 }
 
-// Has said "old" in the Well, and another game's write is stuck for this long.
-fn behind_a_stuck_write(time: Duration = 1m) -> HostProcess {
-  write_file("songbook.json", book_with_moon)
-  stuck = start_command("", has_terminal: true)
+// Has said "old" in the Well, and lists the whole vocabulary, which no game shuffles.
+fn start_game() -> HostProcess {
   game = start_command("", has_terminal: true)
   _ = tasks.sleep(1s)
-  _ = press(game, "\rold ")
-  set_disk_fault(:slow(time))
-  _ = press(stuck, "\rowls 3\x03")
-  set_disk_fault(:ok)
+  _ = press(game, "\rold 1")
   game
+}
+
+// Starts another game, whose write is stuck for this long.
+fn hold_up_writes(time: Duration = 1m) {
+  stuck = start_game()
+  set_disk_fault(:slow(time))
+  _ = press(stuck, "owls 3\x03")
+  set_disk_fault(:ok)
 }
 
 test "a failure outlasts the keys pressed during its wait, and Ctrl-C waits once" with scenarios {
   scenarios.run(main.main, autostart: false, () => {
-    game = behind_a_stuck_write()
+    write_file("songbook.json", book_with_moon)
+    game = start_game()
+    hold_up_writes()
     _ = press(game, "moon5", 1s)
     screen = press(game, "\x1b", 3s)
     expect rows(screen, 1, 2).starts_with("Not forgotten: ") and screen.contains("beat 2: moon▏")
@@ -58,5 +63,79 @@ test "a save drops none of the keys that come in one burst with it" with scenari
     screen = press(game, "\rold bells ring 3cold ")
     expect screen.contains("score 8 of 28") and screen.contains("│ old     bells   ring    cold ")
     expect read_file("songbook.json") is some(saved) and saved.contains(`"bells","ring",null`)
+  })
+}
+
+// "\x1b[27u" is an Esc that isn't taken for Alt.
+table Write      | keys: Str   | failure: Str {
+  save           | "3"         | "Not saved: "
+  save_and_leave | "\x1b[27u3" | "Not saved: "
+  save_in_replay | "2 3"       | "Not saved: "
+  teach          | "sea42\r"   | "Not taught: "
+  forget         | "moon5"     | "Not forgotten: "
+}
+
+// Some of these would hide what others did, so each test begins with each of them.
+const stray_keys: List<Text> = ["s", "\x1b", "\x7f", "\r", "3", "\t", "\x1b[C", "?"]
+
+// Presses this key and the next two, which takes 600 ms.
+fn press_from(game: HostProcess, first: Int) {
+  for index in first..first + 3 { _ = press(game, stray_keys[index % stray_keys.size]) }
+}
+
+test "once any write gives up, it's as if no keys had been pressed meanwhile" with scenarios {
+  scenarios.run(main.main, autostart: false, () => {
+    write = each(Write.all)
+    write_file("songbook.json", book_with_moon)
+    patient = start_game()
+    hasty = stray_keys.map(_ => start_game())
+    hold_up_writes()
+    failed = press(patient, write.keys, 3.5s)
+    expect failed.contains(write.failure)
+    next = press(patient, "\x1b")
+    for first, game in hasty {
+      _ = press(game, write.keys)
+      press_from(game, first)
+      expect press(game, "\x0c", 2.7s) == failed
+
+      // That was half a second after the wait.
+      expect press(game, "\x1b") == next and next != failed
+    }
+  })
+}
+
+test "Ctrl-C ends the game after one wait, whichever key came just before it" with scenarios {
+  scenarios.run(main.main, autostart: false, () => {
+    game = start_game()
+    hold_up_writes(each(2s, 1m))
+    _ = press(game, "3")
+    _ = press(game, each(stray_keys))
+    game.type_text("\x03")
+    expect game.wait_for_exit(3s) == 130
+  })
+}
+
+test "a write that waits and then succeeds, or fails otherwise, drops no key" with scenarios {
+  scenarios.run(main.main, autostart: false, () => {
+    (first, is_refused) = (each(0..stray_keys.size), each(true, false))
+    write_file("songbook.json", book_with_moon)
+    (patient, hasty) = (start_game(), start_game())
+    hold_up_writes(2s)
+    for game in [patient, hasty] {
+      _ = press(game, if is_refused { "moon moon5" } else { "be3" })
+    }
+
+    press_from(hasty, first)
+    _ = tasks.sleep(2s)
+    press_from(patient, first)
+    expect screen_of(hasty) == screen_of(patient)
+  })
+}
+
+test "Alt and a key isn't taken for Esc, however long the game has been idle" with scenarios {
+  scenarios.run(main.main, autostart: false, () => {
+    game = start_game()
+    before = press(game, "be", each(10ms, 5s))
+    expect press(game, each("\x1b0", "\x1b\x7f")) == before
   })
 }
