@@ -37,7 +37,8 @@
 - A perfect round may repeat words, so "within reach" doesn't promise the top score.
 - An unfinished round can be replayed and saved too. A blank one isn't saved, and one that the file already has isn't added twice.
 - The file is read at the start and at each save, teaching or forgetting, and the menu and "This round is saved" go by that. If it's removed or replaced in between, 3 saves the open round again. After a save fails, the open round counts as unsaved until a save succeeds. A teaching or a forgetting that fails doesn't change whether it counts as saved.
-- A save, a teaching or a forgetting that has waited 3 seconds for another player's to end fails, and can be tried again.
+- A save, a teaching or a forgetting that has waited 3 seconds for another player's to end fails, and can be tried again. The keys that were pressed meanwhile are dropped, except Ctrl-C, Ctrl-Z and Ctrl-L, which leave the reason showing. Keys work again within half a second. A write that succeeds, or fails for another reason, drops none.
+- During a write's wait, Alt and a key can't be told from Esc and that key, and counts as those two.
 - Changing a saved round and saving it adds another. The program never removes one.
 - A songbook that can't be read stops the program at the start, and is never overwritten. That includes one with a taught word that couldn't be taught or is listed twice, or with a round whose word is neither built in nor taught there. A word's uses may be listed in any order, but none twice.
 - Esc asks before it leaves an unsaved round. Ctrl-C doesn't ask: it prints the verse, and exits with 130.

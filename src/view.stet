@@ -1,4 +1,5 @@
 // Which screen is showing, and the keys that lead from one to another.
+import io
 import extra/term_ui as ui
 import extra/tui { Run }
 import ./advisor { Advisor }
@@ -15,6 +16,11 @@ import ./songbook { Clash, Songbook }
 import ./styles { muted, strong }
 import ./vocabulary { Spelling, Uses, Vocabulary, Word, taught_word }
 
+// The keys that were pressed during a wait arrive after it, and are dropped for this many ticks. A
+// deadline could pass before they were all read, but the event loop reads between any two ticks.
+const ticks_of_dropping = 5
+const tick_length = 50ms
+
 // A round that's open.
 type Game {
   composer: Composer,
@@ -28,6 +34,8 @@ type Game {
   doubts_book: Bool = false,
   // The verses that the file lacked as the player went to leave. They too wait for a save.
   missed_verses: Set<Text> = Set(),
+  // This counts down after a write has given up waiting.
+  ticks_left_to_drop: Size = 0,
 }
 
 pub type App {
@@ -83,6 +91,7 @@ fn App.save(edit self) -> Bool {
   @book = songbook.save(@path, @book.vocabulary, game.composer.round) catch e {
     game.report = Run { text: "Not saved: {e}", style: styles.bad }
     game.doubts_book = true
+    if e is io.Error { reason: :busy, .. } { game.ticks_left_to_drop = ticks_of_dropping }
     return false
   }
 
@@ -100,6 +109,7 @@ fn App.teach(edit self, parts: Uses) {
   name = panel.lesson.name
   @book = songbook.teach(@path, @book.vocabulary, name, parts) catch e {
     panel.complaint = "Not taught: {e}"
+    if e is io.Error { reason: :busy, .. } { game.ticks_left_to_drop = ticks_of_dropping }
     return
   }
 
@@ -124,6 +134,7 @@ fn App.forget(edit self, name: Spelling) {
   edit game = @game else panic("a word is only forgotten in an open round")
   mine = @book.vocabulary.find(name) else panic("only a word that's known is forgotten")
   @book = songbook.forget(@path, @book.vocabulary, name, game.composer.round) catch e {
+    if e is io.Error { reason: :busy, .. } { game.ticks_left_to_drop = ticks_of_dropping }
     match e {
       // Nothing can be written while other words disagree, but this one is settled all the same.
       Clash(clash) if clash.theirs.disagrees_with(@book.vocabulary, name) => {
@@ -199,7 +210,9 @@ type Request =
   | forget(Spelling)
 
 fn show_game(edit game: Game, is_unsaved: Bool) -> Request {
-  ui.intercept_keys(_ => {
+  if game.ticks_left_to_drop > 0 and ui.every("drop", tick_length) { game.ticks_left_to_drop -= 1 }
+  ui.intercept_keys(event => {
+    if game.ticks_left_to_drop > 0 { return event is not :key(:char('c' | 'z' | 'l'), :ctrl) }
     game.report = none
     false
   })

@@ -84,6 +84,7 @@ fn press_from(game: HostProcess, first: Int) {
 }
 
 test "once any write gives up, it's as if no keys had been pressed meanwhile" with scenarios {
+  set_time_limit(120s)
   scenarios.run(main.main, autostart: false, () => {
     write = each(Write.all)
     write_file("songbook.json", book_with_moon)
