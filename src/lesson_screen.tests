@@ -130,3 +130,13 @@ test "if the word can't be written, it isn't taught, and the panel stays and say
   Fs.free_bytes = 1 << 20
   expect player.press("\r").contains("If you say moon")
 }
+
+test "a word with an accent shows as typed, and can't be said or taught until that's taken back" {
+  var player = in_the_well()
+  screen = player.press("café")
+  expect screen.contains("Say on beat 1: café▏ 0 from") and player.press("\r") == screen
+  refused = player.press("4")
+  expect rows(refused, 1, 2) == "A word can only be taught if it has 1 to 7 letters, a to z."
+  expect not refused.contains(title) and not Fs.files.has("book")
+  expect player.press("\x7fe42\r").contains("learned cafe (noun).")
+}
