@@ -26,6 +26,7 @@
 - A songbook that can't be written doesn't stop the start. That only shows at a save, a teaching or a forgetting.
 - A word that doesn't suit can still be typed and said. It just isn't suggested.
 - Suggestions that would doom an unfinished column come last, and among equals a word that's already in the verse comes after new ones. The rest of the order is shuffled for each game.
+- A letter outside a to z shows as typed, even a capital, and one Backspace takes it back with its accents. No word matches such typing, and 4 says that only a to z can be taught. Other digits, punctuation, symbols and invisible characters type nothing.
 - Typing searches the whole vocabulary. A word typed in full comes first, and then those that suit.
 - On an empty beat, or while I type, the first word listed is selected. Otherwise the beat's own word is, even once I've taken back my last letter. If that isn't listed, none is, and Enter and Space change nothing.
 - With no word selected, an arrow, Home, Page Up or Page Down selects the first, End the last, and a click the one under it. The wheel only scrolls.

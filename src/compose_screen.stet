@@ -1,4 +1,5 @@
 // The screen on which a round is written.
+import unicode
 import extra/term_ui as ui
 import extra/tui { Run, Style }
 import ./advisor { Advisor }
@@ -33,7 +34,7 @@ fn handle_key(edit composer: Composer, key: tui.Key, mods: tui.Mods) -> Bool {
   match key {
     :char('h') if mods is :ctrl => composer.take_back()  // Some terminals send Backspace this way.
     _ if mods.has_ctrl or mods.has_alt => return false
-    :char(letter) if letter is 'a'..='z' | 'A'..='Z' => composer.type_letter(letter)
+    :char(letter) if is_part_of_a_letter(letter) => composer.type_letter(letter)
     :enter | :char(' ') => composer.say()
     :backspace | :delete => composer.take_back()
     :tab => composer.step(if mods.has_shift { -1 } else { 1 })
@@ -43,6 +44,13 @@ fn handle_key(edit composer: Composer, key: tui.Key, mods: tui.Mods) -> Bool {
   }
 
   true
+}
+
+// A letter of any alphabet, or a mark such as an accent, which a terminal may send after its
+// letter.
+fn is_part_of_a_letter(typed: Char) -> Bool {
+  is_mark = unicode.category(typed) is :nonspacing_mark | :spacing_mark
+  (unicode.is_letter(typed) or is_mark) and not unicode.is_default_ignorable(typed)
 }
 
 // A title with a rule after it.

@@ -2,6 +2,7 @@
 must not panic
 
 import random
+import unicode
 import ./hints
 import ./round { Round }
 import ./vocabulary { Vocabulary, Word }
@@ -175,7 +176,8 @@ pub fn Composer.take_back(edit self) {
       old @slot
     }
 
-  if @typed.pop() is not none {
+  if not @typed.is_empty() {
+    @typed.truncate(unicode.grapheme_start(@typed, @typed.size - 1))
     @reset_selection()
     return
   }
