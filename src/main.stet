@@ -12,7 +12,13 @@ import ./type_ahead { KeySeparator, ReadTimes, Reads }
 import ./view { App }
 
 // Nothing else can write over a songbook, or remove one.
-claim never uses files except [songbook.load, songbook.save, songbook.teach, songbook.forget]
+claim never uses files except [
+  songbook.load,
+  songbook.look,
+  songbook.save,
+  songbook.teach,
+  songbook.forget,
+]
 
 // A verse toy: your words come back from three tunnels, and the echoes must form phrases.
 data Options {

@@ -268,6 +268,18 @@ pub fn load(path: Path) -> Songbook {
   decode(contents)
 }
 
+// What can be counted on to come back from the file, which is nothing if it can't be read. That
+// goes for a pipe or a device too, whose reading could wait for ever.
+pub fn look(path: Path) -> Songbook {
+  claim never uses files except [files.read]
+
+  {
+    if io.stat(path)?.kind == :file { load(path) } else { Songbook.new() }
+  } catch _ {
+    Songbook.new()
+  }
+}
+
 // Adds the round, whose words have to be among those that the game knows.
 pub fn save(path: Path, known: Vocabulary, round: Round) -> Songbook {
   claim never uses files except [update]

@@ -69,6 +69,15 @@ test "a songbook that can't be opened isn't taken for an empty one" {
   expect load("book") fails io.Error { reason: :denied, .. }
 }
 
+test "a look finds nothing in a songbook that can't be opened, or isn't an ordinary file" {
+  book = save("book", Vocabulary {}, round_of(:well, "old"))
+  expect look("book") == book
+  Fs.files["/dev/book"] = Fs.files["book"]
+  expect load("/dev/book") == book and look("/dev/book") == Songbook.new()
+  Fs.denied.push("book")
+  expect look("book") == Songbook.new()
+}
+
 test "whatever fails during a save, the earlier rounds survive, and so does one that was saved" {
   (first, second) = (round_of(:well, perfect_verse), round_of(:cellar, "owls"))
   _ = save("book", Vocabulary {}, first)

@@ -63,13 +63,11 @@ fn App.is_unsaved(self) -> Bool {
 
 // Reads the file, and returns the open round if leaving it now would lose something.
 pub fn App.look_before_leaving(edit self) -> Round? {
-  claim never uses files except [songbook.load]
+  claim never uses files except [files.read]
 
   open = try @game?.composer.round
   if open.is_blank() { return none }
-
-  // No round can be counted on to come back from a file that can't be read.
-  @last_look = Frozen.of(songbook.load(@path) catch _ { Songbook.new() })
+  @last_look = Frozen.of(songbook.look(@path))
   if not @is_unsaved() {
     @book.add(open)  // If it was another player who saved it, the menu doesn't have it yet.
     return none
