@@ -41,7 +41,8 @@ type Game {
 pub type App {
   path: Path,
   // What the file held at the start or after the last write, with any uses that 5 has taken since.
-  book: Songbook,
+  // It's frozen because the App is copied at each key, even one that's dropped.
+  book: Frozen<Songbook>,
   // What it held when the player last went to leave a round, unless there's been a write since.
   last_look: Frozen<Songbook>? = none,
   seed: Int,
@@ -50,7 +51,9 @@ pub type App {
   shows_help: Bool = false,
 }
 
-pub fn App.new(path: Path, take book: Songbook, seed: Int) -> App { App { path, book, seed } }
+pub fn App.new(path: Path, take book: Songbook, seed: Int) -> App {
+  App { path, book: Frozen.of(book), seed }
+}
 
 // Whether leaving would lose something, as far as the game knows without reading the file.
 fn App.is_unsaved(self) -> Bool {
@@ -69,7 +72,8 @@ pub fn App.look_before_leaving(edit self) -> Round? {
   if open.is_blank() { return none }
   @last_look = Frozen.of(songbook.look(@path))
   if not @is_unsaved() {
-    @book.add(open)  // If it was another player who saved it, the menu doesn't have it yet.
+    // If it was another player who saved it, the menu doesn't have it yet.
+    if not @book.rounds.has(open) { @book.edit_value(book => book.add(open)) }
     return none
   }
 
@@ -86,14 +90,14 @@ fn App.leave_if_saved(edit self) {
 // Returns whether the round was saved.
 fn App.save(edit self) -> Bool {
   edit game = @game else panic("only an open round is saved")
-  @book = songbook.save(@path, @book.vocabulary, game.composer.round) catch e {
+  written = songbook.save(@path, @book.vocabulary, game.composer.round) catch e {
     game.report = Run { text: "Not saved: {e}", style: styles.bad }
     game.doubts_book = true
     if e is io.Error { reason: :busy, .. } { game.ticks_left_to_drop = ticks_of_dropping }
     return false
   }
 
-  @last_look = none
+  (@book, @last_look) = (Frozen.of(written), none)
   game.composer.learn(@book.vocabulary)
   game.doubts_book = false
   game.missed_verses.clear()
@@ -105,13 +109,13 @@ fn App.teach(edit self, parts: Uses) {
   edit game = @game else panic("a word is only taught in an open round")
   edit panel = game.panel else panic("a word is only taught from the panel")
   name = panel.lesson.name
-  @book = songbook.teach(@path, @book.vocabulary, name, parts) catch e {
+  written = songbook.teach(@path, @book.vocabulary, name, parts) catch e {
     panel.complaint = "Not taught: {e}"
     if e is io.Error { reason: :busy, .. } { game.ticks_left_to_drop = ticks_of_dropping }
     return
   }
 
-  @last_look = none
+  (@book, @last_look) = (Frozen.of(written), none)
   word = @book.vocabulary.find(name) else panic("a teaching leaves its word in the songbook")
   game.report = if word == taught_word(name, parts) {
     Run { text: "The tunnels have learned {with_uses(word)}.", style: styles.good }
@@ -131,12 +135,12 @@ fn App.teach(edit self, parts: Uses) {
 fn App.forget(edit self, name: Spelling) {
   edit game = @game else panic("a word is only forgotten in an open round")
   mine = @book.vocabulary.find(name) else panic("only a word that's known is forgotten")
-  @book = songbook.forget(@path, @book.vocabulary, name, game.composer.round) catch e {
+  written = songbook.forget(@path, @book.vocabulary, name, game.composer.round) catch e {
     if e is io.Error { reason: :busy, .. } { game.ticks_left_to_drop = ticks_of_dropping }
     match e {
       // Nothing can be written while other words disagree, but this one is settled all the same.
       Clash(clash) if clash.theirs.disagrees_with(@book.vocabulary, name) => {
-        @book = @book.with_uses(name, clash.theirs.taught[name])
+        @book = Frozen.of(@book.with_uses(name, clash.theirs.taught[name]))
         game.part_with(mine, @book.vocabulary)
       }
       else => game.report = Run { text: "Not forgotten: {e}", style: styles.bad }
@@ -145,7 +149,7 @@ fn App.forget(edit self, name: Spelling) {
     return
   }
 
-  @last_look = none
+  (@book, @last_look) = (Frozen.of(written), none)
   game.part_with(mine, @book.vocabulary)
 }
 
