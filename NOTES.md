@@ -37,7 +37,7 @@
 - The advice asks for another word on this beat if that would do, even if changing another beat would too. Otherwise it names the nearest beat behind that would do by itself, going round the end, or failing that, the nearest that would do along with this one.
 - A perfect round may repeat words, so "within reach" doesn't promise the top score.
 - An unfinished round can be replayed and saved too. A blank one isn't saved, and one that the file already has isn't added twice.
-- The file is read at the start and at each save, teaching or forgetting, and the menu and "This round is saved" go by that. If it's removed or replaced in between, 3 saves the open round again. After a save fails, the open round counts as unsaved until a save succeeds. A teaching or a forgetting that fails doesn't change whether it counts as saved.
+- The file is read at the start and at each save, teaching or forgetting, and the menu and "This round is saved" go by that, apart from what leaving finds (below). If it's removed or replaced in between, 3 saves the open round again. After a save fails, the open round counts as unsaved until a save succeeds. A teaching or a forgetting that fails doesn't change whether it counts as saved.
 - A save, a teaching or a forgetting that has waited 3 seconds for another player's to end fails, and can be tried again. The keys that were pressed meanwhile are dropped, except Ctrl-C, Ctrl-Z and Ctrl-L, which leave the reason showing. Keys work again within half a second. A write that succeeds, or fails for another reason, drops none.
 - During a write's wait, Alt and a key can't be told from Esc and that key, and counts as those two.
 - Changing a saved round and saving it adds another. The program never removes one.

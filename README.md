@@ -39,6 +39,9 @@ It's laid out for a terminal of 80 by 24 or more. For a first round, press Enter
 | ? | help |
 | Esc | go back, or quit from the menu |
 
+A word in your verse stays until you type for another or pick one. If it doesn't suit its beat, no
+suggestion is selected there until you press an arrow, and the advice is for the verse as it stands.
+
 A paste is ignored, so type your words. Closing the terminal saves nothing, so press 3 first. A
 songbook that can't be written doesn't stop the game from starting: you're told when it first has
 something to write there.
@@ -48,9 +51,9 @@ asks first, and Ctrl-C prints the verse. 3 saves the open round again, but other
 removed from the file aren't put back.
 
 ## Your own words
-Type a word of up to 7 letters that the tunnels don't know, such as `moon`, and press 4. Keys 1 to 6
-turn its uses on and off, and Enter teaches it with one, two or three of them. From then on it's like
-any other word.
+Type a word of up to 7 letters, a to z, that the tunnels don't know, such as `moon`, and press 4. Keys
+1 to 6 turn its uses on and off, and Enter teaches it with one, two or three of them. From then on it's
+like any other word.
 
 To forget a word that you taught by mistake, type it in full and press 5. It leaves your game and the
 songbook at once, and you can teach it again with any uses. A word that's in your verse has to be taken
@@ -59,7 +62,11 @@ back first. One that's in a saved round can't be forgotten, since that round nee
 The word goes into the songbook at once, and belongs to that songbook. If you share one, each save,
 teaching or forgetting brings you the words that others have taught there, and gives it any of yours
 that it lacks. So another running game that still has a word that you've forgotten brings it back at
-its next write.
+its next write. A songbook that's shared by a hard link splits at the first write, and the other name
+keeps the old contents.
+
+Games take turns to write. Yours gives up after waiting 3 seconds and says so. It then drops the keys
+that you pressed meanwhile, except Ctrl-C, Ctrl-Z and Ctrl-L.
 
 Whoever teaches a word first decides its uses. If the songbook comes to give a word of yours other
 uses, because it was replaced or the word was forgotten and taught again, your game won't write to it,
@@ -85,6 +92,8 @@ Proved:
   column that they complete, each listed once.
 - Saying a word puts the selected word on the current beat. Taking one back clears that beat, or the
   one before it if it's empty. Neither changes another beat, and typing or moving changes none.
+- Until a word is picked from the list, saying one can only replace a beat's own word if something is
+  typed, and with a word that begins that way. Which keys pick is only tested.
 - Every cave has a perfect round, and the advice about reaching one is right:
   - "Within reach" is given just when the verse isn't perfect yet, and some built-in or taught words in
     its gaps would make it so.
@@ -108,6 +117,8 @@ Proved of a songbook in memory. That 3, 4 and 5 make these changes to the file i
 - Forgetting a word keeps the rounds, and the other words with their uses.
 - If the songbook gives that word other uses than the game does, those stay. Otherwise the word is
   removed, unless a saved round or the open one has it, and then forgetting is refused.
+- When the game's copy takes other uses for one word, it keeps the other words as they were, and every
+  round, with that word's new uses.
 - A songbook's JSON reads back unchanged, with each word's uses.
 
 Only tested:
@@ -118,7 +129,9 @@ Only tested:
   tables.
 - That the advice on the screen is about the verse as it would be with the selected word said.
 - Which key does what, which word is selected, and where the cursor goes after a word is said.
-- That leaving a round asks first if it isn't saved.
+- That leaving a round which the file lacks asks first, or prints the verse.
+- That 5 on each word that the songbook disagrees about lets the verse be saved.
+- Which keys are dropped after a write's wait, and how letters outside a to z are typed.
 - The order of the suggestions, and which beat the advice names when several would do.
 - Any built-in word can be in a perfect round in any cave, and those of one use can't make one by
   themselves. Each cave's top score can be reached.
