@@ -92,8 +92,9 @@ Proved:
   column that they complete, each listed once.
 - Saying a word puts the selected word on the current beat. Taking one back clears that beat, or the
   one before it if it's empty. Neither changes another beat, and typing or moving changes none.
-- Until a word is picked from the list, saying one can only replace a beat's own word if something is
-  typed, and with a word that begins that way. Which keys pick is only tested.
+- Unless you've picked from the list since you came to a beat, saying a word can only replace that
+  beat's own if something is typed, and with a word that begins that way. Which keys pick is only
+  tested.
 - Every cave has a perfect round, and the advice about reaching one is right:
   - "Within reach" is given just when the verse isn't perfect yet, and some built-in or taught words in
     its gaps would make it so.

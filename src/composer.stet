@@ -18,9 +18,10 @@ pub type Composer {
   // Shuffles equally good suggestions, so that each game starts from different words.
   seed: Int,
 } where slot < round.verse.size
-  // Nothing but typing or picking sets another word up to replace one of the player's.
+  // Nothing but typing or picking sets another word up to replace one of the player's, and a pick
+  // is only for its own beat.
   claim every pub method except [pick] {
-    if (old self).spares_own_word() { @spares_own_word() }
+    if (old self).spares_own_word() or @slot != old @slot { @spares_own_word() }
   }
 
 // Unless something is typed, saying the selected word wouldn't replace this beat's own.
