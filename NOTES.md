@@ -1,8 +1,5 @@
 # Notes
 
-## Open questions
-- Does the file lack my round if it has the same verse, but gives one of its words other uses? The ticket calls that "the same round", but rule 6 promises the same score too. So leaving asks only if the score differs.
-
 ## Rules that must always hold
 1. Each tunnel gives back every word I say, unchanged, exactly its stated delay later, and gives back nothing else.
 2. A column scores only if its three words fit a pattern that I'm shown, and one that fits always scores.
@@ -19,43 +16,29 @@
 13. A word in my verse is only replaced by one that I typed for or picked.
 
 ## Other rules
-- The verse loops: after its last word you go straight on with the first.
-- While you write, the beat waits for you. It only runs by itself in a replay.
-- A paste that the terminal marks as one is ignored.
-- Closing the terminal saves nothing.
-- A songbook that can't be written doesn't stop the start. That only shows at a save, a teaching or a forgetting.
-- A word that doesn't suit can still be typed and said. It just isn't suggested.
-- Suggestions that would doom an unfinished column come last, and among equals a word that's already in the verse comes after new ones. The rest of the order is shuffled for each game.
-- A letter outside a to z shows as typed, even a capital, and one Backspace takes it back with its accents. No word matches such typing, and 4 says that only a to z can be taught. Other digits, punctuation, symbols and invisible characters type nothing.
-- Typing searches the whole vocabulary. A word typed in full comes first, and then those that suit.
-- On an empty beat, or while I type, the first word listed is selected. Otherwise the beat's own word is, even once I've taken back my last letter. If that isn't listed, none is, and Enter and Space change nothing.
-- With no word selected, an arrow, Home, Page Up or Page Down selects the first, End the last, and a click the one under it. The wheel only scrolls.
-- After a word is said, the cursor goes to the next beat that has none, or stays if the verse is full.
-- Backspace or Delete on a beat with no word goes back one beat and clears that. It stops at the first beat, though Tab and Shift-Tab go round the ends. Ctrl-H is Backspace too.
-- A column that fits several patterns scores once, and only the first of them is ticked.
-- The advice about a perfect round is for the verse as it would be with the selected word said. With none selected, it's for the verse as it stands.
-- The advice asks for another word on this beat if that would do, even if changing another beat would too. Otherwise it names the nearest beat behind that would do by itself, going round the end, or failing that, the nearest that would do along with this one.
-- A perfect round may repeat words, so "within reach" doesn't promise the top score.
-- An unfinished round can be replayed and saved too. A blank one isn't saved, and one that the file already has isn't added twice.
-- The file is read at the start and at each save, teaching or forgetting, and the menu and "This round is saved" go by that, apart from what leaving finds (below). If it's removed or replaced in between, 3 saves the open round again. After a save fails, the open round counts as unsaved until a save succeeds. A teaching or a forgetting that fails doesn't change whether it counts as saved.
-- A save, a teaching or a forgetting that has waited 3 seconds for another player's to end fails, and can be tried again. The keys that were pressed meanwhile are dropped, except Ctrl-C, Ctrl-Z and Ctrl-L, which leave the reason showing. Keys work again within half a second. A write that succeeds, or fails for another reason, drops none.
-- During a write's wait, Alt and a key can't be told from Esc and that key, and counts as those two.
-- Changing a saved round and saving it adds another. The program never removes one.
-- A songbook that can't be read stops the program at the start, and is never overwritten. That includes one with a taught word that couldn't be taught or is listed twice, or with a round whose word is neither built in nor taught there. A word's uses may be listed in any order, but none twice.
-- Esc asks before it leaves an unsaved round. Ctrl-C doesn't ask: it prints the verse, and exits with 130.
-- Leaving a round that isn't blank goes by what the file holds at that moment. If it lacks the round or can't be read, that verse counts as unsaved until a save succeeds, or I leave it anyway. Until the next write, "This round is saved" goes by that look.
-- Looking writes nothing, brings no words, and doesn't wait for another player. The menu stays as it was, except that it gains the round that I leave, if another player saved the same one.
-- The file holds a round if it has one with the same cave, words and score, even if a word has other uses there.
-- 4 teaches the letters that are typed, whichever word is selected. If they aren't 1 to 7 letters, or are a word already, it says why until the next key, and for a taught word mentions 5. It does nothing in a replay.
-- In the teaching panel all uses begin off, and Enter needs one to three of them. Keys other than 1 to 6, Enter, Esc and Ctrl-C do nothing there, though Ctrl-Z still suspends and Ctrl-L redraws.
-- Teaching or cancelling leaves the verse, the beat and the typed letters alone. The word just taught is selected, even if someone else's uses stood.
-- Teaching writes the word at once, and doesn't save the open round. If that fails, the word isn't taught, and the panel stays open and says why.
-- At each save or teaching, the game gains the songbook's words, and the songbook gains the game's. A save that brings new words leaves the same word selected.
-- If someone has meanwhile taught the word that I'm teaching, it's there once. If their uses differ, theirs stand: the panel closes and I'm told them.
-- If the songbook gives other uses to a word that the game already has, a save or a teaching fails, names that word and changes nothing.
-- 5 forgets the taught word that's typed in full, whichever word is selected, and asks nothing. It leaves the game and the songbook at once, and I'm told the uses that it had. If the letters aren't a word that this game knows as taught, it says why until the next key. It forgets nothing in a replay or a panel.
-- Forgetting leaves the verse, the beat and the typed letters alone, selects the first word listed, and doesn't save the open round. If it's refused or fails, I'm told why until the next key, and nothing changes.
-- A word isn't forgotten while the open verse has it, or a round that's in the file at that moment, whoever saved it. If both have it, I'm told of the saved round.
-- A forgetting exchanges the other words as a teaching does, and fails in the same way if the songbook disagrees about one of them. It succeeds if the songbook already lacks the word.
-- If the songbook gives the word that I'm forgetting other uses than my game does, those stand: the game takes them and tells me, even if a round has the word. In the open verse and the menu's rounds it keeps its beats, and scores by its new uses.
-- While the songbook disagrees about other words too, that settles the one word alone: nothing is written, and no words or rounds are brought. Settling the last one exchanges the other words, as a forgetting does.
+These add to what SPEC.md and README.md say.
+
+### Writing a verse
+- **The beat** waits while I write, and only runs by itself in a replay. After a word is said, the cursor goes to the next beat that has none, or stays if the verse is full. Tab and Shift-Tab go round the ends.
+- **Taking back** on a beat with no word goes back one beat and clears that, but stops at the first. Delete and Ctrl-H are Backspace too.
+- **Typing** searches the whole vocabulary, so a word that doesn't suit can still be said. A letter outside a to z shows as typed, even a capital, and matches no word, and one Backspace takes it back with its accents. Digits, punctuation, symbols and invisible characters type nothing.
+- **The list's order.** Suggestions that would doom an unfinished column come last, and among equals a word that's already in the verse comes after new ones. The rest of their order is shuffled for each game. In a search, a word typed in full comes first, and then those that suit.
+- **The selection** is the first word listed, on an empty beat or while I type. Otherwise it's the beat's own word, even once I've taken back my last letter, or none if that isn't listed. With none, Enter and Space change nothing and the wheel only scrolls, while an arrow, Home or a Page key selects the first word, End the last, and a click the one under it. A save keeps the selection even if it brings new words, a teaching selects its word, and a forgetting selects the first one listed.
+- **A column** that fits several patterns scores once, and only the first of them is ticked.
+- **The advice** asks for another word on this beat if that would do, even if changing another beat would too. Otherwise it names the nearest beat behind that would do by itself, going round the end, or failing that, the nearest that would do along with this one. A perfect round may repeat words, so "within reach" doesn't promise the top score.
+
+### Saving and leaving
+- **What's saved.** An unfinished round can be replayed and saved. A blank one isn't saved, and one that the file already has isn't added twice. Changing a saved round and saving it adds another, and the program never removes one.
+- **Whether my round is saved.** The file holds my round if it has one with the same cave, words and score, even if a word has other uses there. "This round is saved" goes by the last that the game saw of the file: at the start, at a write that succeeded, or when I went to leave a round that isn't blank. But after a save fails, the open round counts as unsaved, and so does a verse that Esc has asked about, until a save succeeds or I leave anyway. A teaching or a forgetting that fails changes none of this.
+- **The menu** lists the rounds that the file had at the start or after the last write. The look before leaving writes nothing, doesn't wait for another player, and brings no words or rounds, except the round that I leave, if another player saved the same one.
+- **Ctrl-C** never asks, and exits with 130.
+
+### Teaching and forgetting
+- **4 and 5** act on the letters that are typed, whichever word is selected, and do nothing in a replay. They leave the verse, the beat and those letters alone, and don't save the open round. 5 asks nothing, and tells me the uses that the word had. If either refuses the letters, or 5 fails, nothing changes and I'm told why until the next key. For a word that's already taught, 4 mentions 5.
+- **The teaching panel** begins with all uses off. Keys other than 1 to 6, Enter, Esc, Ctrl-C, Ctrl-Z and Ctrl-L do nothing there, and Esc leaves all as it was. If the write fails, the word isn't taught, and the panel stays open and says why. If someone has meanwhile taught the word with other uses, the panel closes and I'm told theirs.
+- **A forgetting** goes by the rounds that are in the file at that moment, whoever saved them. If one of those and my verse both have the word, I'm told of the saved round. It succeeds if the songbook already lacks the word.
+
+### The songbook
+- **Exchanging words.** A write that fails because the songbook disagrees about a word changes nothing, in the game or the file. 5 on that word takes the songbook's uses and tells me, even if a round has it: in my verse and the menu's rounds it keeps its beats, and scores by its new uses. While other words disagree too, that brings no words or rounds. Settling the last one exchanges words as any write does.
+- **Waiting.** After a write gives up, keys work again within half a second, and those that aren't dropped leave the reason showing. A write that succeeds, or fails for another reason, drops none. During any write's wait, Alt and a key can't be told from Esc and that key, and counts as those two.
+- **A songbook that can't be read** stops the program at the start, and is never overwritten. A word's uses may be listed there in any order, but none twice.
