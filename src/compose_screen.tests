@@ -5,7 +5,6 @@ import ./samples {
   Kinds, Slips, best_verse, built_in_words, round_of, sets_of_uses, taught_round, vocabulary_from,
   word_of,
 }
-import ./view
 import ./vocabulary { Vocabulary }
 
 // Has opened the round, and gone to this slot.
@@ -293,7 +292,7 @@ test "each key acts on the beat that's shown, and the screen is true after it" (
     }
 
     screen = player.press(press.keys)
-    expect song_of(view.composer_of(player.app).round) == song
+    expect song_of(player.composer().round) == song
     expect screen.contains("Say on beat {slot + 1}:")
     _ = check_preview(screen, song, slot, known)
 

@@ -1,23 +1,16 @@
 // Forgetting a taught word, from the player's side.
 import io
 import system { FakeDisk, FakeLog }
-import ./player { Player, rows }
+import ./player { Player, in_the_well, rows }
 import ./round { Cave }
 import ./samples { Slips, perfect_verse, round_of, taught_round, vocabulary_from, vocabulary_of }
 import ./songbook
-import ./view { composer_of }
 import ./vocabulary { Vocabulary }
 
 with Fs, Disk, FileInfo, FileControl = FakeDisk.new(), Log = FakeLog.new()
 
-fn in_the_well() -> Player {
-  var player = Player.new(songbook.load("book"))
-  _ = player.press("\r")
-  player
-}
-
 fn listed(player: Player) -> List<Text> {
-  composer_of(player.app).choices().map(word => copy word.name())
+  player.composer().choices().map(word => copy word.name())
 }
 
 // Presses 5, which has to give this reason until the next key, and change nothing else.
@@ -47,7 +40,7 @@ test "a forgotten word can be taught again with other uses, and the verse stays 
   screen = player.press("bloom4")
   expect screen.contains("Press 5") and not screen.contains("Teach the word")
   expect player.press("5424\r\x1b").contains("Say on beat 3: ▏ 49 suggested")
-  expect composer_of(player.app).round == round_of(:well, "old bells")
+  expect player.composer().round == round_of(:well, "old bells")
   book = songbook.load("book")
   expect book.vocabulary == vocabulary_of("bloom noun verb") and book.rounds.is_empty()
   expect player.press("\x1b").contains("This round isn't saved")
@@ -61,9 +54,9 @@ test "the advice no longer counts a forgotten word" {
 }
 
 test "after a forgetting, the screen is that of a game that never taught the word" {
-  var player = in_the_well(), other = Player.new(songbook.load("other"), "other")
+  var player = in_the_well(), other = in_the_well("other")
   _ = player.press("dead413\r\x1bsea42\r\x1bsky44\r\x1bbend still velvet glass burns ")
-  _ = other.press("\rsea42\r\x1bsky44\r\x1bbend still velvet glass burns ")
+  _ = other.press("sea42\r\x1bsky44\r\x1bbend still velvet glass burns ")
   expect rows(player.press("dead5"), 2, 24) == rows(other.press("dead"), 2, 24)
   for keys in ["\x1b", "\t", "\t", "1", "s", "\x1b\x1b0\r"] {
     expect player.press(keys) == other.press(keys) and listed(player) == listed(other)
@@ -102,7 +95,7 @@ test "5 forgets nothing in a replay, the help or the panel, and nor does a paste
   _ = player.press(
     each("moon25\x1b", "moon?5\x1b", "moons45\x1b", "\x1bmoon5\x1b", "moon\x1b[200~5\x1b[201~")
   )
-  expect composer_of(player.app).vocabulary == vocabulary_of("moon noun")
+  expect player.composer().vocabulary == vocabulary_of("moon noun")
   expect songbook.load("book").vocabulary == vocabulary_of("moon noun")
 }
 
@@ -247,7 +240,7 @@ test "however many words the songbook disagrees about, 5 on each lets the verse 
   while not unsettled.is_empty() {
     screen = player.press("3")
     expect unsettled.any(name => screen.contains("Not saved: the songbook gives {name} other"))
-    expect songbook.load("book") == file and composer_of(player.app).vocabulary == mine
+    expect songbook.load("book") == file and player.composer().vocabulary == mine
 
     name = unsettled.remove(0)
     expect player.press("{name}5").contains("The songbook has {name} (")
@@ -256,7 +249,7 @@ test "however many words the songbook disagrees about, 5 on each lets the verse 
 
     // After the last word, the menu is the file's, which doesn't have this round yet.
     if reopens and not unsettled.is_empty() { _ = player.press("\x1b0\r") }
-    expect composer_of(player.app).round == taught_round(cave, slips, mine)
+    expect player.composer().round == taught_round(cave, slips, mine)
   }
 
   expect player.press("3").contains("This round is saved")

@@ -2,23 +2,16 @@
 import io
 import json
 import system { FakeDisk, FakeLog }
-import ./player { Player }
+import ./player { Player, in_the_well }
 import ./poem
 import ./round { Round }
 import ./samples { round_of, vocabulary_of }
 import ./songbook
-import ./view { composer_of }
 
 with Fs, Disk, FileInfo, FileControl = FakeDisk.new(), Log = FakeLog.new()
 
 const question = "This round isn't saved"
 const menu = "A Round for Three Tunnels"
-
-fn in_the_well() -> Player {
-  var player = Player.new(songbook.load("book"))
-  _ = player.press("\r")
-  player
-}
 
 test "Esc asks about a round whose songbook has been removed, and 3 puts back that round alone" {
   var player = in_the_well()
@@ -110,7 +103,7 @@ fn check_steps(steps: Steps) {
   _ = player.press("old 3")
   var backup = io.read("book"), has_failed = false, asked_about = List<Round>()
   for step in steps + [Step.leave] {
-    open = composer_of(player.app).round
+    open = player.composer().round
     match step {
       :say => _ = player.press("old ")
       :take_back => if open.verse[1] is not none { _ = player.press("\x7f") }
@@ -119,7 +112,7 @@ fn check_steps(steps: Steps) {
         if not has_failed { asked_about.clear() }
       }
       :leave => {
-        (file, known) = (Fs.files.get("book"), composer_of(player.app).vocabulary)
+        (file, known) = (Fs.files.get("book"), player.composer().vocabulary)
         if player.press("\x1b").contains(question) {
           expect not file_has(open) or has_failed or not asked_about.is_empty()
           expect not player.press("\x1b").contains("This round is saved")
@@ -130,7 +123,7 @@ fn check_steps(steps: Steps) {
           asked_about.clear()
         }
 
-        expect Fs.files.get("book") == file and composer_of(player.app).vocabulary == known
+        expect Fs.files.get("book") == file and player.composer().vocabulary == known
       }
       :remove_file => io.remove("book")
       :spoil_file => io.save("book", "junk")
@@ -148,5 +141,5 @@ fn reopen(edit player: Player, round: Round) {
   listed = player.press("").lines().filter(line => line.contains("♪")).map(line => copy line)
   place = listed.find_where(line => line.contains(poem.verse(round))) else panic("it isn't listed")
   _ = player.press("\x1b[F" + "\x1b[A".repeat(listed.size - 1 - place) + "\r")
-  expect composer_of(player.app).round == round
+  expect player.composer().round == round
 }

@@ -1,15 +1,12 @@
 import system { FakeDisk, FakeLog }
-import ./player { Player, rows, text_at }
+import ./player { Player, in_the_well, rows, text_at }
 import ./round { Round }
 import ./samples { round_of, vocabulary_of }
 import ./songbook
-import ./view { composer_of }
 
 with Fs, Disk, FileInfo, FileControl = FakeDisk.new(), Log = FakeLog.new()
 
 const title = "Teach the word"
-
-fn in_the_well() -> Player { Player.writing(Round.new(:well)) }
 
 test "the line of keys, the help and the message for an unknown word all mention 4" {
   var player = in_the_well()
@@ -109,10 +106,10 @@ test "other keys do nothing in the panel" {
 test "teaching leaves the verse, the beat and the letters, and selects the word" {
   var player = in_the_well()
   expect player.press("old \ts\x1b[B46\r").contains("Say on beat 3: s▏")
-  expect composer_of(player.app).round == round_of(:well, "old")
+  expect player.composer().round == round_of(:well, "old")
   expect not player.press("\x1b[C").contains("If you say s ")
   _ = player.press("\x1b[D\r")
-  expect composer_of(player.app).round == round_of(:well, "old _ s", vocabulary_of("s adv"))
+  expect player.composer().round == round_of(:well, "old _ s", vocabulary_of("s adv"))
   expect songbook.load("book").rounds.is_empty()
 }
 

@@ -1,9 +1,10 @@
 // A player for the tests of the screens.
 import extra/term_ui as ui
 import extra/tui { Frame }
+import ./composer { Composer }
 import ./round { Round }
 import ./songbook { Songbook }
-import ./view { App }
+import ./view { App, composer_of }
 import ./vocabulary { Vocabulary }
 
 pub data Player { app: App, session: ui.Session }
@@ -15,6 +16,16 @@ pub fn Player.new(take book: Songbook, path: Path = "book") -> Player {
   player
 }
 
+// Has just started the program on this songbook.
+pub fn at_the_menu(path: Path = "book") -> Player { Player.new(songbook.load(path), path) }
+
+// Has started the program on this songbook, and opened a blank round in the Well.
+pub fn in_the_well(path: Path = "book") -> Player {
+  var player = at_the_menu(path)
+  _ = player.press("\r")
+  player
+}
+
 pub fn book_with(round: Round, known: Vocabulary = Vocabulary {}) -> Songbook {
   var book = Songbook.new()
   book.learn(known)
@@ -22,12 +33,14 @@ pub fn book_with(round: Round, known: Vocabulary = Vocabulary {}) -> Songbook {
   book
 }
 
-// Has just opened this round from the menu.
+// Has just opened this round from the menu. The game takes it for saved, but no file is written.
 pub fn Player.writing(round: Round, known: Vocabulary = Vocabulary {}) -> Player {
   var player = Player.new(book_with(round, known))
   _ = player.press("\x1b[F\r")
   player
 }
+
+pub fn Player.composer(self) -> Composer { composer_of(@app) }
 
 pub fn Player.frame(edit self) -> Frame {
   @session.render((edit provider) => with ui.View = edit provider { view.show(edit @app) })

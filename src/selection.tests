@@ -1,11 +1,9 @@
 // Which word is selected on a beat that has one already, from the player's side.
 import system { FakeDisk, FakeLog }
 import extra/term_ui as ui
-import ./player { Player, rows, text_at }
-import ./round { Round }
+import ./player { Player, in_the_well, rows, text_at }
 import ./samples { perfect_verse, round_of }
 import ./songbook
-import ./view { composer_of }
 import ./vocabulary { Vocabulary }
 
 with Fs, Disk, FileInfo, FileControl = FakeDisk.new(), Log = FakeLog.new()
@@ -23,7 +21,7 @@ fn highlighted(edit player: Player) -> Text? {
 }
 
 test "no word is selected in place of one that doesn't suit, and the advice is for the verse" {
-  var player = Player.writing(Round.new(:well))
+  var player = in_the_well()
   for keys in ["{flawed_verse} ", "\r", " ", "3"] {
     screen = player.press(keys)
     expect screen.contains("5 of 7 phrases   score 17 of 28")
@@ -34,7 +32,7 @@ test "no word is selected in place of one that doesn't suit, and the advice is f
   }
 
   expect advice(player.press("\x1b[C")) == "★ Every column is a phrase."
-  expect highlighted(edit player) == composer_of(player.app).choices()[0].name()
+  expect highlighted(edit player) == player.composer().choices()[0].name()
   expect player.press("\r").contains("score 28 of 28")
 }
 
@@ -51,7 +49,7 @@ test "a saved round's own word is selected only while it's listed" {
 }
 
 fn on_the_flawed_beat() -> Player {
-  var player = Player.writing(Round.new(:well))
+  var player = in_the_well()
   _ = player.press("{flawed_verse} ")
   player
 }
@@ -70,11 +68,11 @@ test "with none selected, an arrow picks the first word, End the last and a clic
     ("\x1b[<0;32;18M\x1b[<0;32;18m", 4),
   )
   var player = on_the_flawed_beat()
-  word = composer_of(player.app).choices()[position]
+  word = player.composer().choices()[position]
   expect player.press(keys).contains("If you say {word.name()} ")
   expect highlighted(edit player) == word.name()
   _ = player.press("\r")
-  expect composer_of(player.app).round == round_of(:well, flawed_verse).with_word(6, word)
+  expect player.composer().round == round_of(:well, flawed_verse).with_word(6, word)
 }
 
 test "the words stay where they are as the first is selected" {
@@ -99,9 +97,9 @@ test "whatever else was pressed, Enter keeps a word unless another is typed for 
     "?\x1b[C\x1b",
   )
   verse = each(flawed_verse, perfect_verse)
-  var player = Player.writing(Round.new(:well))
+  var player = in_the_well()
   _ = songbook.teach("book", Vocabulary {}, "bloom", [:adjective, :noun, :verb])
   _ = player.press("{verse} {keys}")
   _ = player.press("\r")
-  expect composer_of(player.app).round == round_of(:well, verse)
+  expect player.composer().round == round_of(:well, verse)
 }

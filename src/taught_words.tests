@@ -1,33 +1,26 @@
 // Taught words from the player's side: in play, across games, and in a songbook that's shared.
 import io
 import system { FakeDisk, FakeLog }
-import ./player { Player }
+import ./player { Player, at_the_menu, in_the_well }
 import ./round { Round }
 import ./samples { round_of, vocabulary_of }
 import ./songbook
-import ./view { composer_of }
 import ./vocabulary
 
 with Fs, Disk, FileInfo, FileControl = FakeDisk.new(), Log = FakeLog.new()
-
-fn in_the_well(path: Path = "book") -> Player {
-  var player = Player.new(songbook.load(path), path)
-  _ = player.press("\r")
-  player
-}
 
 test "a taught word scores, and its round comes back from a copy of the songbook" {
   var player = in_the_well()
   screen = player.press("old trees43\r")
   expect screen.contains("Say on beat 2: trees▏") and screen.contains("If you say trees")
-  expect composer_of(player.app).round == round_of(:well, "old")
+  expect player.composer().round == round_of(:well, "old")
   book = songbook.load("book")
   expect book.vocabulary == vocabulary_of("trees nouns") and book.rounds.is_empty()
 
   expect player.press("\rring cold light dreams calm 3").contains("7 of 7 phrases   score 28 of 28")
   io.make_folders("elsewhere")
   io.save("elsewhere/book", io.read("book"))
-  var later = Player.new(songbook.load("elsewhere/book"), "elsewhere/book")
+  var later = at_the_menu("elsewhere/book")
   expect later.press("").contains("28 of 28  old trees ring cold light dreams calm")
   _ = later.press("\x1b[F\r2")
   expect later.wait(3).contains("▸ old trees ring ✓ +4")
@@ -42,7 +35,7 @@ test "taught words are suggested where they suit, in this game and the next" {
   var player = if each(true, false) { teacher } else { in_the_well() }
   expect player.press("").contains("141 suggested")
   expect player.press("old bells ").contains("▏ 49 suggested")
-  names = composer_of(player.app).choices().map(word => copy word.name())
+  names = player.composer().choices().map(word => copy word.name())
   expect names.has("bloom") and not names.has("trees")
 
   screen = player.press("\x1b0\x1b[B\r")
@@ -187,7 +180,7 @@ test "they do too if the games begin by disagreeing about two words" (steps: Ste
 
 fn check_steps(take players: List<Player>, steps: Steps) {
   var file = glossary_of(songbook.load("book").vocabulary), rounds = List<Round>()
-  var games = players.map(player => glossary_of(composer_of(player.app).vocabulary))
+  var games = players.map(player => glossary_of(player.composer().vocabulary))
   for step in steps {
     match step {
       :teach(seat, word, use) => {
@@ -208,11 +201,11 @@ fn check_steps(take players: List<Player>, steps: Steps) {
       }
       :forget(seat, word) => {
         edit player = players[Int(seat)]
-        verse = names_in(composer_of(player.app).round)
+        verse = names_in(player.composer().round)
         is_said = verse.has(word.name) or rounds.any(round => names_in(round).has(word.name))
         message = forget(edit games[Int(seat)], edit file, word.name, is_said)
         expect player.press("{word.name}5").lines()[1].starts_with(message)
-        expect names_in(composer_of(player.app).round) == verse
+        expect names_in(player.composer().round) == verse
         _ = player.press("\x1b")
       }
       :say(seat, word) => if games[Int(seat)].has(word.name) {
@@ -224,7 +217,7 @@ fn check_steps(take players: List<Player>, steps: Steps) {
         said = if game.has(word.name) { word.name } else { "old" }
         agrees = share(edit game, edit file)
         expect player.press("{said} 3").contains("Not saved:") == not agrees
-        if agrees { rounds.push_unique(composer_of(player.app).round) }
+        if agrees { rounds.push_unique(player.composer().round) }
       }
       :remove_file => {
         io.remove("book")
@@ -236,7 +229,7 @@ fn check_steps(take players: List<Player>, steps: Steps) {
     book = songbook.load("book")
     expect book.rounds == rounds and glossary_of(book.vocabulary) == file
     for seat, player in players {
-      composer = composer_of(player.app)
+      composer = player.composer()
       expect glossary_of(composer.vocabulary) == games[seat]
       expect composer.round.verse.all(
         said => said is none or (said is some(word) and composer.vocabulary.has(word))

@@ -1,13 +1,13 @@
 // These tests run the real main as several processes on a simulated machine.
 import tasks
-import server/scenarios { read_file, run_command, set_disk_fault, start_command, write_file }
+import server/scenarios { read_file, run_command, write_file }
 import ./main
+import ./processes { hold_up_writes, start_game, start_games }
 
 test "players who save at the same moment keep each other's rounds" with scenarios {
   scenarios.run(main.main, autostart: false, () => {
     words = ["owls", "moths", "wolves"]
-    players = words.map(_ => start_command("", has_terminal: true))
-    _ = tasks.sleep(1s)
+    players = start_games(words.size)
     for index, player in players { player.type_text("\r{words[index]} 3\x03") }
     for player in players { expect player.wait_for_exit(1m) == 130 }
     expect read_file("songbook.json") is some(saved) and words.all(word => saved.contains(word))
@@ -16,13 +16,8 @@ test "players who save at the same moment keep each other's rounds" with scenari
 
 test "a player who is stuck in a save doesn't freeze another" with scenarios {
   scenarios.run(main.main, autostart: false, () => {
-    stuck = start_command("", has_terminal: true)
-    other = start_command("", has_terminal: true)
-    _ = tasks.sleep(1s)
-    set_disk_fault(:slow(1m))
-    stuck.type_text("\rowls 3\x03")
-    _ = tasks.sleep(1s)
-    set_disk_fault(:ok)
+    other = start_game()
+    stuck = hold_up_writes()
 
     other.type_text("\rmoths 3\x03")
     expect other.wait_for_exit(10s) == 130
@@ -36,8 +31,7 @@ test "players who teach at the same moment keep each other's words, and agree on
     with scenarios {
   scenarios.run(main.main, autostart: false, () => {
     words = ["sun", "sea", "sky"]
-    players = words.map(_ => start_command("", has_terminal: true))
-    _ = tasks.sleep(1s)
+    players = start_games(words.size)
     for index, player in players {
       player.type_text("\rmoon4{index + 1}\r\r{words[index]}42\r\r3\x03")
     }
@@ -51,13 +45,8 @@ test "players who teach at the same moment keep each other's words, and agree on
 
 test "a teaching gives up behind a player who is stuck in a save" with scenarios {
   scenarios.run(main.main, autostart: false, () => {
-    stuck = start_command("", has_terminal: true)
-    other = start_command("", has_terminal: true)
-    _ = tasks.sleep(1s)
-    set_disk_fault(:slow(1m))
-    stuck.type_text("\rowls 3\x03")
-    _ = tasks.sleep(1s)
-    set_disk_fault(:ok)
+    other = start_game()
+    stuck = hold_up_writes()
 
     other.type_text("\rmoon42\r")
     _ = tasks.sleep(4s)
@@ -70,8 +59,7 @@ test "a teaching gives up behind a player who is stuck in a save" with scenarios
 
 // Runs a game that teaches moon.
 fn teach_moon() {
-  teacher = start_command("", has_terminal: true)
-  _ = tasks.sleep(1s)
+  teacher = start_game()
   teacher.type_text("\rmoon42\r\x03")
   expect teacher.wait_for_exit(1m) == 130
 }
@@ -81,8 +69,7 @@ test "a word that's forgotten as others save and teach costs them no round or wo
     teach_moon()
     var keys = ["\rmoon5\x03", "\rpale moon 3\x03", "\rsea42\r\r3\x03"]
     keys.swap(0, each(0..3))
-    players = keys.map(_ => start_command("", has_terminal: true))
-    _ = tasks.sleep(1s)
+    players = start_games(keys.size)
     for index, player in players { player.type_text(keys[index]) }
     for player in players { expect player.wait_for_exit(1m) == 130 }
     printed = run_command("--print")
@@ -94,13 +81,8 @@ test "a word that's forgotten as others save and teach costs them no round or wo
 test "a forgetting gives up behind a player who is stuck in a save" with scenarios {
   scenarios.run(main.main, autostart: false, () => {
     teach_moon()
-    stuck = start_command("", has_terminal: true)
-    other = start_command("", has_terminal: true)
-    _ = tasks.sleep(1s)
-    set_disk_fault(:slow(1m))
-    stuck.type_text("\rowls 3\x03")
-    _ = tasks.sleep(1s)
-    set_disk_fault(:ok)
+    other = start_game()
+    stuck = hold_up_writes()
 
     other.type_text("\rmoon5")
     _ = tasks.sleep(2s)
@@ -115,8 +97,7 @@ test "a forgetting gives up behind a player who is stuck in a save" with scenari
 
 test "a saved verse is printed at the end if its songbook has been spoiled" with scenarios {
   scenarios.run(main.main, autostart: false, () => {
-    player = start_command("", has_terminal: true)
-    _ = tasks.sleep(1s)
+    player = start_game()
     player.type_text("\rold bells ring 3")
     _ = tasks.sleep(1s)
     write_file("songbook.json", "junk")
@@ -135,15 +116,10 @@ test "a saved verse is printed at the end if its songbook has been spoiled" with
 
 test "leaving doesn't wait for a player who is stuck in a save" with scenarios {
   scenarios.run(main.main, autostart: false, () => {
-    stuck = start_command("", has_terminal: true)
-    other = start_command("", has_terminal: true)
-    _ = tasks.sleep(1s)
+    other = start_game()
     other.type_text("\rmoths 3")
     _ = tasks.sleep(1s)
-    set_disk_fault(:slow(1m))
-    stuck.type_text("\rowls 3\x03")
-    _ = tasks.sleep(1s)
-    set_disk_fault(:ok)
+    stuck = hold_up_writes()
 
     other.type_text("\x1b")
     _ = tasks.sleep(200ms)

@@ -1,19 +1,11 @@
 import io
 import system { FakeDisk, FakeLog }
 import ./grammar { Pattern }
-import ./player { Player, book_with, rows }
+import ./player { Player, at_the_menu, book_with, in_the_well, rows }
 import ./round { Cave }
 import ./samples { best_verse, perfect_verse, round_of, vocabulary_of, word_of }
 
 with Fs, Disk, FileInfo, FileControl = FakeDisk.new(), Log = FakeLog.new()
-
-fn at_the_menu() -> Player { Player.new(songbook.load("book")) }
-
-fn in_the_well() -> Player {
-  var player = at_the_menu()
-  _ = player.press("\r")
-  player
-}
 
 pub fn composer_of(app: App) -> Composer { app.game?.composer else panic("no round is open") }
 
@@ -33,9 +25,9 @@ test "each tunnel's copy of the verse is shifted by its delay" {
 
 test "the arrows choose a word, and Enter says it" {
   var player = in_the_well()
-  choices = composer_of(player.app).choices()
+  choices = player.composer().choices()
   _ = player.press("\x1b[B\x1b[C\r")
-  expect composer_of(player.app).round.verse[0] == choices[4]
+  expect player.composer().round.verse[0] == choices[4]
 }
 
 test "Tab and Shift-Tab change the beat, and the strip follows" {
@@ -57,7 +49,7 @@ test "Backspace works on a terminal that sends it as Ctrl-H" {
   var player = in_the_well()
   expect player.press("old bx\x08").contains("Say on beat 2: b▏")
   _ = player.press("\x08\x08")
-  expect composer_of(player.app).round.is_blank()
+  expect player.composer().round.is_blank()
 }
 
 test "an unknown word is explained, and Esc clears it" {
@@ -162,7 +154,7 @@ test "rounds saved in every cave each come back from the menu as they were left,
   _ = later.press("\x1b[B".repeat(Cave.all.size))
   for cave in reverse Cave.all {
     _ = later.press("\r")
-    expect composer_of(later.app).round == round_of(cave, best_verse(cave)).with_word(1, none)
+    expect later.composer().round == round_of(cave, best_verse(cave)).with_word(1, none)
     _ = later.press("\x1b\x1b[B")
   }
 }
@@ -171,7 +163,7 @@ test "leaving an unsaved round asks first, and typing doesn't answer" {
   var player = in_the_well()
   expect player.press("old \x1bowls ").contains("This round isn't saved")
   _ = player.press("\x1b")
-  expect composer_of(player.app).round == round_of(:well, "old")
+  expect player.composer().round == round_of(:well, "old")
 
   is_saved = each(true, false)
   expect player.press(if is_saved { "\x1b3" } else { "\x1b0" }).contains("The Cellar")
@@ -187,12 +179,12 @@ test "a change to any one beat of a saved round is asked about, unless it leaves
   }
 
   var player = Player.writing(saved)
-  while composer_of(player.app).slot != slot { _ = player.press("\t") }
+  while player.composer().slot != slot { _ = player.press("\t") }
   expect player.press("moss ").contains("The round is finished.") == is_full
   expect player.press("\x1b").contains("This round isn't saved")
 
   _ = player.press("\x1b")
-  while composer_of(player.app).slot != slot { _ = player.press("\t") }
+  while player.composer().slot != slot { _ = player.press("\t") }
   expect not player.press("\x7f").contains("The round is finished.")
   expect player.press("\x1b").contains("This round isn't saved") == is_full
 }
@@ -230,11 +222,11 @@ test "3 saves a round again after its songbook has been removed" {
 test "a save brings in the words that others have taught, and Enter still says the word that was selected" {
   var player = in_the_well()
   _ = player.press("old \x1b[B")
-  selected = composer_of(player.app).selected_word()
+  selected = player.composer().selected_word()
   _ = songbook.teach("book", vocabulary_of("sea noun"), "moon", [:noun])
   expect player.press("").contains("139 suggested") and player.press("3").contains("141 suggested")
   _ = player.press("\r")
-  expect composer_of(player.app).round.verse[1] == selected
+  expect player.composer().round.verse[1] == selected
 }
 
 type Step = say | take_back | remove_file | replace_file | spoil_file | fill_disk | free_disk
@@ -256,7 +248,7 @@ test "whatever has become of the file, 3 leaves the round in it, or else leaving
       :free_disk => Fs.free_bytes = 1 << 20
     }
 
-    open = composer_of(player.app).round
+    open = player.composer().round
     if open.is_blank() { continue }
     has_failed = player.press("3").contains("Not saved:")
     if Fs.free_bytes > 0 {

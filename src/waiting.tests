@@ -1,47 +1,25 @@
 // Keys that are pressed while a write waits for another player's. These tests run the real main as
 // several processes on a simulated machine.
 import tasks
-import extra/tui
-import server/scenarios { HostProcess, read_file, set_disk_fault, start_command, write_file }
+import server/scenarios { HostProcess, read_file, write_file }
 import ./main
 import ./player { rows }
+import ./processes { hold_up_writes, press, screen_of, start_game }
 
 const book_with_moon = `{"stet_version":2,"rounds":[],"words":[{"name":"moon","parts":["noun"]}]}`
 
-fn screen_of(game: HostProcess) -> Text {
-  var pane = tui.Pane.new(80, 24, 0)
-  _ = pane.push(game.terminal_output().bytes)
-  pane.frame(0).text()
-}
-
-// Returns the screen once this long has passed.
-fn press(game: HostProcess, keys: Str, pause: Duration = 200ms) -> Text {
-  game.type_text(keys)
-  _ = tasks.sleep(pause)
-  screen_of(game)
-}
-
 // Has said "old" in the Well, and lists the whole vocabulary, which no game shuffles.
-fn start_game() -> HostProcess {
-  game = start_command("", has_terminal: true)
-  _ = tasks.sleep(1s)
+fn start_writing() -> HostProcess {
+  game = start_game()
   _ = press(game, "\rold 1")
   game
-}
-
-// Starts another game, whose write is stuck for this long.
-fn hold_up_writes(time: Duration = 1m) {
-  stuck = start_game()
-  set_disk_fault(:slow(time))
-  _ = press(stuck, "owls 3\x03")
-  set_disk_fault(:ok)
 }
 
 test "a failure outlasts the keys pressed during its wait, and Ctrl-C waits once" with scenarios {
   scenarios.run(main.main, autostart: false, () => {
     write_file("songbook.json", book_with_moon)
-    game = start_game()
-    hold_up_writes()
+    game = start_writing()
+    _ = hold_up_writes()
     _ = press(game, "moon5", 1s)
     screen = press(game, "\x1b", 3s)
     expect rows(screen, 1, 2).starts_with("Not forgotten: ") and screen.contains("beat 2: moon▏")
@@ -58,8 +36,7 @@ test "a failure outlasts the keys pressed during its wait, and Ctrl-C waits once
 
 test "a save drops none of the keys that come in one burst with it" with scenarios {
   scenarios.run(main.main, autostart: false, () => {
-    game = start_command("", has_terminal: true)
-    _ = tasks.sleep(1s)
+    game = start_game()
     screen = press(game, "\rold bells ring 3cold ")
     expect screen.contains("score 8 of 28") and screen.contains("│ old     bells   ring    cold ")
     expect read_file("songbook.json") is some(saved) and saved.contains(`"bells","ring",null`)
@@ -88,9 +65,9 @@ test "once any write gives up, it's as if no keys had been pressed meanwhile" wi
   scenarios.run(main.main, autostart: false, () => {
     write = each(Write.all)
     write_file("songbook.json", book_with_moon)
-    patient = start_game()
-    hasty = stray_keys.map(_ => start_game())
-    hold_up_writes()
+    patient = start_writing()
+    hasty = stray_keys.map(_ => start_writing())
+    _ = hold_up_writes()
     failed = press(patient, write.keys, 3.5s)
     expect failed.contains(write.failure)
     next = press(patient, "\x1b")
@@ -107,8 +84,8 @@ test "once any write gives up, it's as if no keys had been pressed meanwhile" wi
 
 test "Ctrl-C ends the game after one wait, whichever key came just before it" with scenarios {
   scenarios.run(main.main, autostart: false, () => {
-    game = start_game()
-    hold_up_writes(each(2s, 1m))
+    game = start_writing()
+    _ = hold_up_writes(each(2s, 1m))
     _ = press(game, "3")
     _ = press(game, each(stray_keys))
     game.type_text("\x03")
@@ -120,8 +97,8 @@ test "a write that waits and then succeeds, or fails otherwise, drops no key" wi
   scenarios.run(main.main, autostart: false, () => {
     (first, is_refused) = (each(0..stray_keys.size), each(true, false))
     write_file("songbook.json", book_with_moon)
-    (patient, hasty) = (start_game(), start_game())
-    hold_up_writes(2s)
+    (patient, hasty) = (start_writing(), start_writing())
+    _ = hold_up_writes(2s)
     for game in [patient, hasty] {
       _ = press(game, if is_refused { "moon moon5" } else { "be3" })
     }
@@ -135,7 +112,7 @@ test "a write that waits and then succeeds, or fails otherwise, drops no key" wi
 
 test "Alt and a key isn't taken for Esc, however long the game has been idle" with scenarios {
   scenarios.run(main.main, autostart: false, () => {
-    game = start_game()
+    game = start_writing()
     before = press(game, "be", each(10ms, 5s))
     expect press(game, each("\x1b0", "\x1b\x7f")) == before
   })
