@@ -1,11 +1,14 @@
+import system { FakeDisk, FakeLog }
 import ./model { Song, agree_with, kinds_among, song_of }
-import ./player { Player, text_at }
+import ./player { Player, in_the_well, text_at }
 import ./round { Cave }
 import ./samples {
-  Kinds, Slips, best_verse, built_in_words, round_of, sets_of_uses, taught_round, vocabulary_from,
-  word_of,
+  Kinds, Slips, best_verse, built_in_words, perfect_verse, round_of, sets_of_uses, taught_round,
+  vocabulary_from, word_of,
 }
 import ./vocabulary { Vocabulary }
+
+with Fs, Disk, FileInfo, FileControl = FakeDisk.new(), Log = FakeLog.new()
 
 // Has opened the round, and gone to this slot.
 fn player_at(round: Round, slot: Size, known: Vocabulary = Vocabulary {}) -> Player {
@@ -107,6 +110,14 @@ test "the suggestions may be every word, one word or none" {
   expect check_suggestions(round_of(:well, "old bells _ moss falls"), 2) == 0
 }
 
+test "words that don't suit are listed only on request, and aren't called suggestions" {
+  var player = in_the_well()
+  suggested = player.press("old bells ")
+  expect suggested.contains("suggested") and not suggested.contains("✗")
+  all = player.press("1")
+  expect all.contains("whole vocabulary") and all.contains("✗") and not all.contains("suggested")
+}
+
 test "the whole vocabulary is listed on request, and marks the columns that a word would spoil" {
   cave = each(Cave.all)
   round = round_of(cave, best_verse(cave)).with_word(4, none)
@@ -123,6 +134,14 @@ test "a taught word's uses show in full, whatever they are and wherever it is in
   var player = Player.writing(Round.new(:well), known)
   _ = player.press("moon")
   expect read_tiles(edit player, known).size == known.taught.size
+}
+
+test "every pattern that can score is on the screen" {
+  var player = in_the_well()
+  screen = player.press("").replace("\n", " ")
+  for pattern in Pattern.all {
+    expect screen.contains("  {pattern.first.label} {pattern.second.label} {pattern.third.label} ")
+  }
 }
 
 test "the patterns on the screen are those that score, and no others" {
@@ -181,6 +200,21 @@ fn check_preview(screen: Str, song: Song, slot: Size, known: Vocabulary = Vocabu
   advice
 }
 
+test "a word's three columns are shown before it's said" {
+  var player = in_the_well()
+  screen = player.press("old bells ring")
+  expect screen.contains("If you say ring") and screen.contains("0 of 7 phrases")
+  expect screen.contains(" 6  ring ___ ___ ·") and screen.contains(" 5  bells ring ___ ·")
+  expect screen.contains(" 4  old bells ring ✓ +4") and screen.contains("✓ adj nouns verb")
+}
+
+test "the player is told whether a perfect round is in reach, and where the trouble is" {
+  var player = in_the_well()
+  expect player.press("old bells").contains("A perfect round is within reach.")
+  expect player.press("\x1bsoftly").contains("A perfect round needs another word here.")
+  expect player.press(" ").contains("For a perfect round, try beat 2 again.")
+}
+
 test "each kind of advice is shown in full" {
   (verse, typed, advice) = each(
     (
@@ -233,18 +267,18 @@ test "the advice is about the beat that's being written, wherever that is" {
   }
 }
 
-table Press       | keys: Str {
-  enter           | "\r"
-  space           | " "
-  backspace       | "\x7f"
-  delete          | "\x1b[3~"
-  tab             | "\t"
-  shift_tab       | "\x1b[Z"
-  right           | "\x1b[C"
-  down            | "\x1b[B"
-  all_words       | "1"
-  replay_and_back | "2\r\x7f\t\x1b"
-  help_and_back   | "?\r\x7f\t\x1b"
+test "the arrows choose a word, and Enter says it" {
+  var player = in_the_well()
+  choices = player.composer().choices()
+  _ = player.press("\x1b[B\x1b[C\r")
+  expect player.composer().round.verse[0] == choices[4]
+}
+
+test "Tab and Shift-Tab change the beat, and the strip follows" {
+  var player = in_the_well()
+  expect player.press("\t\t").contains("Say on beat 3")
+  screen = player.press("\x1b[Z\x1b[Z\x1b[Z")
+  expect screen.contains("Say on beat 7") and screen.contains("9       10")
 }
 
 // Terminals differ in what they send for a key.
@@ -265,6 +299,20 @@ test "every form of a key does the same" {
   before = one.press(start)
   after = one.press(usual)
   expect after != before and another.press(start + other) == after
+}
+
+table Press       | keys: Str {
+  enter           | "\r"
+  space           | " "
+  backspace       | "\x7f"
+  delete          | "\x1b[3~"
+  tab             | "\t"
+  shift_tab       | "\x1b[Z"
+  right           | "\x1b[C"
+  down            | "\x1b[B"
+  all_words       | "1"
+  replay_and_back | "2\r\x7f\t\x1b"
+  help_and_back   | "?\r\x7f\t\x1b"
 }
 
 type Presses = List<Press> where it.size <= 20
@@ -306,4 +354,9 @@ test "each key acts on the beat that's shown, and the screen is true after it" (
     expect screen.lines()[0]
       .ends_with(" {phrases} of {cave.slots} phrases   score {turn.sum()} of {4 * cave.slots}")
   }
+}
+
+test "a perfect round gets full points" {
+  var player = in_the_well()
+  expect player.press("{perfect_verse} ").contains("7 of 7 phrases   score 28 of 28")
 }

@@ -112,14 +112,6 @@ test "a word stays while the songbook can't be read, and is forgotten once that'
   expect songbook.load("book").vocabulary == vocabulary_of("sea noun")
 }
 
-test "a forgetting that fails doesn't change whether the open round counts as saved" {
-  var player = in_the_well()
-  before = player.press("moon42\r\x1bold 3moon")
-  Fs.free_bytes = 0
-  expect player.press("5").contains("Not forgotten: ")
-  expect player.press("6") == before and before.contains("This round is saved")
-}
-
 test "a word in the open verse is forgotten only once it's taken back" {
   var player = in_the_well()
   _ = player.press("moonlit41\r\x1bpale moonlit moonlit")

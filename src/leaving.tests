@@ -1,17 +1,47 @@
-// Leaving a round, when the songbook may have changed since the game last wrote to it.
+// Leaving a round, and whether it counts as saved, whatever has become of the songbook.
 import io
 import json
 import system { FakeDisk, FakeLog }
 import ./player { Player, in_the_well }
 import ./poem
 import ./round { Round }
-import ./samples { round_of, vocabulary_of }
+import ./samples { perfect_verse, round_of, vocabulary_of, word_of }
 import ./songbook
 
 with Fs, Disk, FileInfo, FileControl = FakeDisk.new(), Log = FakeLog.new()
 
 const question = "This round isn't saved"
 const menu = "A Round for Three Tunnels"
+
+test "leaving an unsaved round asks first, and typing doesn't answer" {
+  var player = in_the_well()
+  expect player.press("old \x1bowls ").contains("This round isn't saved")
+  _ = player.press("\x1b")
+  expect player.composer().round == round_of(:well, "old")
+
+  is_saved = each(true, false)
+  expect player.press(if is_saved { "\x1b3" } else { "\x1b0" }).contains("The Cellar")
+  expect songbook.load("book").rounds.size == if is_saved { 1 } else { 0 }
+}
+
+test "a change to any one beat of a saved round is asked about, unless it leaves the round blank" {
+  (slot, is_full) = (each(0..7), each(true, false))
+  saved = if is_full {
+    round_of(:well, perfect_verse)
+  } else {
+    Round.new(:well).with_word(slot, word_of("owls"))
+  }
+
+  var player = Player.writing(saved)
+  while player.composer().slot != slot { _ = player.press("\t") }
+  expect player.press("moss ").contains("The round is finished.") == is_full
+  expect player.press("\x1b").contains("This round isn't saved")
+
+  _ = player.press("\x1b")
+  while player.composer().slot != slot { _ = player.press("\t") }
+  expect not player.press("\x7f").contains("The round is finished.")
+  expect player.press("\x1b").contains("This round isn't saved") == is_full
+}
 
 test "Esc asks about a round whose songbook has been removed, and 3 puts back that round alone" {
   var player = in_the_well()
@@ -46,6 +76,22 @@ test "a round that the file lacked isn't called saved when it's opened again" {
   io.remove("book")
   screen = player.press("\x1b0\x1b[F\r")
   expect screen.contains("you say      │ old") and not screen.contains("saved")
+}
+
+test "a teaching notices that the songbook no longer has the open round" {
+  var player = in_the_well()
+  _ = player.press("old 3")
+  is_removed = each(true, false)
+  if is_removed { io.remove("book") }
+  expect player.press("moon42\r\x1b\x1b").contains("This round isn't saved") == is_removed
+}
+
+test "a forgetting that fails doesn't change whether the open round counts as saved" {
+  var player = in_the_well()
+  before = player.press("moon42\r\x1bold 3moon")
+  Fs.free_bytes = 0
+  expect player.press("5").contains("Not forgotten: ")
+  expect player.press("6") == before and before.contains("This round is saved")
 }
 
 test "leaving brings none of another player's words or rounds" {

@@ -127,48 +127,3 @@ test "if the word can't be written, it isn't taught, and the panel stays and say
   Fs.free_bytes = 1 << 20
   expect player.press("\r").contains("If you say moon")
 }
-
-test "a word with an accent shows as typed, and can't be said or taught until that's taken back" {
-  var player = in_the_well()
-  screen = player.press("café")
-  expect screen.contains("Say on beat 1: café▏ 0 from") and player.press("\r") == screen
-  refused = player.press("4")
-  expect rows(refused, 1, 2) == "A word can only be taught if it has 1 to 7 letters, a to z."
-  expect not refused.contains(title) and not Fs.files.has("book")
-  expect player.press("\x7fe42\r").contains("learned cafe (noun).")
-}
-
-// These include capitals, wide letters, the Kelvin sign, whose lower case is k, and letters that
-// are sent as several characters.
-const other_letters: List<Text> = [
-  "ï",
-  "É",
-  "ß",
-  "ı",
-  "\u{212a}",
-  "ω",
-  "ж",
-  "ש",
-  "月",
-  "한",
-  "𐐷",
-  "e\u{301}",
-  "o\u{302}\u{323}",
-  "का",
-]
-
-test "a letter of any alphabet is typed and taken back as one, wherever it is in a word" {
-  (letter, start) = (each(other_letters), each("", "ol", "old"))
-  var player = in_the_well()
-  before = player.press(start)
-  expect player.press(letter).contains("Say on beat 1: {start}{letter}▏ 0 from")
-  expect player.press("\r4").contains("1 to 7 letters, a to z.")
-  expect player.press("d").contains("Say on beat 1: {start}{letter}d▏ 0 from")
-  expect player.press("\x7f\x7f") == before
-}
-
-test "digits, punctuation, symbols and what can't be seen type nothing" {
-  var player = in_the_well()
-  before = player.press(each("", "ol"))
-  expect player.press("06789.,'-_!’—¿٣²€×\u{a0}\u{200d}\u{3164}❤\u{fe0f}") == before
-}

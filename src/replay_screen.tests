@@ -1,7 +1,10 @@
+import system { FakeDisk, FakeLog }
 import ./model { Song, song_of }
-import ./player { Player, text_at }
+import ./player { Player, at_the_menu, in_the_well, rows, text_at }
 import ./round { Cave }
-import ./samples { best_verse, round_of, word_of }
+import ./samples { best_verse, perfect_verse, round_of, word_of }
+
+with Fs, Disk, FileInfo, FileControl = FakeDisk.new(), Log = FakeLog.new()
 
 // Each word is looked for in its own tunnel, above the caption that states its delay.
 fn check_mouths(screen: Str, song: Song, now: Int) {
@@ -42,4 +45,44 @@ test "in every cave, each mouth gives each word after its stated delay, for thre
     check_poem(screen, song_of(round), now)
     screen = player.wait(1)
   }
+}
+
+// The words in the tunnels' mouths, from left to right.
+fn mouths(screen: Str) -> Text {
+  rows(screen, 12, 13).replace("█", "").words().list().join(" ")
+}
+
+test "in a replay, each tunnel answers after its delay, and the round goes round" {
+  var player = in_the_well()
+  expect player.press("{perfect_verse} ").contains("The round is finished.")
+  expect mouths(player.press("2")) == ""
+  for expected in ["old", "old bells", "old bells ring", "bells ring cold"] {
+    expect mouths(player.wait(1)) == expected
+  }
+
+  screen = player.wait(6)
+  expect mouths(screen) == "old bells ring"
+  expect screen.contains("▸ old bells ring ✓ +4") and screen.contains("  calm old bells ✓ +4")
+}
+
+test "a replay can be paused, hurried, restarted and left, and it changes nothing" {
+  var player = in_the_well()
+  before = player.press("{perfect_verse} ")
+  _ = player.press("2 ")
+  expect mouths(player.wait(5)) == ""
+  expect player.press("++ ").contains("120 a minute")
+  expect mouths(player.wait(3, 500ms)) == "old bells ring"
+  expect mouths(player.press("r")) == ""
+  expect player.press("-------").contains("30 a minute")
+  expect player.press("\x1b") == before
+}
+
+test "a saved round can be opened from the menu, and played" {
+  var player = in_the_well()
+  expect player.press("{perfect_verse} 3").contains("saved in your songbook")
+
+  var later = at_the_menu()
+  expect later.press("").contains("28 of 28  {perfect_verse}")
+  _ = later.press("\x1b[F\r2")
+  expect mouths(later.wait(3)) == "old bells ring"
 }

@@ -1,7 +1,24 @@
+import system { FakeDisk, FakeLog }
 import ./model { Song, song_of, spelled }
-import ./player { Player, text_at }
+import ./player { Player, in_the_well, rows, text_at }
 import ./round { Cave }
 import ./samples { Slips, best_verse, round_of, spoiled_round }
+
+with Fs, Disk, FileInfo, FileControl = FakeDisk.new(), Log = FakeLog.new()
+
+test "each tunnel's copy of the verse is shifted by its delay" {
+  var player = in_the_well()
+  screen = player.press("old bells ring ")
+  expect rows(screen, 2, 8) == """
+    beat         │ 1       2       3       4       5       6       7       8 loop
+    you say      │ old     bells   ring    ___     ___     ___     ___     old
+    ∩ far    +3  │                         old     bells   ring    ___     ___
+    ∩ middle +2  │                 old     bells   ring    ___     ___     ___
+    ∩ near   +1  │         old     bells   ring    ___     ___     ___     ___
+                 │                         ✓ +4    ·       ·       ·       ·
+    """
+  expect screen.contains("1 of 7 phrases   score 4 of 28")
+}
 
 // Checks each cell against the number above it and the delay beside it, as a player would, and
 // returns the beats that are in sight.

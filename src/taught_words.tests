@@ -94,14 +94,6 @@ test "a word can't be taught until the songbook's folder exists" {
   expect player.press("42\r").contains("If you say moon")
 }
 
-test "a teaching notices that the songbook no longer has the open round" {
-  var player = in_the_well()
-  _ = player.press("old 3")
-  is_removed = each(true, false)
-  if is_removed { io.remove("book") }
-  expect player.press("moon42\r\x1b\x1b").contains("This round isn't saved") == is_removed
-}
-
 type Name = moon | sea | sky
 
 table Use | key: Str {

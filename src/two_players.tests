@@ -1,6 +1,6 @@
 // These tests run the real main as several processes on a simulated machine.
 import tasks
-import server/scenarios { read_file, run_command, write_file }
+import server/scenarios { read_file, run_command }
 import ./main
 import ./processes { hold_up_writes, start_game, start_games }
 
@@ -92,25 +92,6 @@ test "a forgetting gives up behind a player who is stuck in a save" with scenari
     other.type_text("\x03")
     expect other.wait_for_exit(10s) == 130 and stuck.wait_for_exit(2m) == 130
     expect read_file("songbook.json") is some(saved) and saved.contains("moon")
-  })
-}
-
-test "a saved verse is printed at the end if its songbook has been spoiled" with scenarios {
-  scenarios.run(main.main, autostart: false, () => {
-    player = start_game()
-    player.type_text("\rold bells ring 3")
-    _ = tasks.sleep(1s)
-    write_file("songbook.json", "junk")
-    if each(true, false) {
-      player.type_text("\x03")
-      expect player.wait_for_exit(1s) == 130
-    } else {
-      player.signal(:term)
-      _ = player.wait_for_exit(1s)
-    }
-
-    expect player.terminal_output().contains("Not saved, in The Well: old bells ring ___")
-    expect read_file("songbook.json") == "junk"
   })
 }
 

@@ -1,0 +1,25 @@
+// How one game ends, in the cases that need it to run as a process. The rest are in main.tests,
+// whose fakes can't share a file with a simulated machine.
+import tasks
+import server/scenarios { read_file, write_file }
+import ./main
+import ./processes { start_game }
+
+test "a saved verse is printed at the end if its songbook has been spoiled" with scenarios {
+  scenarios.run(main.main, autostart: false, () => {
+    player = start_game()
+    player.type_text("\rold bells ring 3")
+    _ = tasks.sleep(1s)
+    write_file("songbook.json", "junk")
+    if each(true, false) {
+      player.type_text("\x03")
+      expect player.wait_for_exit(1s) == 130
+    } else {
+      player.signal(:term)
+      _ = player.wait_for_exit(1s)
+    }
+
+    expect player.terminal_output().contains("Not saved, in The Well: old bells ring ___")
+    expect read_file("songbook.json") == "junk"
+  })
+}
