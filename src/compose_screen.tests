@@ -1,4 +1,8 @@
 import system { FakeDisk, FakeLog }
+import ./keys {
+  backspace, ctrl_h, delete, down, end, enter, esc, home, left, page_down, right, shift_tab, tab,
+  up,
+}
 import ./model { Song, agree_with, kinds_among, song_of }
 import ./player { Player, in_the_well, text_at }
 import ./round { Cave }
@@ -14,7 +18,7 @@ with Fs, Disk, FileInfo, FileControl = FakeDisk.new(), Log = FakeLog.new()
 fn player_at(round: Round, slot: Size, known: Vocabulary = Vocabulary {}) -> Player {
   var player = Player.writing(round, known)
   tabs = (slot - song_of(round).next_gap(0)).floor_mod(round.cave.slots)
-  expect player.press("\t".repeat(tabs)).contains("Say on beat {slot + 1}:")
+  expect player.press(tab.repeat(tabs)).contains("Say on beat {slot + 1}:")
   player
 }
 
@@ -53,10 +57,10 @@ fn tiles_in_sight(screen: Str, known: Vocabulary) -> List<Tile> {
 
 // Pages through the list of words from its top to its end.
 fn read_tiles(edit player: Player, known: Vocabulary) -> List<Tile> {
-  var tiles = List<Tile>(), screen = player.press("\x1b[H")
+  var tiles = List<Tile>(), screen = player.press(home)
   loop {
     for shown in tiles_in_sight(screen, known) { tiles.push_unique(shown) }
-    next = player.press("\x1b[6~")
+    next = player.press(page_down)
     if next == screen { return tiles }
     screen = next
   }
@@ -149,7 +153,7 @@ test "the patterns on the screen are those that score, and no others" {
   screen = player.press("")
   var shown = List<Text>()
   for row in 10..15 {
-    for left in [43, 62] { shown.push(text_at(screen, row, left, 18)) }
+    for column in [43, 62] { shown.push(text_at(screen, row, column, 18)) }
   }
 
   expect shown == Pattern.all.map(
@@ -211,7 +215,7 @@ test "a word's three columns are shown before it's said" {
 test "the player is told whether a perfect round is in reach, and where the trouble is" {
   var player = in_the_well()
   expect player.press("old bells").contains("A perfect round is within reach.")
-  expect player.press("\x1bsoftly").contains("A perfect round needs another word here.")
+  expect player.press("{esc}softly").contains("A perfect round needs another word here.")
   expect player.press(" ").contains("For a perfect round, try beat 2 again.")
 }
 
@@ -270,49 +274,49 @@ test "the advice is about the beat that's being written, wherever that is" {
 test "the arrows choose a word, and Enter says it" {
   var player = in_the_well()
   choices = player.composer().choices()
-  _ = player.press("\x1b[B\x1b[C\r")
+  _ = player.press("{down}{right}{enter}")
   expect player.composer().round.verse[0] == choices[4]
 }
 
 test "Tab and Shift-Tab change the beat, and the strip follows" {
   var player = in_the_well()
-  expect player.press("\t\t").contains("Say on beat 3")
-  screen = player.press("\x1b[Z\x1b[Z\x1b[Z")
+  expect player.press("{tab}{tab}").contains("Say on beat 3")
+  screen = player.press("{shift_tab}{shift_tab}{shift_tab}")
   expect screen.contains("Say on beat 7") and screen.contains("9       10")
 }
 
 // Terminals differ in what they send for a key.
 test "every form of a key does the same" {
   (usual, other) = each(
-    ("\x7f", "\x08"),
-    ("\x1b[A", "\x1bOA"),
-    ("\x1b[B", "\x1bOB"),
-    ("\x1b[C", "\x1bOC"),
-    ("\x1b[D", "\x1bOD"),
-    ("\x1b[H", "\x1b[1~"),
-    ("\x1b[F", "\x1b[4~"),
+    (backspace, ctrl_h),
+    (up, "\x1bOA"),
+    (down, "\x1bOB"),
+    (right, "\x1bOC"),
+    (left, "\x1bOD"),
+    (home, "\x1b[1~"),
+    (end, "\x1b[4~"),
     ("s", "S"),
   )
   var one = Player.writing(round_of(:well, "old bells"))
   var another = Player.writing(round_of(:well, "old bells"))
-  start = "{each("", "s")}\x1b[B\x1b[C"
+  start = "{each("", "s")}{down}{right}"
   before = one.press(start)
   after = one.press(usual)
   expect after != before and another.press(start + other) == after
 }
 
 table Press       | keys: Str {
-  enter           | "\r"
+  enter           | enter
   space           | " "
-  backspace       | "\x7f"
-  delete          | "\x1b[3~"
-  tab             | "\t"
-  shift_tab       | "\x1b[Z"
-  right           | "\x1b[C"
-  down            | "\x1b[B"
+  backspace       | backspace
+  delete          | delete
+  tab             | tab
+  shift_tab       | shift_tab
+  right           | right
+  down            | down
   all_words       | "1"
-  replay_and_back | "2\r\x7f\t\x1b"
-  help_and_back   | "?\r\x7f\t\x1b"
+  replay_and_back | "2{enter}{backspace}{tab}{esc}"
+  help_and_back   | "?{enter}{backspace}{tab}{esc}"
 }
 
 type Presses = List<Press> where it.size <= 20

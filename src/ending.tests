@@ -2,17 +2,18 @@
 // whose fakes can't share a file with a simulated machine.
 import tasks
 import server/scenarios { read_file, write_file }
+import ./keys { ctrl_c, enter }
 import ./main
 import ./processes { start_game }
 
 test "a saved verse is printed at the end if its songbook has been spoiled" with scenarios {
   scenarios.run(main.main, autostart: false, () => {
     player = start_game()
-    player.type_text("\rold bells ring 3")
+    player.type_text("{enter}old bells ring 3")
     _ = tasks.sleep(1s)
     write_file("songbook.json", "junk")
     if each(true, false) {
-      player.type_text("\x03")
+      player.type_text(ctrl_c)
       expect player.wait_for_exit(1s) == 130
     } else {
       player.signal(:term)

@@ -1,6 +1,7 @@
 // Forgetting a taught word, from the player's side.
 import io
 import system { FakeDisk, FakeLog }
+import ./keys { backspace, end, enter, esc, paste, reteaching, right, tab, teaching, teaching_as }
 import ./player { Player, in_the_well, rows }
 import ./round { Cave }
 import ./samples { Slips, perfect_verse, round_of, taught_round, vocabulary_from, vocabulary_of }
@@ -23,12 +24,12 @@ fn check_refused(edit player: Player, reason: Str) {
 
 test "a forgotten word is gone from this round, the next round and the next game" {
   var player = in_the_well()
-  expect player.press("mooon42\r\x1b").contains("140 suggested")
+  expect player.press("{teaching("mooon noun")}{esc}").contains("140 suggested")
   screen = player.press("mooon5")
   expect rows(screen, 1, 2) == "The tunnels have forgotten mooon (noun)."
   expect screen.contains("Say on beat 1: mooon▏ 0 from the whole vocabulary")
-  expect player.press("\x1b").contains("139 suggested")
-  expect player.press("\x1b\r").contains("139 suggested")
+  expect player.press(esc).contains("139 suggested")
+  expect player.press("{esc}{enter}").contains("139 suggested")
 
   var later = in_the_well()
   expect later.press("").contains("139 suggested")
@@ -36,29 +37,31 @@ test "a forgotten word is gone from this round, the next round and the next game
 
 test "a forgotten word can be taught again with other uses, and the verse stays unsaved" {
   var player = in_the_well()
-  expect player.press("bloom42\r\x1bold bells ").contains("Say on beat 3: ▏ 48 suggested")
+  expect player.press("{teaching("bloom noun")}{esc}old bells ")
+    .contains("Say on beat 3: ▏ 48 suggested")
   screen = player.press("bloom4")
   expect screen.contains("Press 5") and not screen.contains("Teach the word")
-  expect player.press("5424\r\x1b").contains("Say on beat 3: ▏ 49 suggested")
+  expect player.press("5{teaching_as("noun verb")}{esc}").contains("Say on beat 3: ▏ 49 suggested")
   expect player.composer().round == round_of(:well, "old bells")
   book = songbook.load("book")
   expect book.vocabulary == vocabulary_of("bloom noun verb") and book.rounds.is_empty()
-  expect player.press("\x1b").contains("This round isn't saved")
+  expect player.press(esc).contains("This round isn't saved")
 }
 
 test "the advice no longer counts a forgotten word" {
   var player = in_the_well()
-  expect player.press("dead413\r\x1bbend still velvet glass burns tame")
+  expect player.press("{teaching("dead adj nouns")}{esc}bend still velvet glass burns tame")
     .contains("A perfect round is within reach.")
-  expect player.press("\x1bdead5\x1btame").contains("A perfect round needs another word here.")
+  expect player.press("{esc}dead5{esc}tame").contains("A perfect round needs another word here.")
 }
 
 test "after a forgetting, the screen is that of a game that never taught the word" {
   var player = in_the_well(), other = in_the_well("other")
-  _ = player.press("dead413\r\x1bsea42\r\x1bsky44\r\x1bbend still velvet glass burns ")
-  _ = other.press("sea42\r\x1bsky44\r\x1bbend still velvet glass burns ")
+  same_keys = "{teaching("sea noun")}{esc}{teaching("sky verb")}{esc}bend still velvet glass burns "
+  _ = player.press("{teaching("dead adj nouns")}{esc}{same_keys}")
+  _ = other.press(same_keys)
   expect rows(player.press("dead5"), 2, 24) == rows(other.press("dead"), 2, 24)
-  for keys in ["\x1b", "\t", "\t", "1", "s", "\x1b\x1b0\r"] {
+  for keys in [esc, tab, tab, "1", "s", "{esc}{esc}0{enter}"] {
     expect player.press(keys) == other.press(keys) and listed(player) == listed(other)
   }
 }
@@ -69,31 +72,32 @@ test "5 says why it can't forget what's typed, and changes nothing" {
     ("", "Type a taught word first, and then press 5 to forget it."),
     ("moo", unknown),
     ("moonlighting", unknown),
-    ("light\x1b[C", `The tunnels can't forget "light": it's built in.`),
+    ("light{right}", `The tunnels can't forget "light": it's built in.`),
   )
   var player = in_the_well()
-  _ = player.press("moon42\r\x1bmoons43\r\x1b{typed}")
+  _ = player.press("{teaching("moon noun")}{esc}{teaching("moons nouns")}{esc}{typed}")
   check_refused(edit player, reason)
 }
 
 test "5 forgets the typed word and not the selected one, and selects the first that's left" {
   var player = in_the_well()
-  _ = player.press("moon42\r\x1bmoons43\r\x1bMoon25\x1b")
+  _ = player.press("{teaching("moon noun")}{esc}{teaching("moons nouns")}{esc}Moon25{esc}")
   expect listed(player) == ["moon", "moons"]
-  expect player.press("\x1b[C").contains("If you say moons")
+  expect player.press(right).contains("If you say moons")
   screen = player.press("5")
   expect screen.contains("forgotten moon (noun).") and screen.contains("If you say moons")
   expect listed(player) == ["moons"]
 
-  expect player.press("\x1bmoo42\r\x1bmoor42\r\x7f\x1b[F").contains("If you say moor")
+  expect player.press("{esc}{teaching("moo noun")}{esc}{teaching("moor noun")}{backspace}{end}")
+    .contains("If you say moor")
   expect player.press("5").contains("If you say moons")
 }
 
 test "5 forgets nothing in a replay, the help or the panel, and nor does a paste" {
   var player = in_the_well()
-  _ = player.press("moon42\r\x1bold ")
+  _ = player.press("{teaching("moon noun")}{esc}old ")
   _ = player.press(
-    each("moon25\x1b", "moon?5\x1b", "moons45\x1b", "\x1bmoon5\x1b", "moon\x1b[200~5\x1b[201~")
+    each("moon25{esc}", "moon?5{esc}", "moons45{esc}", "{esc}moon5{esc}", "moon{paste("5")}")
   )
   expect player.composer().vocabulary == vocabulary_of("moon noun")
   expect songbook.load("book").vocabulary == vocabulary_of("moon noun")
@@ -101,7 +105,7 @@ test "5 forgets nothing in a replay, the help or the panel, and nor does a paste
 
 test "a word stays while the songbook can't be read, and is forgotten once that's removed" {
   var player = in_the_well()
-  before = player.press("moon42\r\x1bsea42\r\x1bmoon")
+  before = player.press("{teaching("moon noun")}{esc}{teaching("sea noun")}{esc}moon")
   io.save("book", "junk")
   screen = player.press("5")
   expect screen.contains("Not forgotten: ") and screen.contains("If you say moon")
@@ -114,21 +118,21 @@ test "a word stays while the songbook can't be read, and is forgotten once that'
 
 test "a word in the open verse is forgotten only once it's taken back" {
   var player = in_the_well()
-  _ = player.press("moonlit41\r\x1bpale moonlit moonlit")
+  _ = player.press("{teaching("moonlit adj")}{esc}pale moonlit moonlit")
   check_refused(edit player, "Not forgotten: this verse has moonlit, so take it back first")
-  expect player.press("\x1b\x7fmoonlit5").contains("forgotten moonlit (adj).")
+  expect player.press("{esc}{backspace}moonlit5").contains("forgotten moonlit (adj).")
   expect player.press("3").contains("This round is saved")
   expect songbook.load("book").vocabulary == Vocabulary {}
 }
 
 test "a word in a saved round isn't forgotten, even if another player has only just saved that" {
   var player = in_the_well()
-  _ = player.press("moonlit41\r\x1b")
+  _ = player.press("{teaching("moonlit adj")}{esc}")
   if each(true, false) {
-    _ = player.press("moonlit 3\x7f")
+    _ = player.press("moonlit 3{backspace}")
   } else {
     var other = in_the_well()
-    _ = other.press("sea42\r\x1bmoonlit 3")
+    _ = other.press("{teaching("sea noun")}{esc}moonlit 3")
   }
 
   _ = player.press("moonlit")
@@ -141,17 +145,17 @@ test "a word in a saved round isn't forgotten, even if another player has only j
 test "a forgetting exchanges the other words, and a game that still has the word brings it back" {
   _ = songbook.teach("book", Vocabulary {}, "moon", [:noun])
   var first = in_the_well(), second = in_the_well()
-  _ = second.press("sea42\r\x1b")
-  expect first.press("moon5\x1bsea").contains("If you say sea")
+  _ = second.press("{teaching("sea noun")}{esc}")
+  expect first.press("moon5{esc}sea").contains("If you say sea")
   expect songbook.load("book").vocabulary == vocabulary_of("sea noun")
-  _ = second.press("sky42\r")
+  _ = second.press(teaching("sky noun"))
   expect songbook.load("book").vocabulary == vocabulary_of("moon noun, sea noun, sky noun")
 }
 
 test "5 takes the uses that another player has given the word, and then the round can be saved" {
   _ = songbook.teach("book", Vocabulary {}, "moon", [:noun])
   var first = in_the_well(), second = in_the_well()
-  _ = first.press("moon5424\r")
+  _ = first.press(reteaching("moon noun verb"))
   expect second.press("old bells ring 3").contains("Not saved: the songbook gives moon other uses")
   screen = second.press("moon5")
   expect rows(screen, 1, 2) == "The songbook has moon (noun, verb), and that stands."
@@ -165,8 +169,8 @@ test "5 takes the uses that another player has given the word, and then the roun
 test "a word that takes other uses keeps its beats in the verse, and scores by them" {
   _ = songbook.teach("book", Vocabulary {}, "moon", [:noun])
   var first = in_the_well(), second = in_the_well()
-  _ = first.press("moon544\r")
-  expect second.press("old bells moon \t\tmoon ").contains("0 of 7 phrases")
+  _ = first.press(reteaching("moon verb"))
+  expect second.press("old bells moon {tab}{tab}moon ").contains("0 of 7 phrases")
   screen = second.press("moon5")
   expect screen.contains("1 of 7 phrases   score 3 of 28") and screen.contains("beat 7: moon▏")
   _ = second.press("3")
@@ -178,18 +182,18 @@ test "5 settles two words that another player has corrected, one at a time" {
   _ = songbook.teach("book", vocabulary_of("moon noun"), "sea", [:noun])
   var first = in_the_well(), second = in_the_well()
   _ = second.press("{perfect_verse} ")
-  _ = first.press("moon5424\r\x1bsea5424\r")
+  _ = first.press("{reteaching("moon noun verb")}{esc}{reteaching("sea noun verb")}")
   file = io.read("book")
   expect second.press("3").contains("Not saved: ")
 
   screen = second.press("sea5")
   expect rows(screen, 1, 2) == "The songbook has sea (noun, verb), and that stands."
   expect rows(screen, 16, 17).ends_with(" sea     noun verb")
-  expect rows(second.press("\x1bmoon"), 16, 17).ends_with(" moon    noun")
-  expect second.press("\x1b3").contains("Not saved: the songbook gives moon other uses")
+  expect rows(second.press("{esc}moon"), 16, 17).ends_with(" moon    noun")
+  expect second.press("{esc}3").contains("Not saved: the songbook gives moon other uses")
   expect io.read("book") == file
 
-  expect second.press("moon5\x1b3").contains("This round is saved")
+  expect second.press("moon5{esc}3").contains("This round is saved")
   book = songbook.load("book")
   expect book.rounds.map(round => round.score()) == [28]
   expect book.vocabulary == vocabulary_of("moon noun verb, sea noun verb")
@@ -203,9 +207,9 @@ test "a word that's settled has its new uses in the menu's rounds too" {
   io.remove("book")
   _ = songbook.save("book", after, round_of(:well, "old moon falls", after))
 
-  expect player.press("moon5\x1b\x1b\x1b[F\r").contains("score 4 of 28")
+  expect player.press("moon5{esc}{esc}{end}{enter}").contains("score 4 of 28")
   expect player.press("3").contains("Not saved: the songbook gives sea other uses")
-  expect player.press("sea5\x1b3").contains("This round is saved")
+  expect player.press("sea5{esc}3").contains("This round is saved")
   expect songbook.load("book").rounds == [round_of(:well, "old moon falls", after)]
 }
 
@@ -237,10 +241,10 @@ test "however many words the songbook disagrees about, 5 on each lets the verse 
     name = unsettled.remove(0)
     expect player.press("{name}5").contains("The songbook has {name} (")
     mine.taught[name] = theirs.taught[name]
-    _ = player.press("\x1b")
+    _ = player.press(esc)
 
     // After the last word, the menu is the file's, which doesn't have this round yet.
-    if reopens and not unsettled.is_empty() { _ = player.press("\x1b0\r") }
+    if reopens and not unsettled.is_empty() { _ = player.press("{esc}0{enter}") }
     expect player.composer().round == taught_round(cave, slips, mine)
   }
 
@@ -251,7 +255,7 @@ test "however many words the songbook disagrees about, 5 on each lets the verse 
 
 test "the help and 4's answer for a taught word mention 5, and show in full" {
   var player = in_the_well()
-  expect rows(player.press("moonlit41\r4"), 1, 2)
+  expect rows(player.press("{teaching("moonlit adj")}4"), 1, 2)
     == `The tunnels already know "moonlit": it has been taught. Press 5 to forget it.`
   help = player.press("?")
   expect help.contains("To forget a word that you've taught, type it and press 5.")

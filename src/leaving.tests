@@ -2,6 +2,7 @@
 import io
 import json
 import system { FakeDisk, FakeLog }
+import ./keys { backspace, end, enter, esc, tab, teaching, up }
 import ./player { Player, in_the_well }
 import ./poem
 import ./round { Round }
@@ -15,12 +16,12 @@ const menu = "A Round for Three Tunnels"
 
 test "leaving an unsaved round asks first, and typing doesn't answer" {
   var player = in_the_well()
-  expect player.press("old \x1bowls ").contains("This round isn't saved")
-  _ = player.press("\x1b")
+  expect player.press("old {esc}owls ").contains(question)
+  _ = player.press(esc)
   expect player.composer().round == round_of(:well, "old")
 
   is_saved = each(true, false)
-  expect player.press(if is_saved { "\x1b3" } else { "\x1b0" }).contains("The Cellar")
+  expect player.press(if is_saved { "{esc}3" } else { "{esc}0" }).contains("The Cellar")
   expect songbook.load("book").rounds.size == if is_saved { 1 } else { 0 }
 }
 
@@ -33,31 +34,31 @@ test "a change to any one beat of a saved round is asked about, unless it leaves
   }
 
   var player = Player.writing(saved)
-  while player.composer().slot != slot { _ = player.press("\t") }
+  while player.composer().slot != slot { _ = player.press(tab) }
   expect player.press("moss ").contains("The round is finished.") == is_full
-  expect player.press("\x1b").contains("This round isn't saved")
+  expect player.press(esc).contains(question)
 
-  _ = player.press("\x1b")
-  while player.composer().slot != slot { _ = player.press("\t") }
-  expect not player.press("\x7f").contains("The round is finished.")
-  expect player.press("\x1b").contains("This round isn't saved") == is_full
+  _ = player.press(esc)
+  while player.composer().slot != slot { _ = player.press(tab) }
+  expect not player.press(backspace).contains("The round is finished.")
+  expect player.press(esc).contains(question) == is_full
 }
 
 test "Esc asks about a round whose songbook has been removed, and 3 puts back that round alone" {
   var player = in_the_well()
   _ = player.press("old 3bells ring 3")
   io.remove("book")
-  expect player.press("\x1b").contains(question) and not io.exists("book")
-  expect not player.press("\x1b").contains("saved")
-  expect player.press("\x1b3").contains("4 of 28  old bells ring")
+  expect player.press(esc).contains(question) and not io.exists("book")
+  expect not player.press(esc).contains("saved")
+  expect player.press("{esc}3").contains("4 of 28  old bells ring")
   expect songbook.load("book").rounds == [round_of(:well, "old bells ring")]
-  expect player.press("\x1b[F\r\x1b").contains(menu)
+  expect player.press("{end}{enter}{esc}").contains(menu)
 }
 
 test "a blank round leaves at once, whatever has become of the songbook" {
   var player = in_the_well()
   io.save("book", "junk")
-  expect player.press("old \x1b\x1b\x7f\x1b").contains(menu)
+  expect player.press("old {esc}{esc}{backspace}{esc}").contains(menu)
 }
 
 test "a saved round is still saved after a change to it was asked about, and taken back" {
@@ -65,16 +66,16 @@ test "a saved round is still saved after a change to it was asked about, and tak
   _ = player.press("old 3")
   is_removed = each(true, false)
   if is_removed { io.remove("book") }
-  expect player.press("bells \x1b").contains(question)
-  expect player.press("\x1b\x7f").contains("This round is saved") == not is_removed
-  expect player.press("\x1b").contains(question) == is_removed
+  expect player.press("bells {esc}").contains(question)
+  expect player.press("{esc}{backspace}").contains("This round is saved") == not is_removed
+  expect player.press(esc).contains(question) == is_removed
 }
 
 test "a round that the file lacked isn't called saved when it's opened again" {
   var player = in_the_well()
   _ = player.press("old 3")
   io.remove("book")
-  screen = player.press("\x1b0\x1b[F\r")
+  screen = player.press("{esc}0{end}{enter}")
   expect screen.contains("you say      │ old") and not screen.contains("saved")
 }
 
@@ -83,12 +84,12 @@ test "a teaching notices that the songbook no longer has the open round" {
   _ = player.press("old 3")
   is_removed = each(true, false)
   if is_removed { io.remove("book") }
-  expect player.press("moon42\r\x1b\x1b").contains("This round isn't saved") == is_removed
+  expect player.press("{teaching("moon noun")}{esc}{esc}").contains(question) == is_removed
 }
 
 test "a forgetting that fails doesn't change whether the open round counts as saved" {
   var player = in_the_well()
-  before = player.press("moon42\r\x1bold 3moon")
+  before = player.press("{teaching("moon noun")}{esc}old 3moon")
   Fs.free_bytes = 0
   expect player.press("5").contains("Not forgotten: ")
   expect player.press("6") == before and before.contains("This round is saved")
@@ -97,26 +98,26 @@ test "a forgetting that fails doesn't change whether the open round counts as sa
 test "leaving brings none of another player's words or rounds" {
   var player = in_the_well(), other = in_the_well()
   _ = player.press("old 3")
-  _ = other.press("moon42\r\r3")
-  screen = player.press("\x1b")
+  _ = other.press("{teaching("moon noun")}{enter}3")
+  screen = player.press(esc)
   expect screen.contains(menu) and not screen.contains("moon")
-  expect player.press("\r").contains("139 suggested")
+  expect player.press(enter).contains("139 suggested")
 }
 
 test "a round whose word has other uses in the file is saved if it scores the same there" {
   var player = in_the_well()
-  _ = player.press("old moon42\r\rfalls 3")
+  _ = player.press("old {teaching("moon noun")}{enter}falls 3")
   (listing, is_saved) = each(("moon noun verb", true), ("moon verb", false))
   theirs = vocabulary_of(listing)
   io.remove("book")
   _ = songbook.save("book", theirs, round_of(:well, "old moon falls", theirs))
-  expect player.press("\x1b").contains(if is_saved { menu } else { question })
+  expect player.press(esc).contains(if is_saved { menu } else { question })
 }
 
 test "the same verse in another cave isn't the open round" {
   _ = songbook.save("book", vocabulary_of("moon noun"), round_of(:sea_cave, "old"))
   var player = Player.writing(round_of(:viaduct, "old"))
-  expect player.press("\x1b").contains(question)
+  expect player.press(esc).contains(question)
 }
 
 type Step =
@@ -152,16 +153,16 @@ fn check_steps(steps: Steps) {
     open = player.composer().round
     match step {
       :say => _ = player.press("old ")
-      :take_back => if open.verse[1] is not none { _ = player.press("\x7f") }
+      :take_back => if open.verse[1] is not none { _ = player.press(backspace) }
       :save => {
         has_failed = player.press("3").contains("Not saved:")
         if not has_failed { asked_about.clear() }
       }
       :leave => {
         (file, known) = (Fs.files.get("book"), player.composer().vocabulary)
-        if player.press("\x1b").contains(question) {
+        if player.press(esc).contains(question) {
           expect not file_has(open) or has_failed or not asked_about.is_empty()
-          expect not player.press("\x1b").contains("This round is saved")
+          expect not player.press(esc).contains("This round is saved")
           asked_about.push(open)
         } else {
           expect file_has(open) and not has_failed and not asked_about.has(open)
@@ -186,6 +187,6 @@ fn check_steps(steps: Steps) {
 fn reopen(edit player: Player, round: Round) {
   listed = player.press("").lines().filter(line => line.contains("♪")).map(line => copy line)
   place = listed.find_where(line => line.contains(poem.verse(round))) else panic("it isn't listed")
-  _ = player.press("\x1b[F" + "\x1b[A".repeat(listed.size - 1 - place) + "\r")
+  _ = player.press(end + up.repeat(listed.size - 1 - place) + enter)
   expect player.composer().round == round
 }

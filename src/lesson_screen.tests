@@ -1,4 +1,8 @@
 import system { FakeDisk, FakeLog }
+import ./keys {
+  backspace, ctrl_h, delete, down, end, enter, esc, home, left, page_down, paste, right, shift_tab,
+  tab, up,
+}
 import ./player { Player, in_the_well, rows, text_at }
 import ./round { Round }
 import ./samples { round_of, vocabulary_of }
@@ -22,7 +26,7 @@ test "4 says why it can't teach what's typed, and changes nothing" {
   (typed, reason) = each(
     ("", "Type a word first, and then press 4 to teach it."),
     ("moonbeam", "A word can only be taught if it has 1 to 7 letters, a to z."),
-    ("light\x1b[C", `The tunnels already know "light": it's built in.`),
+    ("light{right}", `The tunnels already know "light": it's built in.`),
     ("moon", `The tunnels already know "moon": it has been taught. Press 5 to forget it.`),
   )
   var player = Player.writing(Round.new(:well), vocabulary_of("moon noun"))
@@ -54,7 +58,7 @@ test "Enter teaches any one, two or three uses, and otherwise says why not and s
   bits = each(0..64)
   chosen = [1, 2, 3, 4, 5, 6].filter(key => (bits >> (key - 1)) % 2 == 1)
   var player = in_the_well()
-  screen = player.press("moon4{chosen.reversed().map(key => "{key}").join("")}\r")
+  screen = player.press("moon4{chosen.reversed().map(key => "{key}").join("")}{enter}")
   expect screen.contains("A word needs at least one use.") == chosen.is_empty()
   expect screen.contains("A word can have at most 3 uses.") == (chosen.size > 3)
   if 1 <= chosen.size <= 3 {
@@ -69,9 +73,9 @@ test "Enter teaches any one, two or three uses, and otherwise says why not and s
 
 test "the panel's keys don't list, replay or save, and Esc leaves all as it was" {
   var player = in_the_well()
-  before = player.press(each("Star", "old s\x1b[B", "1old \tbe"))
-  expect player.press("4\r1234\r").contains(title)
-  expect player.press("\x1b") == before and not Fs.files.has("book")
+  before = player.press(each("Star", "old s{down}", "1old {tab}be"))
+  expect player.press("4{enter}1234{enter}").contains(title)
+  expect player.press(esc) == before and not Fs.files.has("book")
   expect player.press("4").count("[ ]") == 6
 }
 
@@ -83,32 +87,32 @@ test "other keys do nothing in the panel" {
     "?",
     "0",
     "7",
-    "\t",
-    "\x1b[Z",
-    "\x7f",
-    "\x08",
-    "\x1b[3~",
-    "\x1b[A",
-    "\x1b[B",
-    "\x1b[C",
-    "\x1b[D",
-    "\x1b[H",
-    "\x1b[F",
-    "\x1b[6~",
-    "\x1b[200~2\r\x1b[201~",
+    tab,
+    shift_tab,
+    backspace,
+    ctrl_h,
+    delete,
+    up,
+    down,
+    right,
+    left,
+    home,
+    end,
+    page_down,
+    paste("2{enter}"),
   )
   var player = in_the_well()
-  before = player.press("old s\x1b[B")
-  open = player.press("4\r")
-  expect player.press(key) == open and player.press("\x1b") == before
+  before = player.press("old s{down}")
+  open = player.press("4{enter}")
+  expect player.press(key) == open and player.press(esc) == before
 }
 
 test "teaching leaves the verse, the beat and the letters, and selects the word" {
   var player = in_the_well()
-  expect player.press("old \ts\x1b[B46\r").contains("Say on beat 3: s▏")
+  expect player.press("old {tab}s{down}46{enter}").contains("Say on beat 3: s▏")
   expect player.composer().round == round_of(:well, "old")
-  expect not player.press("\x1b[C").contains("If you say s ")
-  _ = player.press("\x1b[D\r")
+  expect not player.press(right).contains("If you say s ")
+  _ = player.press("{left}{enter}")
   expect player.composer().round == round_of(:well, "old _ s", vocabulary_of("s adv"))
   expect songbook.load("book").rounds.is_empty()
 }
@@ -117,13 +121,13 @@ test "if the word can't be written, it isn't taught, and the panel stays and say
   var player = in_the_well()
   before = player.press("moon")
   Fs.free_bytes = 0
-  screen = player.press("42\r")
+  screen = player.press("42{enter}")
   expect screen.contains("Not taught:") and screen.contains("2 [x] noun")
   if each(true, false) {
-    expect player.press("\x1b") == before
+    expect player.press(esc) == before
     _ = player.press("42")
   }
 
   Fs.free_bytes = 1 << 20
-  expect player.press("\r").contains("If you say moon")
+  expect player.press(enter).contains("If you say moon")
 }

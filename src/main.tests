@@ -2,6 +2,7 @@
 import sockets { FakeSignals }
 import system { FakeDisk, FakeEnv, FakeLog, FakeStdin, FakeStdout }
 import unix { FakeTerminal }
+import ./keys { ctrl_c, enter, esc, teaching }
 import ./model { song_of, spelled }
 import ./round { Cave }
 import ./samples { Slips, round_of, spoiled_round }
@@ -18,14 +19,14 @@ with Env = FakeEnv.new(),
 test "Esc quits, and the terminal is put back" {
   // If the key were lost, the program would rightly keep running.
   run_as_written()
-  Stdin.after(1s, "\x1b")
+  Stdin.after(1s, esc)
   expect main() == 0 and Terminal.mode is :normal
   expect Stdout.out.contains("The Well")
 }
 
 test "Ctrl-C isn't a success" {
   run_as_written()
-  Stdin.after(1s, "\x03")
+  Stdin.after(1s, ctrl_c)
   expect main() == 130
 }
 
@@ -43,8 +44,8 @@ test "it says so if there's no terminal" {
 
 test "a round saved in one run is on the menu in the next" {
   run_as_written()
-  Stdin.after(1s, "\rold bells ring 3")
-  Stdin.after(2s, "\x03")
+  Stdin.after(1s, "{enter}old bells ring 3")
+  Stdin.after(2s, ctrl_c)
   expect main() == 130 and not Stdout.out.contains("Not saved")
 
   Stdout.out.clear()
@@ -55,21 +56,21 @@ test "a round saved in one run is on the menu in the next" {
 test "a round is saved in the file that's named, and no other" {
   run_as_written()
   Env.arguments = ["mine.json"]
-  Stdin.after(1s, "\rowls 3\x03")
+  Stdin.after(1s, "{enter}owls 3{ctrl_c}")
   expect main() == 130 and not Fs.files.has("songbook.json")
   expect songbook.load("mine.json").rounds == [round_of(:well, "owls")]
 }
 
 test "after Ctrl-C, an unsaved verse is printed" {
   run_as_written()
-  Stdin.after(1s, "\rold bells \x03")
+  Stdin.after(1s, "{enter}old bells {ctrl_c}")
   expect main() == 130 and not Fs.files.has("songbook.json")
   expect Stdout.out.ends_with("Not saved, in The Well: old bells ___ ___ ___ ___ ___\n")
 }
 
 test "Ctrl-C in the teaching panel prints the verse, and teaches nothing" {
   run_as_written()
-  Stdin.after(1s, "\rold moon42\x03")
+  Stdin.after(1s, "{enter}old moon42{ctrl_c}")
   expect main() == 130 and not Fs.files.has("songbook.json")
   expect Stdout.out.ends_with("Not saved, in The Well: old ___ ___ ___ ___ ___ ___\n")
 }
@@ -171,7 +172,10 @@ test "--print gives the model's columns in every cave, with the oldest round fir
 
 test "--print gives a round's taught words, from the songbook alone" {
   run_as_written()
-  Stdin.after(1s, "\rold trees43\r\rring cold light dreams calm 3\x03")
+  Stdin.after(
+    1s,
+    "{enter}old {teaching("trees nouns")}{enter}ring cold light dreams calm 3{ctrl_c}",
+  )
   expect main() == 130
 
   Stdout.out.clear()
@@ -189,7 +193,7 @@ test "teaching a word to a songbook of the first version doesn't change what --p
   before = Stdout.out
 
   Env.arguments = []
-  Stdin.after(1s, "\rmoon42\r\x03")
+  Stdin.after(1s, "{enter}{teaching("moon noun")}{ctrl_c}")
   expect main() == 130 and songbook.load("songbook.json").vocabulary.find("moon") is not none
 
   Stdout.out.clear()

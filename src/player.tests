@@ -2,6 +2,7 @@
 import extra/term_ui as ui
 import extra/tui { Frame }
 import ./composer { Composer }
+import ./keys { end, enter }
 import ./round { Round }
 import ./songbook { Songbook }
 import ./view { App, composer_of }
@@ -22,7 +23,7 @@ pub fn at_the_menu(path: Path = "book") -> Player { Player.new(songbook.load(pat
 // Has started the program on this songbook, and opened a blank round in the Well.
 pub fn in_the_well(path: Path = "book") -> Player {
   var player = at_the_menu(path)
-  _ = player.press("\r")
+  _ = player.press(enter)
   player
 }
 
@@ -36,7 +37,7 @@ pub fn book_with(round: Round, known: Vocabulary = Vocabulary {}) -> Songbook {
 // Has just opened this round from the menu. The game takes it for saved, but no file is written.
 pub fn Player.writing(round: Round, known: Vocabulary = Vocabulary {}) -> Player {
   var player = Player.new(book_with(round, known))
-  _ = player.press("\x1b[F\r")
+  _ = player.press("{end}{enter}")
   player
 }
 
@@ -62,9 +63,9 @@ pub fn Player.wait(edit self, beats: Size, length: Duration = 1s) -> Text {
   @frame().text()
 }
 
-// The rows from `first` up to `end`, counting from 0, without their trailing spaces.
-pub fn rows(screen: Str, first: Size, end: Size) -> Text {
-  screen.lines()[first..end].map(line => line.trim_end()).join("\n")
+// The rows from `first` up to `limit`, counting from 0, without their trailing spaces.
+pub fn rows(screen: Str, first: Size, limit: Size) -> Text {
+  screen.lines()[first..limit].map(line => line.trim_end()).join("\n")
 }
 
 // What's in `width` cells of a row, without the spaces around it.

@@ -2,6 +2,7 @@
 import tasks
 import extra/tui
 import server/scenarios { HostProcess, set_disk_fault, start_command }
+import ./keys { ctrl_c, enter }
 
 // Starts this many games at once, and waits until they're at the menu.
 pub fn start_games(count: Size) -> List<HostProcess> {
@@ -29,7 +30,7 @@ pub fn press(game: HostProcess, keys: Str, pause: Duration = 200ms) -> Text {
 pub fn hold_up_writes(time: Duration = 1m) -> HostProcess {
   stuck = start_game()
   set_disk_fault(:slow(time))
-  _ = press(stuck, "\rowls 3\x03")
+  _ = press(stuck, "{enter}owls 3{ctrl_c}")
   set_disk_fault(:ok)
   stuck
 }

@@ -1,4 +1,5 @@
 import system { FakeDisk, FakeLog }
+import ./keys { end, enter, esc }
 import ./model { Song, song_of }
 import ./player { Player, at_the_menu, in_the_well, rows, text_at }
 import ./round { Cave }
@@ -74,7 +75,7 @@ test "a replay can be paused, hurried, restarted and left, and it changes nothin
   expect mouths(player.wait(3, 500ms)) == "old bells ring"
   expect mouths(player.press("r")) == ""
   expect player.press("-------").contains("30 a minute")
-  expect player.press("\x1b") == before
+  expect player.press(esc) == before
 }
 
 test "a saved round can be opened from the menu, and played" {
@@ -83,6 +84,6 @@ test "a saved round can be opened from the menu, and played" {
 
   var later = at_the_menu()
   expect later.press("").contains("28 of 28  {perfect_verse}")
-  _ = later.press("\x1b[F\r2")
+  _ = later.press("{end}{enter}2")
   expect mouths(later.wait(3)) == "old bells ring"
 }

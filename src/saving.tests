@@ -1,6 +1,7 @@
 // Saving a round with 3, from the player's side.
 import io
 import system { FakeDisk, FakeLog }
+import ./keys { backspace, down, enter, esc, right }
 import ./player { in_the_well }
 import ./samples { round_of, vocabulary_of }
 import ./songbook
@@ -10,7 +11,7 @@ with Fs, Disk, FileInfo, FileControl = FakeDisk.new(), Log = FakeLog.new()
 test "a save that fails says so, and keeps the round open to try again" {
   var player = in_the_well()
   Fs.free_bytes = 0
-  expect player.press(each("old 3", "old \x1b3")).contains("Not saved:")
+  expect player.press(each("old 3", "old {esc}3")).contains("Not saved:")
   Fs.free_bytes = 1 << 20
   screen = player.press("3")
   expect screen.contains("saved in your songbook") and not screen.contains("Not saved:")
@@ -34,11 +35,11 @@ test "3 saves a round again after its songbook has been removed" {
 
 test "a save brings in the words that others have taught, and Enter still says the word that was selected" {
   var player = in_the_well()
-  _ = player.press("old \x1b[B")
+  _ = player.press("old {down}")
   selected = player.composer().selected_word()
   _ = songbook.teach("book", vocabulary_of("sea noun"), "moon", [:noun])
   expect player.press("").contains("139 suggested") and player.press("3").contains("141 suggested")
-  _ = player.press("\r")
+  _ = player.press(enter)
   expect player.composer().round.verse[1] == selected
 }
 
@@ -52,8 +53,8 @@ test "whatever has become of the file, 3 leaves the round in it, or else leaving
   _ = player.press("old ")
   for step in steps {
     match step {
-      :say => _ = player.press("\r")
-      :take_back => _ = player.press("\x7f")
+      :say => _ = player.press(enter)
+      :take_back => _ = player.press(backspace)
       :remove_file => _ = Fs.files.swap_remove("book")
       :replace_file => Fs.files["book"] = copy `{"rounds":[]}`.bytes
       :spoil_file => Fs.files["book"] = copy "shopping list".bytes
@@ -69,10 +70,10 @@ test "whatever has become of the file, 3 leaves the round in it, or else leaving
     }
 
     // The failure is only shown until the next key.
-    expect player.press("\x1b[C").contains("saved in your songbook") == not has_failed
+    expect player.press(right).contains("saved in your songbook") == not has_failed
     if has_failed {
-      expect player.press("\x1b").contains("This round isn't saved")
-      _ = player.press("\x1b")
+      expect player.press(esc).contains("This round isn't saved")
+      _ = player.press(esc)
     } else {
       expect songbook.load("book").rounds.has(open)
     }

@@ -1,6 +1,10 @@
 // Which word is selected on a beat that has one already, from the player's side.
 import system { FakeDisk, FakeLog }
 import extra/term_ui as ui
+import ./keys {
+  backspace, click, down, end, enter, esc, home, left, page_down, right, shift_tab, tab, teaching,
+  up,
+}
 import ./player { Player, in_the_well, rows, text_at }
 import ./samples { perfect_verse, round_of }
 import ./songbook
@@ -22,7 +26,7 @@ fn highlighted(edit player: Player) -> Text? {
 
 test "no word is selected in place of one that doesn't suit, and the advice is for the verse" {
   var player = in_the_well()
-  for keys in ["{flawed_verse} ", "\r", " ", "3"] {
+  for keys in ["{flawed_verse} ", enter, " ", "3"] {
     screen = player.press(keys)
     expect screen.contains("5 of 7 phrases   score 17 of 28")
     expect screen.contains("Say on beat 7: ▏ 48 suggested")
@@ -31,9 +35,9 @@ test "no word is selected in place of one that doesn't suit, and the advice is f
     for row in 10..15 { expect not text_at(screen, row, 42, 38).contains("✓") }
   }
 
-  expect advice(player.press("\x1b[C")) == "★ Every column is a phrase."
+  expect advice(player.press(right)) == "★ Every column is a phrase."
   expect highlighted(edit player) == player.composer().choices()[0].name()
-  expect player.press("\r").contains("score 28 of 28")
+  expect player.press(enter).contains("score 28 of 28")
 }
 
 test "a saved round's own word is selected only while it's listed" {
@@ -41,10 +45,10 @@ test "a saved round's own word is selected only while it's listed" {
   var player = Player.writing(saved)
   screen = player.press("")
   expect screen.contains("score 24 of 28") and screen.contains("Say on beat 1: ▏ 56 suggested")
-  expect highlighted(edit player) is none and player.press("\r") == screen
+  expect highlighted(edit player) is none and player.press(enter) == screen
   expect player.press("1").contains("If you say softly") and highlighted(edit player) == "softly"
   expect player.press("1") == screen and highlighted(edit player) is none
-  expect advice(player.press("\t\t")) == "For a perfect round, try beat 1 again."
+  expect advice(player.press("{tab}{tab}")) == "For a perfect round, try beat 1 again."
   expect highlighted(edit player) == "ring"
 }
 
@@ -56,50 +60,50 @@ fn on_the_flawed_beat() -> Player {
 
 test "with none selected, an arrow picks the first word, End the last and a click its own" {
   (keys, position) = each(
-    ("\x1b[A", 0),
-    ("\x1b[B", 0),
-    ("\x1b[C", 0),
-    ("\x1b[D", 0),
-    ("\x1b[H", 0),
-    ("\x1b[6~", 0),
-    ("\x1b[F", 47),
-    ("\x1b[B\x1b[B\x1b[C", 4),
-    ("\x1b[<0;6;17M\x1b[<0;6;17m", 0),
-    ("\x1b[<0;32;18M\x1b[<0;32;18m", 4),
+    (up, 0),
+    (down, 0),
+    (right, 0),
+    (left, 0),
+    (home, 0),
+    (page_down, 0),
+    (end, 47),
+    ("{down}{down}{right}", 4),
+    (click(column: 6, row: 17), 0),
+    (click(column: 32, row: 18), 4),
   )
   var player = on_the_flawed_beat()
   word = player.composer().choices()[position]
   expect player.press(keys).contains("If you say {word.name()} ")
   expect highlighted(edit player) == word.name()
-  _ = player.press("\r")
+  _ = player.press(enter)
   expect player.composer().round == round_of(:well, flawed_verse).with_word(6, word)
 }
 
 test "the words stay where they are as the first is selected" {
   var player = on_the_flawed_beat()
   player.session.resize((each(80, 81, 82, 140), 24))
-  expect rows(player.press(""), 15, 24) == rows(player.press("\x1b[C"), 15, 24)
+  expect rows(player.press(""), 15, 24) == rows(player.press(right), 15, 24)
 }
 
 test "whatever else was pressed, Enter keeps a word unless another is typed for or picked" {
   keys = each(
-    "s\x7f",
-    "s\x1b[C\x7f",
-    "s\x1b",
-    "\x1b[C\t\x1b[Z",
-    "\x1b[C11",
-    "1s\x7f",
+    "s{backspace}",
+    "s{right}{backspace}",
+    "s{esc}",
+    "{right}{tab}{shift_tab}",
+    "{right}11",
+    "1s{backspace}",
     "3",
-    "s42\r\x7f",
-    "s42\r5\x7f",
-    "\x1b\x1b[C\x1b",
-    "2\x1b[C\x1b",
-    "?\x1b[C\x1b",
+    "{teaching("s noun")}{backspace}",
+    "{teaching("s noun")}5{backspace}",
+    "{esc}{right}{esc}",
+    "2{right}{esc}",
+    "?{right}{esc}",
   )
   verse = each(flawed_verse, perfect_verse)
   var player = in_the_well()
   _ = songbook.teach("book", Vocabulary {}, "bloom", [:adjective, :noun, :verb])
   _ = player.press("{verse} {keys}")
-  _ = player.press("\r")
+  _ = player.press(enter)
   expect player.composer().round == round_of(:well, verse)
 }

@@ -1,4 +1,5 @@
 import system { FakeDisk, FakeLog }
+import ./keys { tab }
 import ./model { Song, song_of, spelled }
 import ./player { Player, in_the_well, rows, text_at }
 import ./round { Cave }
@@ -60,7 +61,7 @@ test "on every beat of every cave, the strip shows that word and its three echoe
       expect line.replace(spelled(word), "").is_blank()
     }
 
-    _ = player.press("\t")
+    _ = player.press(tab)
   }
 }
 
@@ -83,5 +84,5 @@ test "the strip shows gaps, clashes and repeats as the model has them" (
 ) {
   round = spoiled_round(cave, slips)
   var player = Player.writing(round)
-  expect check_strip(player.press("\t".repeat(tabs % cave.slots)), song_of(round)).size == 8
+  expect check_strip(player.press(tab.repeat(tabs % cave.slots)), song_of(round)).size == 8
 }

@@ -1,6 +1,7 @@
 // Taught words from the player's side: in play, across games, and in a songbook that's shared.
 import io
 import system { FakeDisk, FakeLog }
+import ./keys { down, end, enter, esc, teaching, teaching_as }
 import ./player { Player, at_the_menu, in_the_well }
 import ./round { Round }
 import ./samples { round_of, vocabulary_of }
@@ -11,18 +12,19 @@ with Fs, Disk, FileInfo, FileControl = FakeDisk.new(), Log = FakeLog.new()
 
 test "a taught word scores, and its round comes back from a copy of the songbook" {
   var player = in_the_well()
-  screen = player.press("old trees43\r")
+  screen = player.press("old {teaching("trees nouns")}")
   expect screen.contains("Say on beat 2: trees▏") and screen.contains("If you say trees")
   expect player.composer().round == round_of(:well, "old")
   book = songbook.load("book")
   expect book.vocabulary == vocabulary_of("trees nouns") and book.rounds.is_empty()
 
-  expect player.press("\rring cold light dreams calm 3").contains("7 of 7 phrases   score 28 of 28")
+  expect player.press("{enter}ring cold light dreams calm 3")
+    .contains("7 of 7 phrases   score 28 of 28")
   io.make_folders("elsewhere")
   io.save("elsewhere/book", io.read("book"))
   var later = at_the_menu("elsewhere/book")
   expect later.press("").contains("28 of 28  old trees ring cold light dreams calm")
-  _ = later.press("\x1b[F\r2")
+  _ = later.press("{end}{enter}2")
   expect later.wait(3).contains("▸ old trees ring ✓ +4")
 
   var stranger = in_the_well("another")
@@ -31,14 +33,14 @@ test "a taught word scores, and its round comes back from a copy of the songbook
 
 test "taught words are suggested where they suit, in this game and the next" {
   var teacher = in_the_well()
-  _ = teacher.press("trees43\r\x1bbloom424\r\x1b")
+  _ = teacher.press("{teaching("trees nouns")}{esc}{teaching("bloom noun verb")}{esc}")
   var player = if each(true, false) { teacher } else { in_the_well() }
   expect player.press("").contains("141 suggested")
   expect player.press("old bells ").contains("▏ 49 suggested")
   names = player.composer().choices().map(word => copy word.name())
   expect names.has("bloom") and not names.has("trees")
 
-  screen = player.press("\x1b0\x1b[B\r")
+  screen = player.press("{esc}0{down}{enter}")
   expect screen.starts_with("The Cellar") and screen.contains("141 suggested")
 }
 
@@ -46,22 +48,23 @@ test "the advice counts a taught word whose uses no built-in word has" {
   var player = in_the_well()
   expect player.press("bend still velvet glass burns tame")
     .contains("A perfect round needs another word here.")
-  expect player.press("\x1bdead413\r\x1btame").contains("A perfect round is within reach.")
-  screen = player.press("\r")
+  expect player.press("{esc}{teaching("dead adj nouns")}{esc}tame")
+    .contains("A perfect round is within reach.")
+  screen = player.press(enter)
   expect screen.contains("Say on beat 7: ▏ 1 suggested") and screen.contains("If you say dead")
-  expect player.press("\r").contains("score 28 of 28")
+  expect player.press(enter).contains("score 28 of 28")
 }
 
 test "when two players teach one word, the first one's uses stand" {
   var first = in_the_well(), second = in_the_well(), third = in_the_well()
-  expect first.press("moon42\r\x1bpale moon turns pale moon 3")
+  expect first.press("{teaching("moon noun")}{esc}pale moon turns pale moon 3")
     .contains("2 of 7 phrases   score 4 of 28")
 
-  screen = second.press("pale moon44\r")
+  screen = second.press("pale {teaching("moon verb")}")
   expect screen.contains("Someone has already taught moon (noun), and that stands.")
-  expect second.press("\rturns ").contains("1 of 7 phrases")
-  _ = second.press("sea42\r")
-  expect third.press("moon42\r").contains("The tunnels have learned moon (noun).")
+  expect second.press("{enter}turns ").contains("1 of 7 phrases")
+  _ = second.press(teaching("sea noun"))
+  expect third.press(teaching("moon noun")).contains("The tunnels have learned moon (noun).")
 
   book = songbook.load("book")
   expect book.vocabulary == vocabulary_of("moon noun, sea noun")
@@ -70,7 +73,7 @@ test "when two players teach one word, the first one's uses stand" {
 
 test "a songbook that's removed gets the game's words back, and one that disagrees is left alone" {
   var player = in_the_well()
-  _ = player.press("moon42\r\x1bpale moon turns ")
+  _ = player.press("{teaching("moon noun")}{esc}pale moon turns ")
   io.remove("book")
   _ = player.press("3")
   expect songbook.load("book").rounds.map(round => round.score()) == [4]
@@ -80,18 +83,19 @@ test "a songbook that's removed gets the game's words back, and one that disagre
   before = io.read("book")
   expect player.press("3")
     .contains("Not saved: the songbook gives moon other uses than this game does")
-  expect player.press("sea42\r").contains("Not taught: the songbook gives moon other uses")
-  expect player.press("\x1b\x1b1").contains("140 from the whole vocabulary")
-  expect io.read("book") == before and player.press("\x1b").contains("This round isn't saved")
+  expect player.press(teaching("sea noun"))
+    .contains("Not taught: the songbook gives moon other uses")
+  expect player.press("{esc}{esc}1").contains("140 from the whole vocabulary")
+  expect io.read("book") == before and player.press(esc).contains("This round isn't saved")
 }
 
 test "a word can't be taught until the songbook's folder exists" {
   var player = in_the_well("songs/book")
-  screen = player.press("moon42\r")
+  screen = player.press(teaching("moon noun"))
   expect screen.contains("Teach the word") and screen.contains("no such file or folder")
-  expect player.press("\x1b").contains("No word in the vocabulary")
+  expect player.press(esc).contains("No word in the vocabulary")
   io.make_folders("songs")
-  expect player.press("42\r").contains("If you say moon")
+  expect player.press(teaching_as("noun")).contains("If you say moon")
 }
 
 type Name = moon | sea | sky
@@ -181,15 +185,15 @@ fn check_steps(take players: List<Player>, steps: Steps) {
         expect player.press("{word.name}4").contains("Teach the word") == not game.has(word.name)
         if not game.has(word.name) {
           agrees = share(edit game, edit file)
-          expect player.press("{use.key}\r").contains("Not taught:") == not agrees
+          expect player.press("{use.key}{enter}").contains("Not taught:") == not agrees
           if agrees {
             game[word.name] = file.get_or_insert(word.name, use.name)
           } else {
-            _ = player.press("\x1b")
+            _ = player.press(esc)
           }
         }
 
-        _ = player.press("\x1b")
+        _ = player.press(esc)
       }
       :forget(seat, word) => {
         edit player = players[Int(seat)]
@@ -198,7 +202,7 @@ fn check_steps(take players: List<Player>, steps: Steps) {
         message = forget(edit games[Int(seat)], edit file, word.name, is_said)
         expect player.press("{word.name}5").lines()[1].starts_with(message)
         expect names_in(player.composer().round) == verse
-        _ = player.press("\x1b")
+        _ = player.press(esc)
       }
       :say(seat, word) => if games[Int(seat)].has(word.name) {
         _ = players[Int(seat)].press("{word.name} ")

@@ -1,6 +1,7 @@
 // These tests run the real main as several processes on a simulated machine.
 import tasks
 import server/scenarios { read_file, run_command }
+import ./keys { ctrl_c, enter, esc, teaching }
 import ./main
 import ./processes { hold_up_writes, start_game, start_games }
 
@@ -8,7 +9,7 @@ test "players who save at the same moment keep each other's rounds" with scenari
   scenarios.run(main.main, autostart: false, () => {
     words = ["owls", "moths", "wolves"]
     players = start_games(words.size)
-    for index, player in players { player.type_text("\r{words[index]} 3\x03") }
+    for index, player in players { player.type_text("{enter}{words[index]} 3{ctrl_c}") }
     for player in players { expect player.wait_for_exit(1m) == 130 }
     expect read_file("songbook.json") is some(saved) and words.all(word => saved.contains(word))
   })
@@ -19,7 +20,7 @@ test "a player who is stuck in a save doesn't freeze another" with scenarios {
     other = start_game()
     stuck = hold_up_writes()
 
-    other.type_text("\rmoths 3\x03")
+    other.type_text("{enter}moths 3{ctrl_c}")
     expect other.wait_for_exit(10s) == 130
     expect other.terminal_output().contains("Not saved, in The Well: moths")
     expect stuck.wait_for_exit(2m) == 130
@@ -33,7 +34,9 @@ test "players who teach at the same moment keep each other's words, and agree on
     words = ["sun", "sea", "sky"]
     players = start_games(words.size)
     for index, player in players {
-      player.type_text("\rmoon4{index + 1}\r\r{words[index]}42\r\r3\x03")
+      moon = teaching("moon {["adj", "noun", "nouns"][index]}")
+      own = teaching("{words[index]} noun")
+      player.type_text("{enter}{moon}{enter}{own}{enter}3{ctrl_c}")
     }
 
     for player in players { expect player.wait_for_exit(1m) == 130 }
@@ -48,10 +51,10 @@ test "a teaching gives up behind a player who is stuck in a save" with scenarios
     other = start_game()
     stuck = hold_up_writes()
 
-    other.type_text("\rmoon42\r")
+    other.type_text("{enter}{teaching("moon noun")}")
     _ = tasks.sleep(4s)
     expect other.terminal_output().contains("Not taught:")
-    other.type_text("\x03")
+    other.type_text(ctrl_c)
     expect other.wait_for_exit(10s) == 130 and stuck.wait_for_exit(2m) == 130
     expect read_file("songbook.json") is some(saved) and not saved.contains("moon")
   })
@@ -60,14 +63,18 @@ test "a teaching gives up behind a player who is stuck in a save" with scenarios
 // Runs a game that teaches moon.
 fn teach_moon() {
   teacher = start_game()
-  teacher.type_text("\rmoon42\r\x03")
+  teacher.type_text("{enter}{teaching("moon noun")}{ctrl_c}")
   expect teacher.wait_for_exit(1m) == 130
 }
 
 test "a word that's forgotten as others save and teach costs them no round or word" with scenarios {
   scenarios.run(main.main, autostart: false, () => {
     teach_moon()
-    var keys = ["\rmoon5\x03", "\rpale moon 3\x03", "\rsea42\r\r3\x03"]
+    var keys = [
+      "{enter}moon5{ctrl_c}",
+      "{enter}pale moon 3{ctrl_c}",
+      "{enter}{teaching("sea noun")}{enter}3{ctrl_c}",
+    ]
     keys.swap(0, each(0..3))
     players = start_games(keys.size)
     for index, player in players { player.type_text(keys[index]) }
@@ -84,12 +91,12 @@ test "a forgetting gives up behind a player who is stuck in a save" with scenari
     other = start_game()
     stuck = hold_up_writes()
 
-    other.type_text("\rmoon5")
+    other.type_text("{enter}moon5")
     _ = tasks.sleep(2s)
     expect not other.terminal_output().contains("forgotten")
     _ = tasks.sleep(2s)
     expect other.terminal_output().contains("Not forgotten:")
-    other.type_text("\x03")
+    other.type_text(ctrl_c)
     expect other.wait_for_exit(10s) == 130 and stuck.wait_for_exit(2m) == 130
     expect read_file("songbook.json") is some(saved) and saved.contains("moon")
   })
@@ -98,11 +105,11 @@ test "a forgetting gives up behind a player who is stuck in a save" with scenari
 test "leaving doesn't wait for a player who is stuck in a save" with scenarios {
   scenarios.run(main.main, autostart: false, () => {
     other = start_game()
-    other.type_text("\rmoths 3")
+    other.type_text("{enter}moths 3")
     _ = tasks.sleep(1s)
     stuck = hold_up_writes()
 
-    other.type_text("\x1b")
+    other.type_text(esc)
     _ = tasks.sleep(200ms)
     other.type_text("q")
     expect other.wait_for_exit(200ms) == 0 and stuck.wait_for_exit(2m) == 130

@@ -1,5 +1,6 @@
 // Typing letters of any alphabet, and taking them back, from the player's side.
 import system { FakeDisk, FakeLog }
+import ./keys { backspace, ctrl_h, enter, esc, teaching_as }
 import ./player { in_the_well, rows }
 
 with Fs, Disk, FileInfo, FileControl = FakeDisk.new(), Log = FakeLog.new()
@@ -7,24 +8,24 @@ with Fs, Disk, FileInfo, FileControl = FakeDisk.new(), Log = FakeLog.new()
 test "an unknown word is explained, and Esc clears it" {
   var player = in_the_well()
   expect player.press("oak ").contains(`No word in the vocabulary begins with "oak".`)
-  expect player.press("\x1b").contains("suggested")
+  expect player.press(esc).contains("suggested")
 }
 
 test "Backspace works on a terminal that sends it as Ctrl-H" {
   var player = in_the_well()
-  expect player.press("old bx\x08").contains("Say on beat 2: b▏")
-  _ = player.press("\x08\x08")
+  expect player.press("old bx{ctrl_h}").contains("Say on beat 2: b▏")
+  _ = player.press("{ctrl_h}{ctrl_h}")
   expect player.composer().round.is_blank()
 }
 
 test "a word with an accent shows as typed, and can't be said or taught until that's taken back" {
   var player = in_the_well()
   screen = player.press("café")
-  expect screen.contains("Say on beat 1: café▏ 0 from") and player.press("\r") == screen
+  expect screen.contains("Say on beat 1: café▏ 0 from") and player.press(enter) == screen
   refused = player.press("4")
   expect rows(refused, 1, 2) == "A word can only be taught if it has 1 to 7 letters, a to z."
   expect not refused.contains("Teach the word") and not Fs.files.has("book")
-  expect player.press("\x7fe42\r").contains("learned cafe (noun).")
+  expect player.press("{backspace}e{teaching_as("noun")}").contains("learned cafe (noun).")
 }
 
 // These include capitals, wide letters, the Kelvin sign, whose lower case is k, and letters that
@@ -51,9 +52,9 @@ test "a letter of any alphabet is typed and taken back as one, wherever it is in
   var player = in_the_well()
   before = player.press(start)
   expect player.press(letter).contains("Say on beat 1: {start}{letter}▏ 0 from")
-  expect player.press("\r4").contains("1 to 7 letters, a to z.")
+  expect player.press("{enter}4").contains("1 to 7 letters, a to z.")
   expect player.press("d").contains("Say on beat 1: {start}{letter}d▏ 0 from")
-  expect player.press("\x7f\x7f") == before
+  expect player.press("{backspace}{backspace}") == before
 }
 
 test "digits, punctuation, symbols and what can't be seen type nothing" {

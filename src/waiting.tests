@@ -2,6 +2,7 @@
 // several processes on a simulated machine.
 import tasks
 import server/scenarios { HostProcess, read_file, write_file }
+import ./keys { backspace, ctrl_c, ctrl_l, enter, esc, lone_esc, right, tab, teaching }
 import ./main
 import ./player { rows }
 import ./processes { hold_up_writes, press, screen_of, start_game }
@@ -11,7 +12,7 @@ const book_with_moon = `{"stet_version":2,"rounds":[],"words":[{"name":"moon","p
 // Has said "old" in the Well, and lists the whole vocabulary, which no game shuffles.
 fn start_writing() -> HostProcess {
   game = start_game()
-  _ = press(game, "\rold 1")
+  _ = press(game, "{enter}old 1")
   game
 }
 
@@ -21,14 +22,14 @@ test "a failure outlasts the keys pressed during its wait, and Ctrl-C waits once
     game = start_writing()
     _ = hold_up_writes()
     _ = press(game, "moon5", 1s)
-    screen = press(game, "\x1b", 3s)
+    screen = press(game, esc, 3s)
     expect rows(screen, 1, 2).starts_with("Not forgotten: ") and screen.contains("beat 2: moon▏")
-    cleared = press(game, "\x1b")
+    cleared = press(game, esc)
     expect rows(cleared, 1, 2) == "" and cleared.contains("beat 2: ▏")
 
     pause = each(0ms, 150ms)
     for _ in 0..5 { _ = press(game, "3", pause) }
-    game.type_text("\x03")
+    game.type_text(ctrl_c)
     expect game.wait_for_exit(4s) == 130
     expect game.terminal_output().contains("Not saved, in The Well: old ___")
   })
@@ -37,23 +38,22 @@ test "a failure outlasts the keys pressed during its wait, and Ctrl-C waits once
 test "a save drops none of the keys that come in one burst with it" with scenarios {
   scenarios.run(main.main, autostart: false, () => {
     game = start_game()
-    screen = press(game, "\rold bells ring 3cold ")
+    screen = press(game, "{enter}old bells ring 3cold ")
     expect screen.contains("score 8 of 28") and screen.contains("│ old     bells   ring    cold ")
     expect read_file("songbook.json") is some(saved) and saved.contains(`"bells","ring",null`)
   })
 }
 
-// "\x1b[27u" is an Esc that isn't taken for Alt.
-table Write      | keys: Str   | failure: Str {
-  save           | "3"         | "Not saved: "
-  save_and_leave | "\x1b[27u3" | "Not saved: "
-  save_in_replay | "2 3"       | "Not saved: "
-  teach          | "sea42\r"   | "Not taught: "
-  forget         | "moon5"     | "Not forgotten: "
+table Write      | keys: Str            | failure: Str {
+  save           | "3"                  | "Not saved: "
+  save_and_leave | "{lone_esc}3"        | "Not saved: "
+  save_in_replay | "2 3"                | "Not saved: "
+  teach          | teaching("sea noun") | "Not taught: "
+  forget         | "moon5"              | "Not forgotten: "
 }
 
 // Some of these would hide what others did, so each test begins with each of them.
-const stray_keys: List<Text> = ["s", "\x1b", "\x7f", "\r", "3", "\t", "\x1b[C", "?"]
+const stray_keys: List<Text> = ["s", esc, backspace, enter, "3", tab, right, "?"]
 
 // Presses this key and the next two, which takes 600 ms.
 fn press_from(game: HostProcess, first: Int) {
@@ -70,14 +70,14 @@ test "once any write gives up, it's as if no keys had been pressed meanwhile" wi
     _ = hold_up_writes()
     failed = press(patient, write.keys, 3.5s)
     expect failed.contains(write.failure)
-    next = press(patient, "\x1b")
+    next = press(patient, esc)
     for first, game in hasty {
       _ = press(game, write.keys)
       press_from(game, first)
-      expect press(game, "\x0c", 2.7s) == failed
+      expect press(game, ctrl_l, 2.7s) == failed
 
       // That was half a second after the wait.
-      expect press(game, "\x1b") == next and next != failed
+      expect press(game, esc) == next and next != failed
     }
   })
 }
@@ -88,7 +88,7 @@ test "Ctrl-C ends the game after one wait, whichever key came just before it" wi
     _ = hold_up_writes(each(2s, 1m))
     _ = press(game, "3")
     _ = press(game, each(stray_keys))
-    game.type_text("\x03")
+    game.type_text(ctrl_c)
     expect game.wait_for_exit(3s) == 130
   })
 }
@@ -114,6 +114,6 @@ test "Alt and a key isn't taken for Esc, however long the game has been idle" wi
   scenarios.run(main.main, autostart: false, () => {
     game = start_writing()
     before = press(game, "be", each(10ms, 5s))
-    expect press(game, each("\x1b0", "\x1b\x7f")) == before
+    expect press(game, each("{esc}0", "{esc}{backspace}")) == before
   })
 }
