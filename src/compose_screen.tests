@@ -4,11 +4,14 @@ import ./keys {
   up,
 }
 import ./model { Song, agree_with, kinds_among, song_of }
-import ./player { Player, in_the_well, text_at }
+import ./player { Player, in_the_well }
 import ./round { Cave }
 import ./samples {
   Kinds, Slips, best_verse, built_in_words, perfect_verse, round_of, sets_of_uses, taught_round,
   vocabulary_from, word_of,
+}
+import ./screen_parts {
+  advice_of, heading_of, listed_patterns, preview_lines, preview_title, tile_texts,
 }
 import ./vocabulary { Vocabulary }
 
@@ -37,19 +40,13 @@ fn beats_that_hear(song: Song, slot: Size) -> List<Int> {
 data Tile { word: Word, marks: Text }
 
 fn tiles_in_sight(screen: Str, known: Vocabulary) -> List<Tile> {
-  // There are two to a row when a word's uses need the room.
-  across = if text_at(screen, 16, 29, 10).is_empty() { 2 } else { 3 }
   var tiles = List<Tile>()
-  for row in 16..23 {
-    if screen.lines()[row].starts_with("No word suits") { continue }
-    for place in 0..across {
-      text = text_at(screen, row, place * (79 / across), 79 / across)
-      [marks, name, ..] = text.words().list() else continue
-      word = word_of(name, known)
-      expect text.words().list()[2..].join(" ") == word.parts().map(part => part.label).join(" ")
-      expect tiles.all(earlier => earlier.word != word)
-      tiles.push(Tile { word, marks })
-    }
+  for text in tile_texts(screen) {
+    [marks, name, ..] = text.words().list() else continue
+    word = word_of(name, known)
+    expect text.words().list()[2..].join(" ") == word.parts().map(part => part.label).join(" ")
+    expect tiles.all(earlier => earlier.word != word)
+    tiles.push(Tile { word, marks })
   }
 
   tiles
@@ -150,12 +147,7 @@ test "every pattern that can score is on the screen" {
 
 test "the patterns on the screen are those that score, and no others" {
   var player = Player.writing(Round.new(each(Cave.all)))
-  screen = player.press("")
-  var shown = List<Text>()
-  for row in 10..15 {
-    for column in [43, 62] { shown.push(text_at(screen, row, column, 18)) }
-  }
-
+  shown = listed_patterns(player.press("")).map(listed => copy listed.labels)
   expect shown == Pattern.all.map(
     pattern => "{pattern.first.label} {pattern.second.label} {pattern.third.label}"
   )
@@ -163,8 +155,7 @@ test "the patterns on the screen are those that score, and no others" {
 
 // The word that the preview says would be said.
 fn previewed_word(screen: Str, known: Vocabulary) -> Word? {
-  title = text_at(screen, 9, 0, 40)
-  (name, _) = (try title.strip_prefix("If you say ")).cut(' ')
+  (name, _) = (try preview_title(screen).strip_prefix("If you say ")).cut(' ')
   word_of(name, known)
 }
 
@@ -172,9 +163,7 @@ fn check_ticks(screen: Str, trial: Song, slot: Size, known: Vocabulary) {
   ticked = beats_that_hear(trial, slot)
     .filter(beat => previewed_word(screen, known) is not none and trial.has_phrase(beat))
     .filter_map(beat => Pattern.all.find_where(pattern => agree_with(trial.echoes(beat), pattern)))
-  for index in 0..Pattern.all.size {
-    expect (text_at(screen, 10 + index / 2, 42 + index % 2 * 19, 1) == "✓") == ticked.has(index)
-  }
+  for index, listed in listed_patterns(screen) { expect listed.is_ticked == ticked.has(index) }
 }
 
 // The preview is of the verse with the selected word in it. Returns its advice.
@@ -186,7 +175,7 @@ fn check_preview(screen: Str, song: Song, slot: Size, known: Vocabulary = Vocabu
   }
 
   for index, beat in beats_that_hear(trial, slot) {
-    expect text_at(screen, 10 + index, 0, 40)
+    expect preview_lines(screen)[index]
       == "{beat + 1}  {trial.line(beat)} {trial.mark_and_points(beat)}"
   }
 
@@ -200,7 +189,7 @@ fn check_preview(screen: Str, song: Song, slot: Size, known: Vocabulary = Vocabu
     :change_several => "For a perfect round, redo several beats."
   }
 
-  expect text_at(screen, 14, 0, 40) == advice
+  expect advice_of(screen) == advice
   advice
 }
 
@@ -350,12 +339,12 @@ test "each key acts on the beat that's shown, and the screen is true after it" (
 
     // The word that's previewed is the one that's highlighted in the list.
     if previewed_word(screen, known) is some(word) {
-      expect ui.highlighted_text(player.frame()).lines()[4].words().get(1) == word.name()
+      expect player.highlighted_word() == word.name()
     }
 
     turn = song.points_of_a_turn()
     phrases = turn.count(points => points > 0)
-    expect screen.lines()[0]
+    expect heading_of(screen)
       .ends_with(" {phrases} of {cave.slots} phrases   score {turn.sum()} of {4 * cave.slots}")
   }
 }

@@ -2,9 +2,10 @@
 import io
 import system { FakeDisk, FakeLog }
 import ./keys { backspace, end, enter, esc, paste, reteaching, right, tab, teaching, teaching_as }
-import ./player { Player, in_the_well, rows }
+import ./player { Player, in_the_well }
 import ./round { Cave }
 import ./samples { Slips, perfect_verse, round_of, taught_round, vocabulary_from, vocabulary_of }
+import ./screen_parts { below_notice, first_row_of_words, last_rows, notice_of }
 import ./songbook
 import ./vocabulary { Vocabulary }
 
@@ -18,7 +19,7 @@ fn listed(player: Player) -> List<Text> {
 fn check_refused(edit player: Player, reason: Str) {
   (before, file) = (player.press("6"), Fs.files.get("book"))
   after = player.press("5")
-  expect rows(after, 1, 2) == reason and rows(after, 2, 24) == rows(before, 2, 24)
+  expect notice_of(after) == reason and below_notice(after) == below_notice(before)
   expect player.press("6") == before and Fs.files.get("book") == file
 }
 
@@ -26,7 +27,7 @@ test "a forgotten word is gone from this round, the next round and the next game
   var player = in_the_well()
   expect player.press("{teaching("mooon noun")}{esc}").contains("140 suggested")
   screen = player.press("mooon5")
-  expect rows(screen, 1, 2) == "The tunnels have forgotten mooon (noun)."
+  expect notice_of(screen) == "The tunnels have forgotten mooon (noun)."
   expect screen.contains("Say on beat 1: mooon▏ 0 from the whole vocabulary")
   expect player.press(esc).contains("139 suggested")
   expect player.press("{esc}{enter}").contains("139 suggested")
@@ -60,7 +61,7 @@ test "after a forgetting, the screen is that of a game that never taught the wor
   same_keys = "{teaching("sea noun")}{esc}{teaching("sky verb")}{esc}bend still velvet glass burns "
   _ = player.press("{teaching("dead adj nouns")}{esc}{same_keys}")
   _ = other.press(same_keys)
-  expect rows(player.press("dead5"), 2, 24) == rows(other.press("dead"), 2, 24)
+  expect below_notice(player.press("dead5")) == below_notice(other.press("dead"))
   for keys in [esc, tab, tab, "1", "s", "{esc}{esc}0{enter}"] {
     expect player.press(keys) == other.press(keys) and listed(player) == listed(other)
   }
@@ -158,8 +159,8 @@ test "5 takes the uses that another player has given the word, and then the roun
   _ = first.press(reteaching("moon noun verb"))
   expect second.press("old bells ring 3").contains("Not saved: the songbook gives moon other uses")
   screen = second.press("moon5")
-  expect rows(screen, 1, 2) == "The songbook has moon (noun, verb), and that stands."
-  expect rows(screen, 16, 17).ends_with(" moon    noun verb")
+  expect notice_of(screen) == "The songbook has moon (noun, verb), and that stands."
+  expect first_row_of_words(screen).ends_with(" moon    noun verb")
   expect second.press("3").contains("This round is saved")
   book = songbook.load("book")
   expect book.rounds.map(round => round.score()) == [4]
@@ -187,9 +188,9 @@ test "5 settles two words that another player has corrected, one at a time" {
   expect second.press("3").contains("Not saved: ")
 
   screen = second.press("sea5")
-  expect rows(screen, 1, 2) == "The songbook has sea (noun, verb), and that stands."
-  expect rows(screen, 16, 17).ends_with(" sea     noun verb")
-  expect rows(second.press("{esc}moon"), 16, 17).ends_with(" moon    noun")
+  expect notice_of(screen) == "The songbook has sea (noun, verb), and that stands."
+  expect first_row_of_words(screen).ends_with(" sea     noun verb")
+  expect first_row_of_words(second.press("{esc}moon")).ends_with(" moon    noun")
   expect second.press("{esc}3").contains("Not saved: the songbook gives moon other uses")
   expect io.read("book") == file
 
@@ -255,11 +256,11 @@ test "however many words the songbook disagrees about, 5 on each lets the verse 
 
 test "the help and 4's answer for a taught word mention 5, and show in full" {
   var player = in_the_well()
-  expect rows(player.press("{teaching("moonlit adj")}4"), 1, 2)
+  expect notice_of(player.press("{teaching("moonlit adj")}4"))
     == `The tunnels already know "moonlit": it has been taught. Press 5 to forget it.`
   help = player.press("?")
   expect help.contains("To forget a word that you've taught, type it and press 5.")
   expect help.contains("How to play") and help.contains("to say something else there.")
   expect help.contains("they're all phrases.")
-  expect rows(help, 22, 24) == "  ✗ not a phrase\nEsc back"
+  expect last_rows(help, 2) == "  ✗ not a phrase\nEsc back"
 }

@@ -3,9 +3,10 @@ import ./keys {
   backspace, ctrl_h, delete, down, end, enter, esc, home, left, page_down, paste, right, shift_tab,
   tab, up,
 }
-import ./player { Player, in_the_well, rows, text_at }
+import ./player { Player, in_the_well }
 import ./round { Round }
 import ./samples { round_of, vocabulary_of }
+import ./screen_parts { below_notice, last_rows, notice_of, teaching_panel }
 import ./songbook
 
 with Fs, Disk, FileInfo, FileControl = FakeDisk.new(), Log = FakeLog.new()
@@ -15,7 +16,7 @@ const title = "Teach the word"
 test "the line of keys, the help and the message for an unknown word all mention 4" {
   var player = in_the_well()
   screen = player.press("moonlit")
-  expect rows(screen, 23, 24)
+  expect last_rows(screen, 1)
     == "Enter say  Bksp undo  Tab beat  1 all  2 play  3 save  4 teach  ? help  Esc menu"
   expect screen.contains(`begins with "moonlit". Press 4 to teach a new word.`)
   help = player.press("?")
@@ -32,7 +33,7 @@ test "4 says why it can't teach what's typed, and changes nothing" {
   var player = Player.writing(Round.new(:well), vocabulary_of("moon noun"))
   before = player.press(typed)
   after = player.press("4")
-  expect rows(after, 1, 2) == reason and rows(after, 2, 24) == rows(before, 2, 24)
+  expect notice_of(after) == reason and below_notice(after) == below_notice(before)
   expect player.press("6") == before and not Fs.files.has("book")
 }
 
@@ -41,7 +42,7 @@ test "the panel shows the word and the six parts of speech in full, and which ar
   expect player.press("Star4").count("[ ]") == 6
   screen = player.press("2455")
   expect screen.contains(`Teach the word "star"`)
-  expect List.filled_by(9, row => text_at(screen, 7 + row, 11, 58)).join("\n") == """
+  expect teaching_panel(screen) == """
     How can it be used?
     1 [ ] adj    adjective      old, as in "old bells"
     2 [x] noun   singular noun  rain, as in "rain falls"

@@ -63,15 +63,17 @@ pub fn Player.wait(edit self, beats: Size, length: Duration = 1s) -> Text {
   @frame().text()
 }
 
-// The rows from `first` up to `limit`, counting from 0, without their trailing spaces.
-pub fn rows(screen: Str, first: Size, limit: Size) -> Text {
-  screen.lines()[first..limit].map(line => line.trim_end()).join("\n")
+// The strip highlights the singer's row and each tunnel's.
+const highlighted_strip_rows = 4
+
+pub fn Player.highlighted_in_strip(edit self) -> List<Text> {
+  ui.highlighted_text(@frame()).lines()[..highlighted_strip_rows].map(line => copy line)
 }
 
-// What's in `width` cells of a row, without the spaces around it.
-pub fn text_at(screen: Str, row: Int, left: Int, width: Size) -> Text {
-  cells = screen.lines()[row].char_list()
-  var text = ""
-  for cell in cells[min(left, cells.size)..].first_items(width) { text.push_char(cell) }
-  text.trim()
+// The word that's highlighted in the list, after its marks.
+pub fn Player.highlighted_word(edit self) -> Text? {
+  shown = ui.highlighted_text(@frame())
+  lines = shown.lines()
+  tile = try lines.get(highlighted_strip_rows)
+  copy try tile.words().get(1)
 }

@@ -1,28 +1,24 @@
 import system { FakeDisk, FakeLog }
 import ./keys { end, enter, esc }
 import ./model { Song, song_of }
-import ./player { Player, at_the_menu, in_the_well, rows, text_at }
+import ./player { Player, at_the_menu, in_the_well }
 import ./round { Cave }
 import ./samples { best_verse, perfect_verse, round_of, word_of }
+import ./screen_parts { mouth_and_caption, mouths, poem_lines }
 
 with Fs, Disk, FileInfo, FileControl = FakeDisk.new(), Log = FakeLog.new()
 
 // Each word is looked for in its own tunnel, above the caption that states its delay.
 fn check_mouths(screen: Str, song: Song, now: Int) {
   for place, name in ["far", "middle", "near"] {
-    left = 6 + 24 * place
-    expect text_at(screen, 14, left, 20).starts_with("{name}, {song.delays()[place]} beat")
-    expect text_at(screen, 12, left + 2, 16) == (song.echoes(now)[place]?.name() else "")
+    (mouth, caption) = mouth_and_caption(screen, place)
+    expect caption.starts_with("{name}, {song.delays()[place]} beat")
+    expect mouth == (song.echoes(now)[place]?.name() else "")
   }
 }
 
 // The poem has the columns that have been heard, and points at the one that's sounding.
 fn check_poem(screen: Str, song: Song, now: Int) {
-  var shown = List<Text>()
-  for left in [0, 40] {
-    for row in 16..23 { shown.push(text_at(screen, row, left, 40)) }
-  }
-
   var expected = List<Text>()
   for beat in song.cave.far..min(now + 1, song.cave.far + song.verse.size) {
     expected.push("{song.line(beat)} {song.mark_and_points(beat)}")
@@ -32,7 +28,7 @@ fn check_poem(screen: Str, song: Song, now: Int) {
     expected[(now - song.cave.far) % song.verse.size].insert(0, "▸ ")
   }
 
-  expect shown.filter(line => not line.is_empty()) == expected
+  expect poem_lines(screen) == expected
 }
 
 test "in every cave, each mouth gives each word after its stated delay, for three turns" {
@@ -46,11 +42,6 @@ test "in every cave, each mouth gives each word after its stated delay, for thre
     check_poem(screen, song_of(round), now)
     screen = player.wait(1)
   }
-}
-
-// The words in the tunnels' mouths, from left to right.
-fn mouths(screen: Str) -> Text {
-  rows(screen, 12, 13).replace("█", "").words().list().join(" ")
 }
 
 test "in a replay, each tunnel answers after its delay, and the round goes round" {

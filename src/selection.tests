@@ -1,12 +1,12 @@
 // Which word is selected on a beat that has one already, from the player's side.
 import system { FakeDisk, FakeLog }
-import extra/term_ui as ui
 import ./keys {
   backspace, click, down, end, enter, esc, home, left, page_down, right, shift_tab, tab, teaching,
   up,
 }
-import ./player { Player, in_the_well, rows, text_at }
+import ./player { Player, in_the_well }
 import ./samples { perfect_verse, round_of }
+import ./screen_parts { advice_of, pattern_rows, word_list_of }
 import ./songbook
 import ./vocabulary { Vocabulary }
 
@@ -15,28 +15,19 @@ with Fs, Disk, FileInfo, FileControl = FakeDisk.new(), Log = FakeLog.new()
 // Its last word doesn't suit.
 const flawed_verse = "old bells ring cold light dreams bells"
 
-fn advice(screen: Str) -> Text { text_at(screen, 14, 0, 40) }
-
-// The word that's highlighted in the list, below the four rows of the strip that are.
-fn highlighted(edit player: Player) -> Text? {
-  shown = ui.highlighted_text(player.frame())
-  lines = shown.lines()
-  copy try (try lines.get(4)).words().get(1)
-}
-
 test "no word is selected in place of one that doesn't suit, and the advice is for the verse" {
   var player = in_the_well()
   for keys in ["{flawed_verse} ", enter, " ", "3"] {
     screen = player.press(keys)
     expect screen.contains("5 of 7 phrases   score 17 of 28")
     expect screen.contains("Say on beat 7: ▏ 48 suggested")
-    expect advice(screen) == "A perfect round needs another word here."
-    expect highlighted(edit player) is none
-    for row in 10..15 { expect not text_at(screen, row, 42, 38).contains("✓") }
+    expect advice_of(screen) == "A perfect round needs another word here."
+    expect player.highlighted_word() is none
+    for row in pattern_rows(screen) { expect not row.contains("✓") }
   }
 
-  expect advice(player.press(right)) == "★ Every column is a phrase."
-  expect highlighted(edit player) == player.composer().choices()[0].name()
+  expect advice_of(player.press(right)) == "★ Every column is a phrase."
+  expect player.highlighted_word() == player.composer().choices()[0].name()
   expect player.press(enter).contains("score 28 of 28")
 }
 
@@ -45,11 +36,11 @@ test "a saved round's own word is selected only while it's listed" {
   var player = Player.writing(saved)
   screen = player.press("")
   expect screen.contains("score 24 of 28") and screen.contains("Say on beat 1: ▏ 56 suggested")
-  expect highlighted(edit player) is none and player.press(enter) == screen
-  expect player.press("1").contains("If you say softly") and highlighted(edit player) == "softly"
-  expect player.press("1") == screen and highlighted(edit player) is none
-  expect advice(player.press("{tab}{tab}")) == "For a perfect round, try beat 1 again."
-  expect highlighted(edit player) == "ring"
+  expect player.highlighted_word() is none and player.press(enter) == screen
+  expect player.press("1").contains("If you say softly") and player.highlighted_word() == "softly"
+  expect player.press("1") == screen and player.highlighted_word() is none
+  expect advice_of(player.press("{tab}{tab}")) == "For a perfect round, try beat 1 again."
+  expect player.highlighted_word() == "ring"
 }
 
 fn on_the_flawed_beat() -> Player {
@@ -74,7 +65,7 @@ test "with none selected, an arrow picks the first word, End the last and a clic
   var player = on_the_flawed_beat()
   word = player.composer().choices()[position]
   expect player.press(keys).contains("If you say {word.name()} ")
-  expect highlighted(edit player) == word.name()
+  expect player.highlighted_word() == word.name()
   _ = player.press(enter)
   expect player.composer().round == round_of(:well, flawed_verse).with_word(6, word)
 }
@@ -82,7 +73,7 @@ test "with none selected, an arrow picks the first word, End the last and a clic
 test "the words stay where they are as the first is selected" {
   var player = on_the_flawed_beat()
   player.session.resize((each(80, 81, 82, 140), 24))
-  expect rows(player.press(""), 15, 24) == rows(player.press(right), 15, 24)
+  expect word_list_of(player.press("")) == word_list_of(player.press(right))
 }
 
 test "whatever else was pressed, Enter keeps a word unless another is typed for or picked" {

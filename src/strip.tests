@@ -1,16 +1,17 @@
 import system { FakeDisk, FakeLog }
 import ./keys { tab }
 import ./model { Song, song_of, spelled }
-import ./player { Player, in_the_well, rows, text_at }
+import ./player { Player, in_the_well }
 import ./round { Cave }
 import ./samples { Slips, best_verse, round_of, spoiled_round }
+import ./screen_parts { strip_column, strip_of, tunnel_labels }
 
 with Fs, Disk, FileInfo, FileControl = FakeDisk.new(), Log = FakeLog.new()
 
 test "each tunnel's copy of the verse is shifted by its delay" {
   var player = in_the_well()
   screen = player.press("old bells ring ")
-  expect rows(screen, 2, 8) == """
+  expect strip_of(screen) == """
     beat         │ 1       2       3       4       5       6       7       8 loop
     you say      │ old     bells   ring    ___     ___     ___     ___     old
     ∩ far    +3  │                         old     bells   ring    ___     ___
@@ -24,13 +25,12 @@ test "each tunnel's copy of the verse is shifted by its delay" {
 // Checks each cell against the number above it and the delay beside it, as a player would, and
 // returns the beats that are in sight.
 fn check_strip(screen: Str, song: Song) -> List<Int> {
-  labels = [4, 5, 6].map(row => text_at(screen, row, 0, 13))
-  expect labels
+  expect tunnel_labels(screen)
     == ["∩ far    +{song.cave.far}", "∩ middle +{song.cave.middle}", "∩ near   +{song.cave.near}"]
 
   var beats = List<Int>()
   loop {
-    cells = [2, 3, 4, 5, 6, 7].map(row => text_at(screen, row, 15 + 8 * beats.size, 8))
+    cells = strip_column(screen, beats.size)
     if cells.all(cell => cell.is_empty()) { return beats }
 
     beat = (cells[0].trim_suffix(" loop").to_int() else panic("a column has no number")) - 1
@@ -57,9 +57,7 @@ test "on every beat of every cave, the strip shows that word and its three echoe
     expect beats.has(slot) and beats.has(slot + cave.far)
 
     // It's highlighted in the singer's row and each tunnel's, and no other word is.
-    for line in ui.highlighted_text(player.frame()).lines()[..4] {
-      expect line.replace(spelled(word), "").is_blank()
-    }
+    for line in player.highlighted_in_strip() { expect line.replace(spelled(word), "").is_blank() }
 
     _ = player.press(tab)
   }

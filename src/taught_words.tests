@@ -5,6 +5,7 @@ import ./keys { down, end, enter, esc, teaching, teaching_as }
 import ./player { Player, at_the_menu, in_the_well }
 import ./round { Round }
 import ./samples { round_of, vocabulary_of }
+import ./screen_parts { notice_of }
 import ./songbook
 import ./vocabulary
 
@@ -200,7 +201,7 @@ fn check_steps(take players: List<Player>, steps: Steps) {
         verse = names_in(player.composer().round)
         is_said = verse.has(word.name) or rounds.any(round => names_in(round).has(word.name))
         message = forget(edit games[Int(seat)], edit file, word.name, is_said)
-        expect player.press("{word.name}5").lines()[1].starts_with(message)
+        expect notice_of(player.press("{word.name}5")).starts_with(message)
         expect names_in(player.composer().round) == verse
         _ = player.press(esc)
       }

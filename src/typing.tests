@@ -1,7 +1,8 @@
 // Typing letters of any alphabet, and taking them back, from the player's side.
 import system { FakeDisk, FakeLog }
 import ./keys { backspace, ctrl_h, enter, esc, teaching_as }
-import ./player { in_the_well, rows }
+import ./player { in_the_well }
+import ./screen_parts { notice_of }
 
 with Fs, Disk, FileInfo, FileControl = FakeDisk.new(), Log = FakeLog.new()
 
@@ -23,7 +24,7 @@ test "a word with an accent shows as typed, and can't be said or taught until th
   screen = player.press("café")
   expect screen.contains("Say on beat 1: café▏ 0 from") and player.press(enter) == screen
   refused = player.press("4")
-  expect rows(refused, 1, 2) == "A word can only be taught if it has 1 to 7 letters, a to z."
+  expect notice_of(refused) == "A word can only be taught if it has 1 to 7 letters, a to z."
   expect not refused.contains("Teach the word") and not Fs.files.has("book")
   expect player.press("{backspace}e{teaching_as("noun")}").contains("learned cafe (noun).")
 }

@@ -4,8 +4,8 @@ import tasks
 import server/scenarios { HostProcess, read_file, write_file }
 import ./keys { backspace, ctrl_c, ctrl_l, enter, esc, lone_esc, right, tab, teaching }
 import ./main
-import ./player { rows }
 import ./processes { hold_up_writes, press, screen_of, start_game }
+import ./screen_parts { notice_of }
 
 const book_with_moon = `{"stet_version":2,"rounds":[],"words":[{"name":"moon","parts":["noun"]}]}`
 
@@ -23,9 +23,9 @@ test "a failure outlasts the keys pressed during its wait, and Ctrl-C waits once
     _ = hold_up_writes()
     _ = press(game, "moon5", 1s)
     screen = press(game, esc, 3s)
-    expect rows(screen, 1, 2).starts_with("Not forgotten: ") and screen.contains("beat 2: moon▏")
+    expect notice_of(screen).starts_with("Not forgotten: ") and screen.contains("beat 2: moon▏")
     cleared = press(game, esc)
-    expect rows(cleared, 1, 2) == "" and cleared.contains("beat 2: ▏")
+    expect notice_of(cleared) == "" and cleared.contains("beat 2: ▏")
 
     pause = each(0ms, 150ms)
     for _ in 0..5 { _ = press(game, "3", pause) }
