@@ -2,9 +2,22 @@
 // whose fakes can't share a file with a simulated machine.
 import tasks
 import server/scenarios { read_file, write_file }
-import ./keys { ctrl_c, enter }
+import ./keys { ctrl_c, down, enter, esc }
 import ./main
-import ./processes { start_game }
+import ./processes { press, start_game }
+
+test "q quits from the menu but not from the help, which leaves the menu as it was" with scenarios {
+  scenarios.run(main.main, autostart: false, () => {
+    game = start_game()
+    menu = press(game, "{down}{down}")
+    help = press(game, "?")
+    expect help.contains("How to play") and press(game, "q") == help
+    expect press(game, "?") == menu and press(game, enter).starts_with("The Salt Mine")
+    expect press(game, esc) == menu
+    game.type_text("q")
+    expect game.wait_for_exit(1s) == 0
+  })
+}
 
 test "a saved verse is printed at the end if its songbook has been spoiled" with scenarios {
   scenarios.run(main.main, autostart: false, () => {

@@ -214,6 +214,25 @@ test "a word that's settled has its new uses in the menu's rounds too" {
   expect songbook.load("book").rounds == [round_of(:well, "old moon falls", after)]
 }
 
+test "settling a word brings none of the songbook's others, until the last is settled" {
+  _ = songbook.teach("book", vocabulary_of("moon noun"), "sea", [:noun])
+  var player = in_the_well()
+  expect player.press("old moon falls ").contains("score 4 of 28")
+  io.remove("book")
+  _ = songbook.teach("book", vocabulary_of("moon verb, sea verb"), "sky", [:noun])
+  file = io.read("book")
+
+  screen = player.press("moon5")
+  expect notice_of(screen) == "The songbook has moon (verb), and that stands."
+  expect screen.contains("score 0 of 28")
+  expect player.press("5").contains("Not forgotten: the songbook gives sea other uses")
+  expect player.press("{esc}1").contains("141 from the whole vocabulary")
+  expect io.read("book") == file
+
+  expect player.press("sea5{esc}").contains("142 from the whole vocabulary")
+  expect songbook.load("book").rounds.is_empty()
+}
+
 // A taught word's kind in the game and in the songbook, and how soon the player settles it.
 data Dispute { mine: u8, theirs: u8, turn: u8 }
 type Disputes = List<Dispute> where it.size <= 8

@@ -12,6 +12,7 @@ pub const right = "\x1b[C"
 pub const left = "\x1b[D"
 pub const home = "\x1b[H"
 pub const end = "\x1b[F"
+pub const page_up = "\x1b[5~"
 pub const page_down = "\x1b[6~"
 
 pub const ctrl_c = "\x03"
@@ -25,6 +26,8 @@ pub fn paste(text: Str) -> Text { "\x1b[200~{text}\x1b[201~" }
 
 // A terminal counts its cells from 1.
 pub fn click(column: Int, row: Int) -> Text { "\x1b[<0;{column};{row}M\x1b[<0;{column};{row}m" }
+
+pub fn wheel_down(column: Int, row: Int) -> Text { "\x1b[<65;{column};{row}M" }
 
 // Teaches the word that's typed with these uses, as in "noun verb". It stays typed.
 pub fn teaching_as(labels: Str) -> Text {

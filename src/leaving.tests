@@ -7,6 +7,7 @@ import ./player { Player, in_the_well }
 import ./poem
 import ./round { Round }
 import ./samples { perfect_verse, round_of, vocabulary_of, word_of }
+import ./screen_parts { notice_of, saved_rounds_listed }
 import ./songbook
 
 with Fs, Disk, FileInfo, FileControl = FakeDisk.new(), Log = FakeLog.new()
@@ -79,12 +80,51 @@ test "a round that the file lacked isn't called saved when it's opened again" {
   expect screen.contains("you say      │ old") and not screen.contains("saved")
 }
 
+test "a verse that the file lacked is asked about until it's left, even if the file is put back" {
+  var player = in_the_well()
+  _ = player.press("old 3")
+  backup = io.read("book")
+  io.remove("book")
+  expect player.press(esc).contains(question)
+  stayed = player.press(esc)
+  expect stayed.contains("Say on beat 2") and not stayed.contains(question)
+
+  io.save("book", backup)
+  expect player.press(esc).contains(question)
+  expect player.press("0{end}{enter}").contains("you say      │ old")
+  expect player.press(esc).contains(menu) and io.read("book") == backup
+}
+
 test "a teaching notices that the songbook no longer has the open round" {
   var player = in_the_well()
   _ = player.press("old 3")
   is_removed = each(true, false)
   if is_removed { io.remove("book") }
   expect player.press("{teaching("moon noun")}{esc}{esc}").contains(question) == is_removed
+}
+
+test "after a save fails, only another save makes the round count as saved" {
+  var player = in_the_well()
+  _ = player.press("old 3")
+  backup = io.read("book")
+  io.save("book", "junk")
+  expect player.press("3").contains("Not saved: ")
+  io.save("book", backup)
+  expect notice_of(player.press("{teaching("moon noun")}{esc}")) == ""
+  expect player.press(esc).contains(question) and player.press("3").contains(menu)
+  book = songbook.load("book")
+  expect book.vocabulary == vocabulary_of("moon noun") and book.rounds == [round_of(:well, "old")]
+}
+
+test "a teaching that fails doesn't change whether the open round counts as saved" {
+  var player = in_the_well()
+  _ = player.press("old 3")
+  backup = io.read("book")
+  io.save("book", "junk")
+  expect player.press(teaching("moon noun")).contains("Not taught: ")
+  expect notice_of(player.press("{esc}{esc}")) == "This round is saved in your songbook."
+  io.save("book", backup)
+  expect player.press(esc).contains(menu)
 }
 
 test "a forgetting that fails doesn't change whether the open round counts as saved" {
@@ -102,6 +142,16 @@ test "leaving brings none of another player's words or rounds" {
   screen = player.press(esc)
   expect screen.contains(menu) and not screen.contains("moon")
   expect player.press(enter).contains("139 suggested")
+}
+
+test "a round that another player saved is left unasked, and the menu gains it alone" {
+  var player = in_the_well(), other = in_the_well()
+  _ = player.press("old bells ring ")
+  _ = other.press("old 3bells ring 3{teaching("moon noun")}")
+  file = io.read("book")
+  listed = saved_rounds_listed(player.press(esc))
+  expect listed.size == 1 and listed[0].contains(" 4 of 28  old bells ring ___")
+  expect player.press(enter).contains("139 suggested") and io.read("book") == file
 }
 
 test "a round whose word has other uses in the file is saved if it scores the same there" {
@@ -185,7 +235,7 @@ fn check_steps(steps: Steps) {
 
 // A round that was left without a question has to be on the menu.
 fn reopen(edit player: Player, round: Round) {
-  listed = player.press("").lines().filter(line => line.contains("♪")).map(line => copy line)
+  listed = saved_rounds_listed(player.press(""))
   place = listed.find_where(line => line.contains(poem.verse(round))) else panic("it isn't listed")
   _ = player.press(end + up.repeat(listed.size - 1 - place) + enter)
   expect player.composer().round == round

@@ -4,7 +4,8 @@ import ./model { Song, song_of }
 import ./player { Player, at_the_menu, in_the_well }
 import ./round { Cave }
 import ./samples { best_verse, perfect_verse, round_of, word_of }
-import ./screen_parts { mouth_and_caption, mouths, poem_lines }
+import ./screen_parts { below_notice, mouth_and_caption, mouths, notice_of, poem_lines }
+import ./songbook
 
 with Fs, Disk, FileInfo, FileControl = FakeDisk.new(), Log = FakeLog.new()
 
@@ -67,6 +68,21 @@ test "a replay can be paused, hurried, restarted and left, and it changes nothin
   expect mouths(player.press("r")) == ""
   expect player.press("-------").contains("30 a minute")
   expect player.press(esc) == before
+}
+
+test "a save leaves a replay paused at its tempo, and the next replay begins afresh" {
+  var player = in_the_well()
+  paused = player.press("{perfect_verse} 2 ")
+  expect notice_of(paused) == "Press 3 to save this round." and paused.contains("(60 a minute)")
+  expect player.press("=").contains("(90 a minute)")
+  fastest = player.press("+++")
+  expect fastest.contains("(180 a minute)") and player.press("4") == fastest
+
+  expect notice_of(player.press("3")) == "This round is saved in your songbook."
+  expect songbook.load("book").rounds == [round_of(:well, perfect_verse)]
+  expect below_notice(player.wait(2)) == below_notice(fastest)
+
+  expect player.press("{esc}2").contains("(60 a minute)") and mouths(player.wait(1)) == "old"
 }
 
 test "a saved round can be opened from the menu, and played" {

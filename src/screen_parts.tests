@@ -19,6 +19,12 @@ fn box_at(screen: Str, top: Int, height: Size, left: Int, width: Size) -> List<T
   List.filled_by(height, row => text_at(screen, top + row, left, width))
 }
 
+// The menu.
+
+pub fn saved_rounds_listed(screen: Str) -> List<Text> {
+  screen.lines().filter(line => line.contains("♪")).map(line => copy line)
+}
+
 // An open round, whether it's being written or replayed.
 
 pub fn heading_of(screen: Str) -> Text { screen.lines()[0] }

@@ -1,12 +1,12 @@
 // Which word is selected on a beat that has one already, from the player's side.
 import system { FakeDisk, FakeLog }
 import ./keys {
-  backspace, click, down, end, enter, esc, home, left, page_down, right, shift_tab, tab, teaching,
-  up,
+  backspace, click, down, end, enter, esc, home, left, page_down, page_up, right, shift_tab, tab,
+  teaching, up, wheel_down,
 }
 import ./player { Player, in_the_well }
 import ./samples { perfect_verse, round_of }
-import ./screen_parts { advice_of, pattern_rows, word_list_of }
+import ./screen_parts { advice_of, pattern_rows, tile_texts, word_list_of }
 import ./songbook
 import ./vocabulary { Vocabulary }
 
@@ -68,6 +68,16 @@ test "with none selected, an arrow picks the first word, End the last and a clic
   expect player.highlighted_word() == word.name()
   _ = player.press(enter)
   expect player.composer().round == round_of(:well, flawed_verse).with_word(6, word)
+}
+
+test "with none selected, the wheel only scrolls, and Page Up then picks the first word" {
+  var player = on_the_flawed_beat()
+  before = player.press("")
+  scrolled = player.press(wheel_down(column: 32, row: 18))
+  expect tile_texts(scrolled)[0] != tile_texts(before)[0] and player.highlighted_word() is none
+  expect player.press(enter).contains("score 17 of 28")
+  _ = player.press(page_up)
+  expect player.highlighted_word() == player.composer().choices()[0].name()
 }
 
 test "the words stay where they are as the first is selected" {
