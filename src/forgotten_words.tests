@@ -6,7 +6,7 @@ import ./player { Player, in_the_well }
 import ./round { Cave }
 import ./samples { Slips, perfect_verse, round_of, taught_round, vocabulary_from, vocabulary_of }
 import ./screen_parts { below_notice, first_row_of_words, last_rows, notice_of }
-import ./songbook
+import ./songbook_file
 import ./vocabulary { Vocabulary }
 
 with Fs, Disk, FileInfo, FileControl = FakeDisk.new(), Log = FakeLog.new()
@@ -44,7 +44,7 @@ test "a forgotten word can be taught again with other uses, and the verse stays 
   expect screen.contains("Press 5") and not screen.contains("Teach the word")
   expect player.press("5{teaching_as("noun verb")}{esc}").contains("Say on beat 3: ▏ 49 suggested")
   expect player.composer().round == round_of(:well, "old bells")
-  book = songbook.load("book")
+  book = songbook_file.load("book")
   expect book.vocabulary == vocabulary_of("bloom noun verb") and book.rounds.is_empty()
   expect player.press(esc).contains("This round isn't saved")
 }
@@ -101,7 +101,7 @@ test "5 forgets nothing in a replay, the help or the panel, and nor does a paste
     each("moon25{esc}", "moon?5{esc}", "moons45{esc}", "{esc}moon5{esc}", "moon{paste("5")}")
   )
   expect player.composer().vocabulary == vocabulary_of("moon noun")
-  expect songbook.load("book").vocabulary == vocabulary_of("moon noun")
+  expect songbook_file.load("book").vocabulary == vocabulary_of("moon noun")
 }
 
 test "a word stays while the songbook can't be read, and is forgotten once that's removed" {
@@ -114,7 +114,7 @@ test "a word stays while the songbook can't be read, and is forgotten once that'
 
   io.remove("book")
   expect player.press("5").contains("forgotten moon (noun).")
-  expect songbook.load("book").vocabulary == vocabulary_of("sea noun")
+  expect songbook_file.load("book").vocabulary == vocabulary_of("sea noun")
 }
 
 test "a word in the open verse is forgotten only once it's taken back" {
@@ -123,7 +123,7 @@ test "a word in the open verse is forgotten only once it's taken back" {
   check_refused(edit player, "Not forgotten: this verse has moonlit, so take it back first")
   expect player.press("{esc}{backspace}moonlit5").contains("forgotten moonlit (adj).")
   expect player.press("3").contains("This round is saved")
-  expect songbook.load("book").vocabulary == Vocabulary {}
+  expect songbook_file.load("book").vocabulary == Vocabulary {}
 }
 
 test "a word in a saved round isn't forgotten, even if another player has only just saved that" {
@@ -144,17 +144,17 @@ test "a word in a saved round isn't forgotten, even if another player has only j
 }
 
 test "a forgetting exchanges the other words, and a game that still has the word brings it back" {
-  _ = songbook.teach("book", Vocabulary {}, "moon", [:noun])
+  _ = songbook_file.teach("book", Vocabulary {}, "moon", [:noun])
   var first = in_the_well(), second = in_the_well()
   _ = second.press("{teaching("sea noun")}{esc}")
   expect first.press("moon5{esc}sea").contains("If you say sea")
-  expect songbook.load("book").vocabulary == vocabulary_of("sea noun")
+  expect songbook_file.load("book").vocabulary == vocabulary_of("sea noun")
   _ = second.press(teaching("sky noun"))
-  expect songbook.load("book").vocabulary == vocabulary_of("moon noun, sea noun, sky noun")
+  expect songbook_file.load("book").vocabulary == vocabulary_of("moon noun, sea noun, sky noun")
 }
 
 test "5 takes the uses that another player has given the word, and then the round can be saved" {
-  _ = songbook.teach("book", Vocabulary {}, "moon", [:noun])
+  _ = songbook_file.teach("book", Vocabulary {}, "moon", [:noun])
   var first = in_the_well(), second = in_the_well()
   _ = first.press(reteaching("moon noun verb"))
   expect second.press("old bells ring 3").contains("Not saved: the songbook gives moon other uses")
@@ -162,25 +162,25 @@ test "5 takes the uses that another player has given the word, and then the roun
   expect notice_of(screen) == "The songbook has moon (noun, verb), and that stands."
   expect first_row_of_words(screen).ends_with(" moon    noun verb")
   expect second.press("3").contains("This round is saved")
-  book = songbook.load("book")
+  book = songbook_file.load("book")
   expect book.rounds.map(round => round.score()) == [4]
   expect book.vocabulary == vocabulary_of("moon noun verb")
 }
 
 test "a word that takes other uses keeps its beats in the verse, and scores by them" {
-  _ = songbook.teach("book", Vocabulary {}, "moon", [:noun])
+  _ = songbook_file.teach("book", Vocabulary {}, "moon", [:noun])
   var first = in_the_well(), second = in_the_well()
   _ = first.press(reteaching("moon verb"))
   expect second.press("old bells moon {tab}{tab}moon ").contains("0 of 7 phrases")
   screen = second.press("moon5")
   expect screen.contains("1 of 7 phrases   score 3 of 28") and screen.contains("beat 7: moon▏")
   _ = second.press("3")
-  expect songbook.load("book").rounds
+  expect songbook_file.load("book").rounds
     == [round_of(:well, "old bells moon _ _ moon", vocabulary_of("moon verb"))]
 }
 
 test "5 settles two words that another player has corrected, one at a time" {
-  _ = songbook.teach("book", vocabulary_of("moon noun"), "sea", [:noun])
+  _ = songbook_file.teach("book", vocabulary_of("moon noun"), "sea", [:noun])
   var first = in_the_well(), second = in_the_well()
   _ = second.press("{perfect_verse} ")
   _ = first.press("{reteaching("moon noun verb")}{esc}{reteaching("sea noun verb")}")
@@ -195,7 +195,7 @@ test "5 settles two words that another player has corrected, one at a time" {
   expect io.read("book") == file
 
   expect second.press("moon5{esc}3").contains("This round is saved")
-  book = songbook.load("book")
+  book = songbook_file.load("book")
   expect book.rounds.map(round => round.score()) == [28]
   expect book.vocabulary == vocabulary_of("moon noun verb, sea noun verb")
 }
@@ -203,23 +203,23 @@ test "5 settles two words that another player has corrected, one at a time" {
 test "a word that's settled has its new uses in the menu's rounds too" {
   before = vocabulary_of("moon noun, sea noun")
   after = vocabulary_of("moon noun verb, sea noun verb")
-  _ = songbook.save("book", before, round_of(:well, "old moon falls", before))
+  _ = songbook_file.save("book", before, round_of(:well, "old moon falls", before))
   var player = in_the_well()
   io.remove("book")
-  _ = songbook.save("book", after, round_of(:well, "old moon falls", after))
+  _ = songbook_file.save("book", after, round_of(:well, "old moon falls", after))
 
   expect player.press("moon5{esc}{esc}{end}{enter}").contains("score 4 of 28")
   expect player.press("3").contains("Not saved: the songbook gives sea other uses")
   expect player.press("sea5{esc}3").contains("This round is saved")
-  expect songbook.load("book").rounds == [round_of(:well, "old moon falls", after)]
+  expect songbook_file.load("book").rounds == [round_of(:well, "old moon falls", after)]
 }
 
 test "settling a word brings none of the songbook's others, until the last is settled" {
-  _ = songbook.teach("book", vocabulary_of("moon noun"), "sea", [:noun])
+  _ = songbook_file.teach("book", vocabulary_of("moon noun"), "sea", [:noun])
   var player = in_the_well()
   expect player.press("old moon falls ").contains("score 4 of 28")
   io.remove("book")
-  _ = songbook.teach("book", vocabulary_of("moon verb, sea verb"), "sky", [:noun])
+  _ = songbook_file.teach("book", vocabulary_of("moon verb, sea verb"), "sky", [:noun])
   file = io.read("book")
 
   screen = player.press("moon5")
@@ -230,7 +230,7 @@ test "settling a word brings none of the songbook's others, until the last is se
   expect io.read("book") == file
 
   expect player.press("sea5{esc}").contains("142 from the whole vocabulary")
-  expect songbook.load("book").rounds.is_empty()
+  expect songbook_file.load("book").rounds.is_empty()
 }
 
 // A taught word's kind in the game and in the songbook, and how soon the player settles it.
@@ -245,7 +245,7 @@ test "however many words the songbook disagrees about, 5 on each lets the verse 
 ) {
   var mine = vocabulary_from(disputes.map(dispute => dispute.mine))
   theirs = vocabulary_from(disputes.map(dispute => dispute.theirs))
-  file = songbook.teach("book", theirs, "sun", [:noun])
+  file = songbook_file.teach("book", theirs, "sun", [:noun])
   var player = Player.writing(taught_round(cave, slips, mine), mine)
   names = mine.taught.keys()
   var unsettled = List
@@ -256,7 +256,7 @@ test "however many words the songbook disagrees about, 5 on each lets the verse 
   while not unsettled.is_empty() {
     screen = player.press("3")
     expect unsettled.any(name => screen.contains("Not saved: the songbook gives {name} other"))
-    expect songbook.load("book") == file and player.composer().vocabulary == mine
+    expect songbook_file.load("book") == file and player.composer().vocabulary == mine
 
     name = unsettled.remove(0)
     expect player.press("{name}5").contains("The songbook has {name} (")
@@ -269,7 +269,7 @@ test "however many words the songbook disagrees about, 5 on each lets the verse 
   }
 
   expect player.press("3").contains("This round is saved")
-  book = songbook.load("book")
+  book = songbook_file.load("book")
   expect book.rounds == [taught_round(cave, slips, theirs)] and book.vocabulary == file.vocabulary
 }
 

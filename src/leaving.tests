@@ -8,7 +8,7 @@ import ./poem
 import ./round { Round }
 import ./samples { perfect_verse, round_of, vocabulary_of, word_of }
 import ./screen_parts { notice_of, saved_rounds_listed }
-import ./songbook
+import ./songbook_file
 
 with Fs, Disk, FileInfo, FileControl = FakeDisk.new(), Log = FakeLog.new()
 
@@ -23,7 +23,7 @@ test "leaving an unsaved round asks first, and typing doesn't answer" {
 
   is_saved = each(true, false)
   expect player.press(if is_saved { "{esc}3" } else { "{esc}0" }).contains("The Cellar")
-  expect songbook.load("book").rounds.size == if is_saved { 1 } else { 0 }
+  expect songbook_file.load("book").rounds.size == if is_saved { 1 } else { 0 }
 }
 
 test "a change to any one beat of a saved round is asked about, unless it leaves the round blank" {
@@ -52,7 +52,7 @@ test "Esc asks about a round whose songbook has been removed, and 3 puts back th
   expect player.press(esc).contains(question) and not io.exists("book")
   expect not player.press(esc).contains("saved")
   expect player.press("{esc}3").contains("4 of 28  old bells ring")
-  expect songbook.load("book").rounds == [round_of(:well, "old bells ring")]
+  expect songbook_file.load("book").rounds == [round_of(:well, "old bells ring")]
   expect player.press("{end}{enter}{esc}").contains(menu)
 }
 
@@ -112,7 +112,7 @@ test "after a save fails, only another save makes the round count as saved" {
   io.save("book", backup)
   expect notice_of(player.press("{teaching("moon noun")}{esc}")) == ""
   expect player.press(esc).contains(question) and player.press("3").contains(menu)
-  book = songbook.load("book")
+  book = songbook_file.load("book")
   expect book.vocabulary == vocabulary_of("moon noun") and book.rounds == [round_of(:well, "old")]
 }
 
@@ -160,12 +160,12 @@ test "a round whose word has other uses in the file is saved if it scores the sa
   (listing, is_saved) = each(("moon noun verb", true), ("moon verb", false))
   theirs = vocabulary_of(listing)
   io.remove("book")
-  _ = songbook.save("book", theirs, round_of(:well, "old moon falls", theirs))
+  _ = songbook_file.save("book", theirs, round_of(:well, "old moon falls", theirs))
   expect player.press(esc).contains(if is_saved { menu } else { question })
 }
 
 test "the same verse in another cave isn't the open round" {
-  _ = songbook.save("book", vocabulary_of("moon noun"), round_of(:sea_cave, "old"))
+  _ = songbook_file.save("book", vocabulary_of("moon noun"), round_of(:sea_cave, "old"))
   var player = Player.writing(round_of(:viaduct, "old"))
   expect player.press(esc).contains(question)
 }
@@ -184,7 +184,7 @@ type Step =
 type Steps = List<Step> where it.size <= 20
 
 fn file_has(round: Round) -> Bool {
-  book = songbook.load("book") catch _ { return false }
+  book = songbook_file.load("book") catch _ { return false }
   book.rounds.has(round)
 }
 
@@ -227,7 +227,7 @@ fn check_steps(steps: Steps) {
       :back_up => if io.exists("book") { backup = io.read("book") }
       :restore => io.save("book", backup)
       :another_saves_the_same => {
-        _ = songbook.save("book", vocabulary_of("moon noun"), open) catch json.Error(_) {}
+        _ = songbook_file.save("book", vocabulary_of("moon noun"), open) catch json.Error(_) {}
       }
     }
   }

@@ -7,7 +7,7 @@ import ./player { Player, in_the_well }
 import ./round { Round }
 import ./samples { round_of, vocabulary_of }
 import ./screen_parts { below_notice, last_rows, notice_of, teaching_panel }
-import ./songbook
+import ./songbook_file
 
 with Fs, Disk, FileInfo, FileControl = FakeDisk.new(), Log = FakeLog.new()
 
@@ -65,7 +65,7 @@ test "Enter teaches any one, two or three uses, and otherwise says why not and s
   if 1 <= chosen.size <= 3 {
     labels = chosen.map(key => ["adj", "noun", "nouns", "verb", "verbs", "adv"][key - 1])
     expect not screen.contains(title) and screen.contains("learned moon ({labels.join(", ")}).")
-    expect songbook.load("book").vocabulary.find("moon") is some(word)
+    expect songbook_file.load("book").vocabulary.find("moon") is some(word)
       and word.parts().map(part => part.label) == labels
   } else {
     expect screen.contains(title) and not Fs.files.has("book")
@@ -115,7 +115,7 @@ test "teaching leaves the verse, the beat and the letters, and selects the word"
   expect not player.press(right).contains("If you say s ")
   _ = player.press("{left}{enter}")
   expect player.composer().round == round_of(:well, "old _ s", vocabulary_of("s adv"))
-  expect songbook.load("book").rounds.is_empty()
+  expect songbook_file.load("book").rounds.is_empty()
 }
 
 test "if the word can't be written, it isn't taught, and the panel stays and says why" {

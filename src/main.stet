@@ -8,16 +8,17 @@ import terminal
 import extra/term_ui as ui
 import ./poem
 import ./songbook { Songbook }
+import ./songbook_file
 import ./type_ahead { KeySeparator, ReadTimes, Reads }
 import ./view { App }
 
 // Nothing else can write over a songbook, or remove one.
 claim never uses files except [
-  songbook.load,
-  songbook.look,
-  songbook.save,
-  songbook.teach,
-  songbook.forget,
+  songbook_file.load,
+  songbook_file.look,
+  songbook_file.save,
+  songbook_file.teach,
+  songbook_file.forget,
 ]
 
 // A verse toy: your words come back from three tunnels, and the echoes must form phrases.
@@ -61,7 +62,7 @@ fn print_poems(book: Songbook) -> u8 {
 fn main() -> u8 {
   options = cli.read<Options>("tunnels") catch e { return cli.report(e) }
   path: Path = options.file?.path() else "songbook.json"
-  book = songbook.load(path) catch e {
+  book = songbook_file.load(path) catch e {
     return io.report(1, "tunnels: can't read the songbook {path.display()}: {e}")
   }
 

@@ -6,6 +6,7 @@ import ./keys { ctrl_c, enter, esc, teaching }
 import ./model { song_of, spelled }
 import ./round { Cave }
 import ./samples { Slips, round_of, spoiled_round }
+import ./songbook_file
 import ./vocabulary { Vocabulary }
 
 with Env = FakeEnv.new(),
@@ -58,7 +59,7 @@ test "a round is saved in the file that's named, and no other" {
   Env.arguments = ["mine.json"]
   Stdin.after(1s, "{enter}owls 3{ctrl_c}")
   expect main() == 130 and not Fs.files.has("songbook.json")
-  expect songbook.load("mine.json").rounds == [round_of(:well, "owls")]
+  expect songbook_file.load("mine.json").rounds == [round_of(:well, "owls")]
 }
 
 test "after Ctrl-C, an unsaved verse is printed" {
@@ -87,7 +88,11 @@ test "--print writes out the rounds in the file that's named, with no terminal" 
   Env.arguments = ["--print", "mine.json"]
   expect main() == 1 and Log.lines.any(line => line.contains("no rounds are saved"))
 
-  _ = songbook.save("mine.json", Vocabulary {}, round_of(:well, "old bells ring cold light softly"))
+  _ = songbook_file.save(
+    "mine.json",
+    Vocabulary {},
+    round_of(:well, "old bells ring cold light softly"),
+  )
   expect main() == 0
   expect Stdout.out == """
     The Well: echoes after 1, 2 and 3 beats
@@ -120,7 +125,7 @@ test "a songbook that an earlier run wrote is read" {
 test "--print gives the columns that uneven delays make" {
   run_as_written()
   Env.arguments = ["--print"]
-  _ = songbook.save(
+  _ = songbook_file.save(
     "songbook.json",
     Vocabulary {},
     round_of(:viaduct, "old stars bells ring softly _ owls wake pale old"),
@@ -152,7 +157,7 @@ test "--print gives the model's columns in every cave, with the oldest round fir
   var expected = List<Text>()
   for cave in Cave.all {
     saved = spoiled_round(cave, slips)
-    _ = songbook.save("songbook.json", Vocabulary {}, saved)
+    _ = songbook_file.save("songbook.json", Vocabulary {}, saved)
 
     song = song_of(saved)
     expected.push("{cave.title}: echoes after {cave.near}, {cave.middle} and {cave.far} beats")
@@ -194,7 +199,7 @@ test "teaching a word to a songbook of the first version doesn't change what --p
 
   Env.arguments = []
   Stdin.after(1s, "{enter}{teaching("moon noun")}{ctrl_c}")
-  expect main() == 130 and songbook.load("songbook.json").vocabulary.find("moon") is not none
+  expect main() == 130 and songbook_file.load("songbook.json").vocabulary.find("moon") is not none
 
   Stdout.out.clear()
   Env.arguments = ["--print"]

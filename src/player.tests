@@ -5,6 +5,7 @@ import ./composer { Composer }
 import ./keys { end, enter }
 import ./round { Round }
 import ./songbook { Songbook }
+import ./songbook_file
 import ./view { App, composer_of }
 import ./vocabulary { Vocabulary }
 
@@ -18,7 +19,7 @@ pub fn Player.new(take book: Songbook, path: Path = "book") -> Player {
 }
 
 // Has just started the program on this songbook.
-pub fn at_the_menu(path: Path = "book") -> Player { Player.new(songbook.load(path), path) }
+pub fn at_the_menu(path: Path = "book") -> Player { Player.new(songbook_file.load(path), path) }
 
 // Has started the program on this songbook, and opened a blank round in the Well.
 pub fn in_the_well(path: Path = "book") -> Player {
@@ -30,7 +31,7 @@ pub fn in_the_well(path: Path = "book") -> Player {
 pub fn book_with(round: Round, known: Vocabulary = Vocabulary {}) -> Songbook {
   var book = Songbook.new()
   book.learn(known)
-  book.add(round)
+  book.add_round(round)
   book
 }
 

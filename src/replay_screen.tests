@@ -5,7 +5,7 @@ import ./player { Player, at_the_menu, in_the_well }
 import ./round { Cave }
 import ./samples { best_verse, perfect_verse, round_of, word_of }
 import ./screen_parts { below_notice, mouth_and_caption, mouths, notice_of, poem_lines }
-import ./songbook
+import ./songbook_file
 
 with Fs, Disk, FileInfo, FileControl = FakeDisk.new(), Log = FakeLog.new()
 
@@ -79,7 +79,7 @@ test "a save leaves a replay paused at its tempo, and the next replay begins afr
   expect fastest.contains("(180 a minute)") and player.press("4") == fastest
 
   expect notice_of(player.press("3")) == "This round is saved in your songbook."
-  expect songbook.load("book").rounds == [round_of(:well, perfect_verse)]
+  expect songbook_file.load("book").rounds == [round_of(:well, perfect_verse)]
   expect below_notice(player.wait(2)) == below_notice(fastest)
 
   expect player.press("{esc}2").contains("(60 a minute)") and mouths(player.wait(1)) == "old"

@@ -4,7 +4,7 @@ import system { FakeDisk, FakeLog }
 import ./keys { backspace, down, enter, esc, right }
 import ./player { in_the_well }
 import ./samples { round_of, vocabulary_of }
-import ./songbook
+import ./songbook_file
 
 with Fs, Disk, FileInfo, FileControl = FakeDisk.new(), Log = FakeLog.new()
 
@@ -22,7 +22,7 @@ test "a blank round isn't saved, and one that's saved twice is kept once" {
   _ = player.press("3")
   expect not Fs.files.has("book")
   _ = player.press("old 33")
-  expect songbook.load("book").rounds == [round_of(:well, "old")]
+  expect songbook_file.load("book").rounds == [round_of(:well, "old")]
 }
 
 test "3 saves a round again after its songbook has been removed" {
@@ -30,14 +30,14 @@ test "3 saves a round again after its songbook has been removed" {
   _ = player.press("old 3")
   io.remove("book")
   _ = player.press("3")
-  expect songbook.load("book").rounds == [round_of(:well, "old")]
+  expect songbook_file.load("book").rounds == [round_of(:well, "old")]
 }
 
 test "a save brings in the words that others have taught, and Enter still says the word that was selected" {
   var player = in_the_well()
   _ = player.press("old {down}")
   selected = player.composer().selected_word()
-  _ = songbook.teach("book", vocabulary_of("sea noun"), "moon", [:noun])
+  _ = songbook_file.teach("book", vocabulary_of("sea noun"), "moon", [:noun])
   expect player.press("").contains("139 suggested") and player.press("3").contains("141 suggested")
   _ = player.press(enter)
   expect player.composer().round.verse[1] == selected
@@ -75,7 +75,7 @@ test "whatever has become of the file, 3 leaves the round in it, or else leaving
       expect player.press(esc).contains("This round isn't saved")
       _ = player.press(esc)
     } else {
-      expect songbook.load("book").rounds.has(open)
+      expect songbook_file.load("book").rounds.has(open)
     }
   }
 }

@@ -7,7 +7,7 @@ import ./keys {
 import ./player { Player, in_the_well }
 import ./samples { perfect_verse, round_of }
 import ./screen_parts { advice_of, pattern_rows, tile_texts, word_list_of }
-import ./songbook
+import ./songbook_file
 import ./vocabulary { Vocabulary }
 
 with Fs, Disk, FileInfo, FileControl = FakeDisk.new(), Log = FakeLog.new()
@@ -103,7 +103,7 @@ test "whatever else was pressed, Enter keeps a word unless another is typed for 
   )
   verse = each(flawed_verse, perfect_verse)
   var player = in_the_well()
-  _ = songbook.teach("book", Vocabulary {}, "bloom", [:adjective, :noun, :verb])
+  _ = songbook_file.teach("book", Vocabulary {}, "bloom", [:adjective, :noun, :verb])
   _ = player.press("{verse} {keys}")
   _ = player.press(enter)
   expect player.composer().round == round_of(:well, verse)

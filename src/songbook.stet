@@ -1,5 +1,4 @@
-// The file of saved rounds and taught words. Nothing leaves it but a word that's forgotten.
-import io
+// Saved rounds and taught words, and their JSON.
 import json { Json }
 import ./round { Cave, Round }
 import ./vocabulary { BuiltIn, Spelling, Uses, Vocabulary, Word, taught_word }
@@ -9,13 +8,13 @@ pub type Songbook { pub readonly rounds: List<Round>, pub readonly vocabulary: V
   // Otherwise its file couldn't be read back.
   claim every round in @rounds { can_say(@vocabulary, round) }
 
-fn can_say(known: Vocabulary, round: Round) -> Bool {
+pub fn can_say(known: Vocabulary, round: Round) -> Bool {
   round.verse.all(said => if said is some(word) { known.has(word) } else { true })
 }
 
 pub fn Songbook.new() -> Songbook { Songbook { rounds: [], vocabulary: Vocabulary {} } }
 
-pub fn Songbook.add(edit self, round: Round) {
+pub fn Songbook.add_round(edit self, round: Round) {
   require can_say(@vocabulary, round)
   claim identical(@vocabulary, old @vocabulary)
   claim @rounds == if (old @rounds).has(round) { old @rounds } else { old @rounds + [round] }
@@ -60,12 +59,12 @@ pub fn Songbook.learn(edit self, known: Vocabulary) {
           else if _rest.has(other) { none } else { known.find(other) })
     }
 
-    @teach(name, parts)
+    @add_word(name, parts)
   }
 }
 
 // A word that's there already keeps its uses.
-fn Songbook.teach(edit self, name: Spelling, parts: Uses) {
+pub fn Songbook.add_word(edit self, name: Spelling, parts: Uses) {
   claim @rounds == old @rounds
   claim @vocabulary.find(name) == ((old @vocabulary).find(name) else taught_word(name, parts))
   claim every other: Text {
@@ -103,7 +102,7 @@ pub InUse is Shown {
 }
 
 // Removes the word, unless it has other uses here than in the game, in which case those stand.
-fn Songbook.forget(edit self, name: Spelling, known: Vocabulary, open: Round) {
+pub fn Songbook.remove_word(edit self, name: Spelling, known: Vocabulary, open: Round) {
   spec stands = (old @vocabulary).disagrees_with(known, name)
   claim @rounds == old @rounds
   claim fails == (not stands and (open.says(name) or @rounds.any(round => round.says(name))))
@@ -250,97 +249,14 @@ fn gather(words: [SavedWord]) -> Vocabulary {
   known
 }
 
-fn encode(book: Songbook) -> Text {
+pub fn encode(book: Songbook) -> Text {
   json.encode(SavedBook { rounds: spell_out_all(book.rounds), words: list_words(book.vocabulary) })
 }
 
-fn decode(contents: [u8]) -> Songbook {
+pub fn decode(contents: [u8]) -> Songbook {
   saved = json.decode_saved<SavedBook>(contents)
   known = gather(saved.words)
   Songbook { rounds: look_up_all(saved.rounds, known), vocabulary: known }
-}
-
-// A file that isn't there yet is an empty songbook.
-pub fn load(path: Path) -> Songbook {
-  claim never uses files except [files.read]
-
-  contents = io.read(path) catch io.Error { reason: :missing, .. } { return Songbook.new() }
-  decode(contents)
-}
-
-// What can be counted on to come back from the file, which is nothing if it can't be read. That
-// goes for a pipe or a device too, whose reading could wait for ever.
-pub fn look(path: Path) -> Songbook {
-  claim never uses files except [files.read]
-
-  {
-    if io.stat(path)?.kind == :file { load(path) } else { Songbook.new() }
-  } catch _ {
-    Songbook.new()
-  }
-}
-
-// Adds the round, whose words have to be among those that the game knows.
-pub fn save(path: Path, known: Vocabulary, round: Round) -> Songbook {
-  claim never uses files except [update]
-  claim if succeeds { update returned _ }
-
-  update(path, known, (edit book) => book.add(round))
-}
-
-// Adds the word, unless someone has taught it meanwhile.
-pub fn teach(path: Path, known: Vocabulary, name: Spelling, parts: Uses) -> Songbook {
-  claim never uses files except [update]
-  claim if succeeds { update returned _ }
-
-  update(path, known, (edit book) => book.teach(name, parts))
-}
-
-// Removes the word, unless the open round or a saved one has it, or someone has given it other uses
-// meanwhile.
-pub fn forget(path: Path, known: Vocabulary, name: Spelling, open: Round) -> Songbook {
-  claim never uses files except [update]
-  claim if succeeds { update returned _ }
-
-  // The game goes on with the result, which has all its other words, and never this one as it was.
-  claim if succeeds {
-    every word: Word {
-      if known.has(word) { result.vocabulary.has(word) == (word.name() != name) }
-    }
-  }
-
-  // The open round isn't left with a word that's unknown, which it couldn't be saved with.
-  claim if succeeds and can_say(known, open) {
-    not has_unknown_word(spell_out(open), result.vocabulary)
-  }
-
-  update(path, known.without(name), (edit book) => book.forget(name, known, open))
-}
-
-// Adds the game's words and then the change to what the file holds now, which another player may
-// have added to, and returns the whole songbook. A file that can't be read, or that disagrees about
-// a word, is left as it is, and so is one whose change fails.
-fn update<E>(
-  path: Path,
-  known: Vocabulary,
-  change: readonly fn(edit Songbook) fails E,
-) -> Songbook {
-  // An update takes turns with other players, and replaces the whole file or none of it.
-  claim never uses files except [io.update]
-  claim if succeeds { io.update returned _ }
-
-  // No key works during an update, not even Ctrl-C, so another player can't hold one up for long.
-  claim before io.update(wait: limit) { limit <= 5s }
-
-  var book = Songbook.new()
-  io.update(path, wait: 3s, contents => {
-    book = if contents is some(saved) { decode(saved) } else { Songbook.new() }
-    book.learn(known)
-    change(edit book)
-    encode(book).into_bytes()
-  })
-
-  book
 }
 
 pub proof fn reads_back(book: Songbook) {

@@ -6,7 +6,7 @@ import ./player { Player, at_the_menu, in_the_well }
 import ./round { Round }
 import ./samples { round_of, vocabulary_of }
 import ./screen_parts { notice_of }
-import ./songbook
+import ./songbook_file
 import ./vocabulary
 
 with Fs, Disk, FileInfo, FileControl = FakeDisk.new(), Log = FakeLog.new()
@@ -16,7 +16,7 @@ test "a taught word scores, and its round comes back from a copy of the songbook
   screen = player.press("old {teaching("trees nouns")}")
   expect screen.contains("Say on beat 2: trees▏") and screen.contains("If you say trees")
   expect player.composer().round == round_of(:well, "old")
-  book = songbook.load("book")
+  book = songbook_file.load("book")
   expect book.vocabulary == vocabulary_of("trees nouns") and book.rounds.is_empty()
 
   expect player.press("{enter}ring cold light dreams calm 3")
@@ -67,7 +67,7 @@ test "when two players teach one word, the first one's uses stand" {
   _ = second.press(teaching("sea noun"))
   expect third.press(teaching("moon noun")).contains("The tunnels have learned moon (noun).")
 
-  book = songbook.load("book")
+  book = songbook_file.load("book")
   expect book.vocabulary == vocabulary_of("moon noun, sea noun")
   expect book.rounds.map(round => round.score()) == [4]
 }
@@ -77,10 +77,10 @@ test "a songbook that's removed gets the game's words back, and one that disagre
   _ = player.press("{teaching("moon noun")}{esc}pale moon turns ")
   io.remove("book")
   _ = player.press("3")
-  expect songbook.load("book").rounds.map(round => round.score()) == [4]
+  expect songbook_file.load("book").rounds.map(round => round.score()) == [4]
 
   io.remove("book")
-  _ = songbook.teach("book", vocabulary_of("sun noun"), "moon", [:verb])
+  _ = songbook_file.teach("book", vocabulary_of("sun noun"), "moon", [:verb])
   before = io.read("book")
   expect player.press("3")
     .contains("Not saved: the songbook gives moon other uses than this game does")
@@ -160,7 +160,7 @@ test "two games and their songbook hold just the words and rounds that they shou
   for has_moon in [false, true] {
     io.remove("book")
     if has_moon {
-      _ = songbook.teach("book", vocabulary.Vocabulary {}, "moon", [:noun])
+      _ = songbook_file.teach("book", vocabulary.Vocabulary {}, "moon", [:noun])
     }
 
     check_steps([in_the_well(), in_the_well()], steps)
@@ -168,15 +168,15 @@ test "two games and their songbook hold just the words and rounds that they shou
 }
 
 test "they do too if the games begin by disagreeing about two words" (steps: Steps) {
-  _ = songbook.teach("book", vocabulary_of("moon noun, sea noun"), "sky", [:noun])
+  _ = songbook_file.teach("book", vocabulary_of("moon noun, sea noun"), "sky", [:noun])
   left = in_the_well()
   io.remove("book")
-  _ = songbook.teach("book", vocabulary_of("moon verb"), "sea", [:verb])
+  _ = songbook_file.teach("book", vocabulary_of("moon verb"), "sea", [:verb])
   check_steps([left, in_the_well()], steps)
 }
 
 fn check_steps(take players: List<Player>, steps: Steps) {
-  var file = glossary_of(songbook.load("book").vocabulary), rounds = List<Round>()
+  var file = glossary_of(songbook_file.load("book").vocabulary), rounds = List<Round>()
   var games = players.map(player => glossary_of(player.composer().vocabulary))
   for step in steps {
     match step {
@@ -223,7 +223,7 @@ fn check_steps(take players: List<Player>, steps: Steps) {
       }
     }
 
-    book = songbook.load("book")
+    book = songbook_file.load("book")
     expect book.rounds == rounds and glossary_of(book.vocabulary) == file
     for seat, player in players {
       composer = player.composer()

@@ -13,6 +13,7 @@ import ./poem
 import ./replay_screen { Replay }
 import ./round { Round }
 import ./songbook { Clash, Songbook }
+import ./songbook_file
 import ./styles { muted, strong }
 import ./vocabulary { Spelling, Uses, Vocabulary, Word, taught_word }
 
@@ -70,10 +71,10 @@ pub fn App.look_before_leaving(edit self) -> Round? {
 
   open = try @game?.composer.round
   if open.is_blank() { return none }
-  @last_look = Frozen.of(songbook.look(@path))
+  @last_look = Frozen.of(songbook_file.look(@path))
   if not @is_unsaved() {
     // If it was another player who saved it, the menu doesn't have it yet.
-    if not @book.rounds.has(open) { @book.edit_value(book => book.add(open)) }
+    if not @book.rounds.has(open) { @book.edit_value(book => book.add_round(open)) }
     return none
   }
 
@@ -90,7 +91,7 @@ fn App.leave_if_saved(edit self) {
 // Returns whether the round was saved.
 fn App.save(edit self) -> Bool {
   edit game = @game else panic("only an open round is saved")
-  written = songbook.save(@path, @book.vocabulary, game.composer.round) catch e {
+  written = songbook_file.save(@path, @book.vocabulary, game.composer.round) catch e {
     game.report = Run { text: "Not saved: {e}", style: styles.bad }
     game.doubts_book = true
     if e is io.Error { reason: :busy, .. } { game.ticks_left_to_drop = ticks_of_dropping }
@@ -109,7 +110,7 @@ fn App.teach(edit self, parts: Uses) {
   edit game = @game else panic("a word is only taught in an open round")
   edit panel = game.panel else panic("a word is only taught from the panel")
   name = panel.lesson.name
-  written = songbook.teach(@path, @book.vocabulary, name, parts) catch e {
+  written = songbook_file.teach(@path, @book.vocabulary, name, parts) catch e {
     panel.complaint = "Not taught: {e}"
     if e is io.Error { reason: :busy, .. } { game.ticks_left_to_drop = ticks_of_dropping }
     return
@@ -135,7 +136,7 @@ fn App.teach(edit self, parts: Uses) {
 fn App.forget(edit self, name: Spelling) {
   edit game = @game else panic("a word is only forgotten in an open round")
   mine = @book.vocabulary.find(name) else panic("only a word that's known is forgotten")
-  written = songbook.forget(@path, @book.vocabulary, name, game.composer.round) catch e {
+  written = songbook_file.forget(@path, @book.vocabulary, name, game.composer.round) catch e {
     if e is io.Error { reason: :busy, .. } { game.ticks_left_to_drop = ticks_of_dropping }
     match e {
       // Nothing can be written while other words disagree, but this one is settled all the same.

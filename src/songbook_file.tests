@@ -1,9 +1,12 @@
+import json
 import sim
 import system { FakeDisk, FakeLog }
 import ./round { Cave }
 import ./samples {
   Kinds, Slips, perfect_verse, round_from, round_of, taught_round, vocabulary_from, vocabulary_of,
 }
+import ./songbook { Clash }
+import ./vocabulary { BuiltIn }
 
 with Fs, Disk, FileInfo, FileControl = FakeDisk.new(), Log = FakeLog.new()
 
