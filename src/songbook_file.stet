@@ -3,6 +3,7 @@
 import io
 import ./round { Round }
 import ./songbook { Songbook, can_say }
+import ./songbook_json
 import ./vocabulary { Spelling, Uses, Vocabulary, Word }
 
 // A file that isn't there yet is an empty songbook.
@@ -10,7 +11,7 @@ pub fn load(path: Path) -> Songbook {
   claim never uses files except [files.read]
 
   contents = io.read(path) catch io.Error { reason: :missing, .. } { return Songbook.new() }
-  songbook.decode(contents)
+  songbook_json.decode(contents)
 }
 
 // What can be counted on to come back from the file, which is nothing if it can't be read. That
@@ -81,10 +82,10 @@ fn update<E>(
 
   var book = Songbook.new()
   io.update(path, wait: 3s, contents => {
-    book = if contents is some(saved) { songbook.decode(saved) } else { Songbook.new() }
+    book = if contents is some(saved) { songbook_json.decode(saved) } else { Songbook.new() }
     book.learn(known)
     change(edit book)
-    songbook.encode(book).into_bytes()
+    songbook_json.encode(book).into_bytes()
   })
 
   book
