@@ -34,12 +34,15 @@ pub fn Songbook.holds(self, round: Round) -> Bool {
   @rounds.any(saved => saved.reads_like(round) and saved.score() == round.score())
 }
 
-// The songbook, whose words are `theirs`, gives this one other uses than the game does. It may
-// disagree about more.
-pub data Clash { name: Text, theirs: Vocabulary }
+// The songbook gives this word other uses than the game does. It may disagree about more.
+pub data Clash { name: Text }
 
 pub Clash is Shown {
   fn text(self) -> LogLine { "the songbook gives {@name} other uses than this game does" }
+}
+
+pub fn Songbook.clashes_with(self, known: Vocabulary) -> Bool {
+  known.taught.any((name, _) => @vocabulary.disagrees_with(known, name))
 }
 
 // Gains the words that it lacks, or none of them if it has one with other uses.
@@ -54,7 +57,7 @@ pub fn Songbook.learn(edit self, known: Vocabulary) {
   }
 
   for name, _ in known.taught {
-    if @vocabulary.disagrees_with(known, name) { fail Clash { name, theirs: @vocabulary } }
+    if @vocabulary.disagrees_with(known, name) { fail Clash { name } }
   }
 
   for name, parts in known.taught {

@@ -4,7 +4,7 @@ import io
 import ./round { Round }
 import ./songbook { Songbook, can_say }
 import ./songbook_json
-import ./vocabulary { Spelling, Uses, Vocabulary, Word }
+import ./vocabulary { Spelling, Uses, Vocabulary, Word, taught_word }
 
 // A file that isn't there yet is an empty songbook.
 pub fn load(path: Path) -> Songbook {
@@ -26,53 +26,77 @@ pub fn look(path: Path) -> Songbook {
   }
 }
 
-// Adds the round, whose words have to be among those that the game knows.
+// Adds the game's words, and the round, whose words have to be among those.
 pub fn save(path: Path, known: Vocabulary, round: Round) -> Songbook {
   claim never uses files except [update]
   claim if succeeds { update returned _ }
 
-  update(path, known, (edit book) => book.add_round(round))
+  update(path, (edit book) => {
+    book.learn(known)
+    book.add_round(round)
+  })
 }
 
-// Adds the word, unless someone has taught it meanwhile.
+// Adds the game's words, and this one unless someone has taught it meanwhile.
 pub fn teach(path: Path, known: Vocabulary, name: Spelling, parts: Uses) -> Songbook {
   claim never uses files except [update]
   claim if succeeds { update returned _ }
 
-  update(path, known, (edit book) => book.add_word(name, parts))
+  update(path, (edit book) => {
+    book.learn(known)
+    book.add_word(name, parts)
+  })
 }
 
-// Removes the word, unless the open round or a saved one has it, or someone has given it other uses
-// meanwhile.
-pub fn forget(path: Path, known: Vocabulary, name: Spelling, open: Round) -> Songbook {
-  claim never uses files except [update]
-  claim if succeeds { update returned _ }
+// What the game goes on with: all that the file now holds, or just the file's uses for one word, if
+// nothing could be written because they disagree about other words too.
+pub type Outcome = written(Songbook) | settled(name: Spelling, parts: Uses)
 
-  // The game goes on with the result, which has all its other words, and never this one as it was.
-  claim if succeeds {
+// Stops an update before it writes, with the uses that the file gives a word.
+type SettleAlone { parts: Uses }
+
+// Adds the game's other words, and removes this one, unless the open round or a saved one has it,
+// or someone has given it other uses meanwhile.
+pub fn forget(path: Path, known: Vocabulary, name: Spelling, open: Round) -> Outcome {
+  claim never uses files except [update]
+  claim if succeeds and result is :written(_) { update returned _ }
+
+  // The game goes on with all its other words, and never with this one as it was.
+  claim if succeeds and result is :written(book) {
     every word: Word {
-      if known.has(word) { result.vocabulary.has(word) == (word.name() != name) }
+      if known.has(word) { book.vocabulary.has(word) == (word.name() != name) }
     }
+  }
+
+  claim if succeeds and result is :settled(settled, parts) {
+    settled == name and known.find(name) is some(mine) and mine != taught_word(name, parts)
   }
 
   // The open round isn't left with a word that's unknown, which it couldn't be saved with.
-  claim if succeeds and can_say(known, open) {
+  claim if succeeds and result is :written(book) and can_say(known, open) {
     every said in open.verse {
-      if said is some(word) { result.vocabulary.find(word.name()) is not none }
+      if said is some(word) { book.vocabulary.find(word.name()) is not none }
     }
   }
 
-  update(path, known.without(name), (edit book) => book.remove_word(name, known, open))
+  others = known.without(name)
+  written = update(path, (edit book) => {
+    if book.vocabulary.disagrees_with(known, name) and book.clashes_with(others) {
+      fail SettleAlone { parts: book.vocabulary.taught[name] }
+    }
+
+    book.learn(others)
+    book.remove_word(name, known, open)
+  }) catch SettleAlone(theirs) {
+    return :settled(name, theirs.parts)
+  }
+
+  :written(written)
 }
 
-// Adds the game's words and then the change to what the file holds now, which another player may
-// have added to, and returns the whole songbook. A file that can't be read, or that disagrees about
-// a word, is left as it is, and so is one whose change fails.
-fn update<E>(
-  path: Path,
-  known: Vocabulary,
-  change: readonly fn(edit Songbook) fails E,
-) -> Songbook {
+// Makes the change to what the file holds now, which another player may have added to, and returns
+// the whole songbook. A file that can't be read is left as it is, and so is one whose change fails.
+fn update<E>(path: Path, change: readonly fn(edit Songbook) fails E) -> Songbook {
   // An update takes turns with other players, and replaces the whole file or none of it.
   claim never uses files except [io.update]
   claim if succeeds { io.update returned _ }
@@ -83,7 +107,6 @@ fn update<E>(
   var book = Songbook.new()
   io.update(path, wait: 3s, contents => {
     book = if contents is some(saved) { songbook_json.decode(saved) } else { Songbook.new() }
-    book.learn(known)
     change(edit book)
     songbook_json.encode(book).into_bytes()
   })

@@ -51,8 +51,8 @@ test "nothing is written to a songbook that gives one of the game's words other 
   _ = teach("book", Vocabulary {}, "moon", [:noun, :verb])
   before = Fs.files["book"]
   known = vocabulary_of("sea noun, moon {each("noun", "adj", "adj noun verb")}")
-  expect save("book", known, round_of(:well, "old")) fails Clash { name: "moon", .. }
-  expect teach("book", known, "sun", [:noun]) fails Clash { name: "moon", .. }
+  expect save("book", known, round_of(:well, "old")) fails Clash { name: "moon" }
+  expect teach("book", known, "sun", [:noun]) fails Clash { name: "moon" }
   expect Fs.files["book"] == before
 }
 
@@ -74,6 +74,11 @@ test "whatever fails during a teaching, the rounds and words survive, and so doe
 
 const blank = Round.new(:well)
 
+fn Outcome.book(self) -> Songbook {
+  :written(book) = self else panic("nothing was written")
+  book
+}
+
 test "forgetting any one word leaves the rounds, and the other words in their order" (
   kinds: Kinds,
 ) {
@@ -82,7 +87,7 @@ test "forgetting any one word leaves the rounds, and the other words in their or
   for name in known.taught.keys() {
     io.remove("book")
     _ = save("book", known, round)
-    book = forget("book", known, name, round_of(:well, "old"))
+    book = forget("book", known, name, round_of(:well, "old")).book()
     expect book.rounds == [round] and load("book") == book
     expect book.vocabulary.words() == known.words().filter(word => word.name() != name)
   }
@@ -90,7 +95,7 @@ test "forgetting any one word leaves the rounds, and the other words in their or
 
 test "a forgetting shares the other words, whether or not the songbook has that one" {
   _ = teach("book", vocabulary_of(each("moon noun, moons nouns", "moons nouns")), "sun", [:noun])
-  book = forget("book", vocabulary_of("moon noun, sea noun"), "moon", blank)
+  book = forget("book", vocabulary_of("moon noun, sea noun"), "moon", blank).book()
   expect book.vocabulary == vocabulary_of("moons nouns, sun noun, sea noun")
     and load("book") == book
 }
@@ -117,7 +122,7 @@ test "a word that the songbook gives other uses keeps them, and the others are s
   round = round_of(:well, each("old", "moon"), theirs)
   _ = save("book", theirs, round)
   known = vocabulary_of("moon noun, sea noun")
-  book = forget("book", known, "moon", round_of(:well, each("", "moon"), known))
+  book = forget("book", known, "moon", round_of(:well, each("", "moon"), known)).book()
   expect book.vocabulary == vocabulary_of("moon noun verb, sea noun")
   expect book.rounds == [round] and load("book") == book
 }
@@ -125,17 +130,22 @@ test "a word that the songbook gives other uses keeps them, and the others are s
 test "a word is forgotten in whatever order the file lists its uses" {
   Fs.files["book"] =
     copy `{"stet_version":2,"rounds":[],"words":[{"name":"bloom","parts":["verb","noun"]}]}`.bytes
-  expect forget("book", vocabulary_of("bloom noun verb"), "bloom", blank) == Songbook.new()
+  expect forget("book", vocabulary_of("bloom noun verb"), "bloom", blank).book() == Songbook.new()
 }
 
 test "nothing is forgotten if the songbook disagrees about another word" {
-  _ = teach("book", vocabulary_of("sea verb"), "moon", [each(vocabulary.Part.noun, :verb)])
+  _ = teach("book", vocabulary_of("sea verb"), "moon", [:noun])
   before = Fs.files["book"]
-  expect forget("book", vocabulary_of("moon noun, sea noun"), "moon", blank) fails Clash {
-    name: "sea",
-    ..,
-  }
+  known = vocabulary_of("moon noun, sea noun")
+  expect forget("book", known, "moon", blank) fails Clash { name: "sea" }
+  expect Fs.files["book"] == before
+}
 
+test "a word is settled alone, and nothing is written, if the songbook disagrees about another too" {
+  _ = teach("book", vocabulary_of("sea verb"), "moon", [:verb])
+  before = Fs.files["book"]
+  known = vocabulary_of("moon noun, sea noun, sky noun")
+  expect forget("book", known, "moon", blank) == :settled("moon", [:verb])
   expect Fs.files["book"] == before
 }
 

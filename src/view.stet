@@ -12,7 +12,7 @@ import ./menu_screen
 import ./poem
 import ./replay_screen { Replay }
 import ./round { Round }
-import ./songbook { Clash, Songbook }
+import ./songbook { Songbook }
 import ./songbook_file
 import ./styles { muted, strong }
 import ./vocabulary { Spelling, Uses, Vocabulary, Word, taught_word }
@@ -136,21 +136,17 @@ fn App.teach(edit self, parts: Uses) {
 fn App.forget(edit self, name: Spelling) {
   edit game = @game else panic("a word is only forgotten in an open round")
   mine = @book.vocabulary.find(name) else panic("only a word that's known is forgotten")
-  written = songbook_file.forget(@path, @book.vocabulary, name, game.composer.round) catch e {
+  outcome = songbook_file.forget(@path, @book.vocabulary, name, game.composer.round) catch e {
+    game.report = Run { text: "Not forgotten: {e}", style: styles.bad }
     if e is io.Error { reason: :busy, .. } { game.ticks_left_to_drop = ticks_of_dropping }
-    match e {
-      // Nothing can be written while other words disagree, but this one is settled all the same.
-      Clash(clash) if clash.theirs.disagrees_with(@book.vocabulary, name) => {
-        @book = Frozen.of(@book.with_uses(name, clash.theirs.taught[name]))
-        game.part_with(mine, @book.vocabulary)
-      }
-      else => game.report = Run { text: "Not forgotten: {e}", style: styles.bad }
-    }
-
     return
   }
 
-  (@book, @last_look) = (Frozen.of(written), none)
+  match take outcome {
+    :written(book) => (@book, @last_look) = (Frozen.of(book), none)
+    :settled(_, parts) => @book = Frozen.of(@book.with_uses(name, parts))
+  }
+
   game.part_with(mine, @book.vocabulary)
 }
 
