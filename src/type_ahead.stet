@@ -1,9 +1,9 @@
-// Keeps apart the keys that were pressed while the program wasn't reading, as during a write.
-//
-// A terminal sends Alt and a key as Esc and that key, so only a pause tells the two apart. Keys
-// that have waited arrive with no pauses, and an Esc among them would swallow the next, even a
-// Ctrl-C.
+// The keys that are pressed while the program isn't reading, as during a write. They all arrive
+// together afterwards. KeySeparator, which main.stet puts in front of the terminal, keeps them
+// apart, and KeyDropper then drops them if the write gave up waiting.
 import screen_io { ScreenIo }
+import extra/term_ui as ui
+import extra/tui
 
 // Long enough for a player to press two keys.
 const pause = 100ms
@@ -25,7 +25,9 @@ pub fn ReadTimes.note(edit self, start: MonotonicTime, end: MonotonicTime) -> Bo
 
 pub shared port Reads = ReadTimes { note }
 
-// Wraps the ScreenIo that's outside it.
+// Wraps the ScreenIo that's outside it. A terminal sends Alt and a key as Esc and that key, so only
+// a pause tells the two apart. Keys that have waited arrive with no pauses, and an Esc among them
+// would swallow the next, even a Ctrl-C that KeyDropper should let through.
 pub data KeySeparator {}
 
 pub KeySeparator is ScreenIo {
@@ -58,3 +60,26 @@ fn with_plain_escapes(input: [u8]) -> List<u8> {
 
 expect with_plain_escapes("a\x1b\x1b[C\x1bOC\x1b\x03\x1b")
   == "a\x1b[27u\x1b[C\x1bOC\x1b[27u\x03\x1b"
+
+// Keys are dropped for this many ticks. A deadline could pass before they were all read, but the
+// event loop reads between any two ticks.
+const ticks_of_dropping = 5
+const tick_length = 50ms
+
+// Keeps the keys that piled up from wiping the reason for a failure, or each waiting in its turn.
+pub type KeyDropper { ticks_left: Size = 0 }
+
+pub fn KeyDropper.new() -> KeyDropper { KeyDropper {} }
+
+pub fn KeyDropper.start(edit self) { @ticks_left = ticks_of_dropping }
+
+pub fn KeyDropper.is_on(self) -> Bool { @ticks_left > 0 }
+
+// The view has to call this each time that it runs.
+pub fn KeyDropper.count_down(edit self) {
+  if @is_on() and ui.every("drop", tick_length) { @ticks_left -= 1 }
+}
+
+pub fn KeyDropper.drops(self, event: tui.Event) -> Bool {
+  @is_on() and event is not :key(:char('c' | 'z' | 'l'), :ctrl)
+}

@@ -15,12 +15,8 @@ import ./round { Round }
 import ./songbook { Songbook }
 import ./songbook_file
 import ./styles { muted, strong }
+import ./type_ahead { KeyDropper }
 import ./vocabulary { Spelling, Uses, Vocabulary, Word, taught_word }
-
-// The keys that were pressed during a wait arrive after it, and are dropped for this many ticks. A
-// deadline could pass before they were all read, but the event loop reads between any two ticks.
-const ticks_of_dropping = 5
-const tick_length = 50ms
 
 // A round that's open.
 type Game {
@@ -35,8 +31,7 @@ type Game {
   doubts_book: Bool = false,
   // The verses that the file lacked as the player went to leave. They too wait for a save.
   missed_verses: Set<Text> = Set(),
-  // This counts down after a write has given up waiting.
-  ticks_left_to_drop: Size = 0,
+  key_dropper: KeyDropper = KeyDropper.new(),
 }
 
 pub type App {
@@ -94,7 +89,7 @@ fn App.save(edit self) -> Bool {
   written = songbook_file.save(@path, @book.vocabulary, game.composer.round) catch e {
     game.report = Run { text: "Not saved: {e}", style: styles.bad }
     game.doubts_book = true
-    if e is io.Error { reason: :busy, .. } { game.ticks_left_to_drop = ticks_of_dropping }
+    if e is io.Error { reason: :busy, .. } { game.key_dropper.start() }
     return false
   }
 
@@ -112,7 +107,7 @@ fn App.teach(edit self, parts: Uses) {
   name = panel.lesson.name
   written = songbook_file.teach(@path, @book.vocabulary, name, parts) catch e {
     panel.complaint = "Not taught: {e}"
-    if e is io.Error { reason: :busy, .. } { game.ticks_left_to_drop = ticks_of_dropping }
+    if e is io.Error { reason: :busy, .. } { game.key_dropper.start() }
     return
   }
 
@@ -138,7 +133,7 @@ fn App.forget(edit self, name: Spelling) {
   mine = @book.vocabulary.find(name) else panic("only a word that's known is forgotten")
   outcome = songbook_file.forget(@path, @book.vocabulary, name, game.composer.round) catch e {
     game.report = Run { text: "Not forgotten: {e}", style: styles.bad }
-    if e is io.Error { reason: :busy, .. } { game.ticks_left_to_drop = ticks_of_dropping }
+    if e is io.Error { reason: :busy, .. } { game.key_dropper.start() }
     return
   }
 
@@ -209,11 +204,10 @@ type Request =
   | forget(Spelling)
 
 fn show_game(edit game: Game, is_unsaved: Bool) -> Request {
-  if game.ticks_left_to_drop > 0 and ui.every("drop", tick_length) { game.ticks_left_to_drop -= 1 }
+  game.key_dropper.count_down()
   ui.intercept_keys(event => {
-    if game.ticks_left_to_drop > 0 { return event is not :key(:char('c' | 'z' | 'l'), :ctrl) }
-    game.report = none
-    false
+    if not game.key_dropper.is_on() { game.report = none }
+    game.key_dropper.drops(event)
   })
 
   heading(game.composer.round)
