@@ -74,7 +74,7 @@ fn main() -> u8 {
   }
 
   // Ctrl-C and signals don't ask about saving, so leave the words where they can be found.
-  if app.look_before_leaving() is some(unsaved) {
+  if app.look_for_unsaved_round() is some(unsaved) {
     Console.print("Not saved, in {unsaved.cave.title}: {poem.verse(unsaved)}")
   }
 

@@ -8,8 +8,8 @@ import ./composer { Composer }
 import ./help_screen
 import ./lesson { Lesson }
 import ./lesson_screen { Panel }
+import ./local_book { LocalBook, SaveStatus }
 import ./menu_screen
-import ./poem
 import ./replay_screen { Replay }
 import ./round { Round }
 import ./songbook { Songbook }
@@ -27,20 +27,11 @@ type Game {
   panel: Panel? = none,
   // What came of the last key, such as why a save failed. It's shown until the next one.
   report: Run? = none,
-  // After a failed save, there's no telling what the file holds until another succeeds.
-  doubts_book: Bool = false,
-  // The verses that the file lacked as the player went to leave. They too wait for a save.
-  missed_verses: Set<Text> = Set(),
   key_dropper: KeyDropper = KeyDropper.new(),
 }
 
 pub type App {
-  path: Path,
-  // What the file held at the start or after the last write, with any uses that 5 has taken since.
-  // It's frozen because the App is copied at each key, even one that's dropped.
-  book: Frozen<Songbook>,
-  // What it held when the player last went to leave a round, unless there's been a write since.
-  last_look: Frozen<Songbook>? = none,
+  local: LocalBook,
   seed: Int,
   menu_selection: Size = 0,
   game: Game? = none,
@@ -48,55 +39,47 @@ pub type App {
 }
 
 pub fn App.new(path: Path, take book: Songbook, seed: Int) -> App {
-  App { path, book: Frozen.of(book), seed }
+  App { local: LocalBook.new(path, book), seed }
 }
 
-// Whether leaving would lose something, as far as the game knows without reading the file.
-fn App.is_unsaved(self) -> Bool {
-  game = @game else return false
-  open = game.composer.round
-  if open.is_blank() { return false }
-  if game.doubts_book or game.missed_verses.has(poem.verse(open)) { return true }
-  if @last_look is some(file) { not file.holds(open) } else { not @book.rounds.has(open) }
-}
-
-// Reads the file, and returns the open round if leaving it now would lose something.
-pub fn App.look_before_leaving(edit self) -> Round? {
-  claim never uses files except [files.read]
-
-  open = try @game?.composer.round
-  if open.is_blank() { return none }
-  @last_look = Frozen.of(songbook_file.look(@path))
-  if not @is_unsaved() {
-    // If it was another player who saved it, the menu doesn't have it yet.
-    if not @book.rounds.has(open) { @book.edit_value(book => book.add_round(open)) }
-    return none
-  }
-
-  if edit @game is some(game) { game.missed_verses.add(poem.verse(open)) }
-  open
+fn App.open(edit self, take picked: Round) {
+  @seed += 1
+  @game = Game { composer: Composer.new(picked, @local.book.vocabulary, @seed) }
+  @local.clear_doubts()
 }
 
 // Goes back to the menu, or asks first.
 fn App.leave_if_saved(edit self) {
-  if @look_before_leaving() is none { @game = none }
-  if edit @game is some(game) { game.is_asking_to_save = true }
+  edit game = @game else panic("only an open round is left")
+  match @local.look_before_leaving(game.composer.round) {
+    :blank => @game = none
+    :saved => {
+      @local.add_to_menu(game.composer.round)
+      @game = none
+    }
+    :unsaved => game.is_asking_to_save = true
+  }
+}
+
+// Reads the file, and returns the open round if ending the program now would lose it.
+pub fn App.look_for_unsaved_round(edit self) -> Round? {
+  open = try @game?.composer.round
+  if @local.look_before_leaving(open) is :unsaved { open } else { none }
 }
 
 // Returns whether the round was saved.
 fn App.save(edit self) -> Bool {
   edit game = @game else panic("only an open round is saved")
-  written = songbook_file.save(@path, @book.vocabulary, game.composer.round) catch e {
+  written = songbook_file.save(@local.path, @local.book.vocabulary, game.composer.round) catch e {
     game.report = Run { text: "Not saved: {e}", style: styles.bad }
-    game.doubts_book = true
+    @local.note_failed_save()
     if e is io.Error { reason: :busy, .. } { game.key_dropper.start() }
     return false
   }
 
-  (@book, @last_look) = (Frozen.of(written), none)
-  game.composer.learn(@book.vocabulary)
-  game.doubts_book = false
-  game.missed_verses.clear()
+  @local.adopt(:written(written))
+  game.composer.learn(@local.book.vocabulary)
+  @local.clear_doubts()
   true
 }
 
@@ -105,14 +88,14 @@ fn App.teach(edit self, parts: Uses) {
   edit game = @game else panic("a word is only taught in an open round")
   edit panel = game.panel else panic("a word is only taught from the panel")
   name = panel.lesson.name
-  written = songbook_file.teach(@path, @book.vocabulary, name, parts) catch e {
+  written = songbook_file.teach(@local.path, @local.book.vocabulary, name, parts) catch e {
     panel.complaint = "Not taught: {e}"
     if e is io.Error { reason: :busy, .. } { game.key_dropper.start() }
     return
   }
 
-  (@book, @last_look) = (Frozen.of(written), none)
-  word = @book.vocabulary.find(name) else panic("a teaching leaves its word in the songbook")
+  @local.adopt(:written(written))
+  word = @local.book.vocabulary.find(name) else panic("a teaching leaves its word in the songbook")
   game.report = if word == taught_word(name, parts) {
     Run { text: "The tunnels have learned {with_uses(word)}.", style: styles.good }
   } else {
@@ -123,26 +106,24 @@ fn App.teach(edit self, parts: Uses) {
   }
 
   game.panel = none
-  game.composer.learn(@book.vocabulary)
+  game.composer.learn(@local.book.vocabulary)
   game.composer.reset_selection()  // The word is typed in full, so it comes first.
 }
 
 // Forgets a taught word, or takes the songbook's uses for it if those are different.
 fn App.forget(edit self, name: Spelling) {
   edit game = @game else panic("a word is only forgotten in an open round")
-  mine = @book.vocabulary.find(name) else panic("only a word that's known is forgotten")
-  outcome = songbook_file.forget(@path, @book.vocabulary, name, game.composer.round) catch e {
+  mine = @local.book.vocabulary.find(name) else panic("only a word that's known is forgotten")
+  outcome = songbook_file.forget(
+    @local.path, @local.book.vocabulary, name, game.composer.round,
+  ) catch e {
     game.report = Run { text: "Not forgotten: {e}", style: styles.bad }
     if e is io.Error { reason: :busy, .. } { game.key_dropper.start() }
     return
   }
 
-  match take outcome {
-    :written(book) => (@book, @last_look) = (Frozen.of(book), none)
-    :settled(_, parts) => @book = Frozen.of(@book.with_uses(name, parts))
-  }
-
-  game.part_with(mine, @book.vocabulary)
+  @local.adopt(outcome)
+  game.part_with(mine, @local.book.vocabulary)
 }
 
 // Goes on with a vocabulary that lacks this word, or gives it other uses, and says which.
@@ -175,9 +156,9 @@ pub fn show(edit app: App) {
     return
   }
 
-  is_unsaved = app.is_unsaved()
   if edit app.game is some(game) {
-    match show_game(edit game, is_unsaved) {
+    status = app.local.status(game.composer.round)
+    match show_game(edit game, status) {
       :nothing => {}
       :save => _ = app.save()
       :save_and_leave => if app.save() { app.game = none }
@@ -186,9 +167,8 @@ pub fn show(edit app: App) {
       :teach(parts) => app.teach(parts)
       :forget(name) => app.forget(name)
     }
-  } else if menu_screen.show(app.book.rounds, edit app.menu_selection) is some(picked) {
-    app.seed += 1
-    app.game = Game { composer: Composer.new(picked, app.book.vocabulary, app.seed) }
+  } else if menu_screen.show(app.local.book.rounds, edit app.menu_selection) is some(picked) {
+    app.open(picked)
   }
 
   if ui.is_pressed(:char('?')) { app.shows_help = true }
@@ -203,7 +183,7 @@ type Request =
   | teach(Uses)
   | forget(Spelling)
 
-fn show_game(edit game: Game, is_unsaved: Bool) -> Request {
+fn show_game(edit game: Game, status: SaveStatus) -> Request {
   game.key_dropper.count_down()
   ui.intercept_keys(event => {
     if not game.key_dropper.is_on() { game.report = none }
@@ -211,7 +191,7 @@ fn show_game(edit game: Game, is_unsaved: Bool) -> Request {
   })
 
   heading(game.composer.round)
-  notice(game, is_unsaved)
+  notice(game, status)
   if edit game.replay is some(replay) {
     replay_screen.show(game.composer.round, edit replay)
     if ui.is_pressed(:escape) { game.replay = none }
@@ -269,10 +249,10 @@ fn ask_to_forget(edit game: Game) -> Request {
   :nothing
 }
 
-fn notice(game: Game, is_unsaved: Bool) {
+fn notice(game: Game, status: SaveStatus) {
   if game.report is some(report) { return ui.text(report.text, style: report.style) }
   open = game.composer.round
-  message = if not is_unsaved and not open.is_blank() {
+  message = if status is :saved {
     "This round is saved in your songbook."
   } else if not open.is_finished() {
     ""
