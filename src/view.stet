@@ -1,34 +1,16 @@
 // Which screen is showing, and the keys that lead from one to another.
 import io
 import extra/term_ui as ui
-import extra/tui { Run }
-import ./advisor { Advisor }
-import ./compose_screen
 import ./composer { Composer }
+import ./game { Game }
+import ./game_screen
 import ./help_screen
-import ./lesson { Lesson }
-import ./lesson_screen { Panel }
-import ./local_book { LocalBook, SaveStatus }
+import ./local_book { LocalBook }
 import ./menu_screen
-import ./replay_screen { Replay }
 import ./round { Round }
 import ./songbook { Songbook }
 import ./songbook_file
-import ./styles { muted, strong }
-import ./type_ahead { KeyDropper }
 import ./vocabulary { Spelling, Uses, Vocabulary, Word, taught_word }
-
-// A round that's open.
-type Game {
-  composer: Composer,
-  advisor: Advisor = Advisor.new(),
-  replay: Replay? = none,
-  is_asking_to_save: Bool = false,
-  panel: Panel? = none,
-  // What came of the last key, such as why a save failed. It's shown until the next one.
-  report: Run? = none,
-  key_dropper: KeyDropper = KeyDropper.new(),
-}
 
 pub type App {
   local: LocalBook,
@@ -71,7 +53,7 @@ pub fn App.look_for_unsaved_round(edit self) -> Round? {
 fn App.save(edit self) -> Bool {
   edit game = @game else panic("only an open round is saved")
   written = songbook_file.save(@local.path, @local.book.vocabulary, game.composer.round) catch e {
-    game.report = Run { text: "Not saved: {e}", style: styles.bad }
+    game.warn("Not saved: {e}")
     @local.note_failed_save()
     if e is io.Error { reason: :busy, .. } { game.key_dropper.start() }
     return false
@@ -96,13 +78,10 @@ fn App.teach(edit self, parts: Uses) {
 
   @local.adopt(:written(written))
   word = @local.book.vocabulary.find(name) else panic("a teaching leaves its word in the songbook")
-  game.report = if word == taught_word(name, parts) {
-    Run { text: "The tunnels have learned {with_uses(word)}.", style: styles.good }
+  if word == taught_word(name, parts) {
+    game.confirm("The tunnels have learned {with_uses(word)}.")
   } else {
-    Run {
-      text: "Someone has already taught {with_uses(word)}, and that stands.",
-      style: styles.bad,
-    }
+    game.warn("Someone has already taught {with_uses(word)}, and that stands.")
   }
 
   game.panel = none
@@ -117,29 +96,26 @@ fn App.forget(edit self, name: Spelling) {
   outcome = songbook_file.forget(
     @local.path, @local.book.vocabulary, name, game.composer.round,
   ) catch e {
-    game.report = Run { text: "Not forgotten: {e}", style: styles.bad }
+    game.warn("Not forgotten: {e}")
     if e is io.Error { reason: :busy, .. } { game.key_dropper.start() }
     return
   }
 
   @local.adopt(outcome)
-  game.part_with(mine, @local.book.vocabulary)
+  part_with(edit game, mine, @local.book.vocabulary)
 }
 
 // Goes on with a vocabulary that lacks this word, or gives it other uses, and says which.
-fn Game.part_with(edit self, mine: Word, known: Vocabulary) {
+fn part_with(edit game: Game, mine: Word, known: Vocabulary) {
   if known.find(mine.name()) is some(theirs) {
-    @composer.adopt_uses(theirs)
-    @report = Run {
-      text: "The songbook has {with_uses(theirs)}, and that stands.",
-      style: styles.bad,
-    }
+    game.composer.adopt_uses(theirs)
+    game.warn("The songbook has {with_uses(theirs)}, and that stands.")
   } else {
-    @report = Run { text: "The tunnels have forgotten {with_uses(mine)}.", style: styles.good }
+    game.confirm("The tunnels have forgotten {with_uses(mine)}.")
   }
 
-  @composer.learn(known)
-  @composer.reset_selection()
+  game.composer.learn(known)
+  game.composer.reset_selection()
 }
 
 // As in "bloom (noun, verb)".
@@ -158,7 +134,7 @@ pub fn show(edit app: App) {
 
   if edit app.game is some(game) {
     status = app.local.status(game.composer.round)
-    match show_game(edit game, status) {
+    match game_screen.show(edit game, status) {
       :nothing => {}
       :save => _ = app.save()
       :save_and_leave => if app.save() { app.game = none }
@@ -172,119 +148,4 @@ pub fn show(edit app: App) {
   }
 
   if ui.is_pressed(:char('?')) { app.shows_help = true }
-}
-
-type Request =
-  | nothing
-  | save
-  | save_and_leave
-  | leave
-  | leave_if_saved
-  | teach(Uses)
-  | forget(Spelling)
-
-fn show_game(edit game: Game, status: SaveStatus) -> Request {
-  game.key_dropper.count_down()
-  ui.intercept_keys(event => {
-    if not game.key_dropper.is_on() { game.report = none }
-    game.key_dropper.drops(event)
-  })
-
-  heading(game.composer.round)
-  notice(game, status)
-  if edit game.replay is some(replay) {
-    replay_screen.show(game.composer.round, edit replay)
-    if ui.is_pressed(:escape) { game.replay = none }
-  } else {
-    compose_screen.show(
-      edit game.composer,
-      edit game.advisor,
-      takes_keys: not game.is_asking_to_save and game.panel is none,
-    )
-    ui.label(
-      "Enter say  Bksp undo  Tab beat  1 all  2 play  3 save  4 teach  ? help  Esc menu",
-      style: muted,
-    )
-    if game.is_asking_to_save { return ask_to_save(edit game) }
-    if edit game.panel is some(panel) {
-      match lesson_screen.show(edit panel) {
-        :nothing => {}
-        :cancel => game.panel = none
-        :teach(parts) => return :teach(parts)
-      }
-
-      return :nothing
-    }
-
-    if ui.is_pressed(:char('2')) { game.replay = Replay.new() }
-    if ui.is_pressed(:char('4')) { open_panel(edit game) }
-    if ui.is_pressed(:char('5')) { return ask_to_forget(edit game) }
-    if ui.is_pressed(:escape) { return :leave_if_saved }
-  }
-
-  // A round that seems saved is saved again, since the file may have changed since it was read.
-  if not game.composer.round.is_blank() and ui.is_pressed(:char('3')) { :save } else { :nothing }
-}
-
-fn open_panel(edit game: Game) {
-  typed = game.composer.typed
-  begun = Lesson.new(typed, game.composer.vocabulary) catch refusal {
-    game.report = Run { text: lesson_screen.explain(refusal, typed), style: styles.bad }
-    return
-  }
-
-  game.panel = Panel { lesson: begun }
-}
-
-fn ask_to_forget(edit game: Game) -> Request {
-  typed = game.composer.typed
-  reason: Text = match game.composer.vocabulary.find(typed) {
-    some(:taught(_)) => return :forget(typed)
-    some(:built_in(_)) => "The tunnels can't forget \"{typed}\": it's built in."
-    none if typed.is_empty() => "Type a taught word first, and then press 5 to forget it."
-    none => "That isn't a taught word. Type one in full, and then press 5 to forget it."
-  }
-
-  game.report = Run { text: reason, style: styles.bad }
-  :nothing
-}
-
-fn notice(game: Game, status: SaveStatus) {
-  if game.report is some(report) { return ui.text(report.text, style: report.style) }
-  open = game.composer.round
-  message = if status is :saved {
-    "This round is saved in your songbook."
-  } else if not open.is_finished() {
-    ""
-  } else if game.replay is none {
-    "The round is finished. Press 2 to play it, or 3 to save it."
-  } else {
-    "Press 3 to save this round."
-  }
-
-  ui.label(message, style: styles.good)
-}
-
-// The answers aren't letters, which a player who is still typing a word might press by accident.
-fn ask_to_save(edit game: Game) -> Request {
-  var request = Request.nothing
-  ui.dialog("leave", "This round isn't saved", () => {
-    ui.text("3    save it and leave\n0    leave without saving\nEsc  stay")
-    if ui.is_pressed(:char('3')) { request = :save_and_leave }
-    if ui.is_pressed(:char('0')) { request = :leave }
-    if ui.is_pressed(:escape) or request is not :nothing { game.is_asking_to_save = false }
-  })
-
-  request
-}
-
-fn heading(shown: Round) {
-  slots = shown.cave.slots
-  ui.row(() => {
-    ui.label(shown.cave.title, style: strong)
-    ui.label(" · a round of {slots} words", style: muted)
-    ui.spacer()
-    ui.label("{shown.phrase_count()} of {slots} phrases   ")
-    ui.label("score {shown.score()} of {shown.cave.top_score()}", style: strong)
-  })
 }
