@@ -9,16 +9,9 @@ import ./local_book { SaveStatus }
 import ./replay_screen { Replay }
 import ./round { Round }
 import ./styles { muted, strong }
-import ./vocabulary { Spelling, Uses }
+import ./writes { Write }
 
-pub type Request =
-  | nothing
-  | save
-  | save_and_leave
-  | leave
-  | leave_if_saved
-  | teach(Uses)
-  | forget(Spelling)
+pub type Request = nothing | write(Write) | save_and_leave | leave | leave_if_saved
 
 pub fn show(edit game: Game, status: SaveStatus) -> Request {
   game.key_dropper.count_down()
@@ -47,7 +40,7 @@ pub fn show(edit game: Game, status: SaveStatus) -> Request {
       match lesson_screen.show(edit panel) {
         :nothing => {}
         :cancel => game.panel = none
-        :teach(parts) => return :teach(parts)
+        :teach(parts) => return :write(:teach(panel.lesson.name, parts))
       }
 
       return :nothing
@@ -60,7 +53,8 @@ pub fn show(edit game: Game, status: SaveStatus) -> Request {
   }
 
   // A round that seems saved is saved again, since the file may have changed since it was read.
-  if not game.composer.round.is_blank() and ui.is_pressed(:char('3')) { :save } else { :nothing }
+  if not game.composer.round.is_blank() and ui.is_pressed(:char('3')) { return :write(:save) }
+  :nothing
 }
 
 fn open_panel(edit game: Game) {
@@ -76,8 +70,8 @@ fn open_panel(edit game: Game) {
 fn ask_to_forget(edit game: Game) -> Request {
   typed = game.composer.typed
   reason: Text = match game.composer.vocabulary.find(typed) {
-    some(:taught(_)) => return :forget(typed)
     some(:built_in(_)) => "The tunnels can't forget \"{typed}\": it's built in."
+    some(taught) => return :write(:forget(taught))
     none if typed.is_empty() => "Type a taught word first, and then press 5 to forget it."
     none => "That isn't a taught word. Type one in full, and then press 5 to forget it."
   }
