@@ -44,11 +44,7 @@ pub fn Composer.is_suggesting(self) -> Bool { @typed.is_empty() and not @shows_a
 
 // The words to choose from, in the order to list them.
 pub fn Composer.choices(self) -> List<Word> {
-  claim if @is_suggesting() {
-    every word in result { hints.suits(@round, @slot, word) }
-  }
-
-  // No word that belongs in the list is left out, and none is in it twice.
+  // The list has just the words that belong in it, and none twice.
   claim every word: Word {
     result.has(word)
       == (@vocabulary.has(word)

@@ -89,7 +89,7 @@ test "taking back clears this beat's word, or else the one before, and stops at 
   expect composer.round == round_of(:well, after) and composer.slot == cursor
 }
 
-type Move = letter(u8) | select(u8) | say | take_back | step(i8) | toggle | clear
+type Move = letter(u8) | pick(u8) | say | take_back | step(i8) | toggle | clear
 
 // The test keeps its own verse, cursor and letters, and asks the composer only which word is
 // selected.
@@ -108,7 +108,7 @@ test "a move changes at most the beat that it's about" (
         composer.type_letter(letter)
         typed.push_char(letter)
       }
-      :select(index) => composer.pick(index)
+      :pick(index) => composer.pick(index)
       :step(distance) => {
         composer.step(distance)
         slot = (slot + distance).floor_mod(cave.slots)

@@ -48,7 +48,7 @@ pub fn show(edit game: Game, status: SaveStatus) -> Request {
 
     if ui.is_pressed(:char('2')) { game.replay = Replay.new() }
     if ui.is_pressed(:char('4')) { open_panel(edit game) }
-    if ui.is_pressed(:char('5')) { return ask_to_forget(edit game) }
+    if ui.is_pressed(:char('5')) { return forget_or_refuse(edit game) }
     if ui.is_pressed(:escape) { return :leave_if_saved }
   }
 
@@ -67,7 +67,7 @@ fn open_panel(edit game: Game) {
   game.panel = Panel { lesson: begun }
 }
 
-fn ask_to_forget(edit game: Game) -> Request {
+fn forget_or_refuse(edit game: Game) -> Request {
   typed = game.composer.typed
   reason: Text = match game.composer.vocabulary.find(typed) {
     some(:built_in(_)) => "The tunnels can't forget \"{typed}\": it's built in."
