@@ -43,6 +43,8 @@ fn App.leave_if_saved(edit self) {
 
 // Reads the file, and returns the open round if ending the program now would lose it.
 pub fn App.look_for_unsaved_round(edit self) -> Round? {
+  claim never uses files except [files.read]
+
   open = try @game?.composer.round
   if @local.look_before_leaving(open) is :unsaved { open } else { none }
 }
