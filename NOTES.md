@@ -39,6 +39,6 @@ These add to what SPEC.md and README.md say.
 - **A forgetting** goes by the rounds that are in the file at that moment, whoever saved them. If one of those and my verse both have the word, I'm told of the saved round. It succeeds if the songbook already lacks the word.
 
 ### The songbook
-- **Exchanging words.** A write that fails because the songbook disagrees about a word changes nothing, in the game or the file. 5 on that word takes the songbook's uses and tells me, even if a round has it: in my verse and the menu's rounds it keeps its beats, and scores by its new uses. While other words disagree too, that brings no words or rounds. Settling the last one exchanges words as any write does.
+- **Exchanging words.** A write that fails because the songbook disagrees about a word exchanges no words, and leaves the file as it was. 5 on that word takes the songbook's uses and tells me, even if a round has it: in my verse and the menu's rounds it keeps its beats, and scores by its new uses. While other words disagree too, that brings no words or rounds. Settling the last one exchanges words as any write does.
 - **Waiting.** After a write gives up, keys work again within half a second, and those that aren't dropped leave the reason showing. A write that succeeds, or fails for another reason, drops none. During any write's wait, Alt and a key can't be told from Esc and that key, and counts as those two.
 - **A songbook that can't be read** stops the program at the start, and is never overwritten. A word's uses may be listed there in any order, but none twice.

@@ -118,7 +118,8 @@ are about the rules, and stop short of the screen, the keys and the disk.
 - **Your words.** A word can be taught just when it's new and has 1 to 7 letters, a to z. Settling a
   word changes its uses on each beat that has it, and changes no other word.
 - **A songbook in memory.** Adding a round or a word loses nothing and changes no uses, and forgetting
-  removes only its own word, which no round may have. A songbook's JSON reads back unchanged.
+  removes only its own word, which no round may have. A songbook gains all of a game's words, or none
+  if they disagree about one. Its JSON reads back unchanged.
 - **Writes.** Only a save, a teaching or a forgetting writes a file. Each asks to wait 5 seconds at
   most, and succeeds only if its update of the file did, unless it just settles a word.
 - **Panics.** The rules, the suggestions and the moves can't panic. Nor can the search behind the
